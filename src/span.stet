@@ -1,6 +1,7 @@
 // The mathematics of ranges, for claims. Nothing here is built into the program.
-//
-// A true mark can have any number of digits, so a value is a fraction, `top / bottom`.
+
+// A true mark can have any number of digits, so it's a fraction, `top / bottom`.
+pub spec data Fraction { top: Int, bottom: Int }
 
 // The numbers from `low` to `high`. An open end is itself left out.
 pub spec data Span { low: Int, is_low_open: Bool, high: Int, is_high_open: Bool }

@@ -1,0 +1,19 @@
+// The numbers that staff write: marks, credits, points and cutoffs.
+import big { Integer }
+
+pub type Billionths = Decimal(9)
+pub type Number = Billionths where it >= 0, "can't be negative"
+
+// Ranges count in whole billionths.
+pub const units_in_one = 1_000_000_000
+
+pub fn units(number: Number) -> Integer {
+  claim result.value() == number.units
+
+  Integer.from_int(number.units)
+}
+
+pub fn parse(text: Str) -> Number? { Number.of(try Billionths.read(text)) }
+
+expect parse("89.5") == 89.5
+expect parse(each("", "-1", "89,5", "0.0000000001")) is none
