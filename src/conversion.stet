@@ -1,0 +1,122 @@
+// Conversion tables, which turn a school's marks into the university's points.
+//
+// A sloping row can give points such as 2 1/3, and rounding those could move an applicant across a
+// cutoff. So points are counted in ticks, which are small enough that every row's slope is a whole
+// number of them.
+part proofs/conversion
+
+import big { Integer }
+import ./number { Number }
+import ./range { Range }
+import ./span { Fraction, Span }
+
+// Points run in a straight line from the row's lowest mark to its highest, up, down or level.
+pub data Row { marks: Range, points_at_low: Number, points_at_high: Number }
+
+// A row as a line: a mark earns `mark * slope + offset` ticks.
+type Line { marks: Range, slope: Integer, offset: Integer }
+
+pub type Table { lines: List<Line> }
+
+// Each holds the mark at which the table goes wrong, in billionths.
+pub type Flaw = gap_after(Integer) | overlap_at(Integer) | two_values_at(Integer)
+
+// The fewest ticks in a billionth of a point that suit all these rows. Tables whose points will be
+// added together have to share it.
+pub fn ticks_per_unit(rows: [Row]) -> Integer {
+  var ticks = Integer.from_int(1)
+  for row in rows {
+    run = row.marks.width()
+    if run.is_zero() { continue }
+    common = run.magnitude.gcd(row.rise().mul(ticks).magnitude).to_integer()
+    ticks = ticks.mul(run.div_rounded(common, :floor) else panic("a divisor of the run isn't 0"))
+  }
+
+  ticks
+}
+
+fn Row.rise(self) -> Integer {
+  number.units(@points_at_high).sub(number.units(@points_at_low))
+}
+
+fn Row.line(self, ticks: Integer) -> Line {
+  // The line passes exactly through the points that staff gave for both ends of the row.
+  claim if succeeds {
+    result.marks == @marks
+      and result.ticks_at(@marks.span().low) == @points_at_low.units * ticks.value()
+      and result.ticks_at(@marks.span().high) == @points_at_high.units * ticks.value()
+  }
+
+  rise = @rise().mul(ticks)
+  slope = match rise.div_rem_floor(@marks.width()) {
+    some(division) if division.remainder.is_zero() => division.quotient
+    some(_) => panic("the ticks suit every row")
+    none if rise.is_zero() => rise
+    none => fail Flaw.two_values_at(@marks.low.at)
+  }
+
+  offset = number.units(@points_at_low).mul(ticks).sub(@marks.low.at.mul(slope))
+  Line { marks: @marks, slope, offset }
+}
+
+// The rows may come in any order, but have to meet exactly, so that each mark from the lowest to
+// the highest has one value.
+pub fn Table.new(take rows: List<Row>, ticks: Integer) -> Table {
+  rows.sort_with((a, b) => a.marks.starts_before(b.marks))
+  for at in 1..rows.size {
+    before = rows[at - 1].marks
+    after = rows[at].marks
+    if before.overlap(after) is not none { fail Flaw.overlap_at(after.low.at) }
+    if before.high.at != after.low.at or (before.high.is_open and after.low.is_open) {
+      fail Flaw.gap_after(before.high.at)
+    }
+  }
+
+  Table { lines: rows.map(row => row.line(ticks)) }
+}
+
+// The smallest range that holds the ticks for all these marks, or none if they're all off the
+// scale. The table may jump or fall, so converting the two ends wouldn't do.
+pub fn Table.convert(self, marks: Range) -> Range? {
+  claim (result is none) == (@image(marks.span()) is none)
+  claim if result is some(points) { @image(marks.span()) == some(points.span()) }
+
+  var found: Range? = none
+  for at, line in @lines {
+    invariant (found is none) == (image_of(@lines[..at], marks.span()) is none)
+    invariant if found is some(points) {
+      image_of(@lines[..at], marks.span()) == some(points.span())
+    }
+
+    shared = marks.overlap(line.marks) else continue
+    points = shared.times(line.slope).plus(range.point(line.offset))
+    found = if found is some(earlier) { earlier.hull(points) } else { points }
+  }
+
+  found
+}
+
+// Whether the table gives a mark `ticks / mark.bottom` ticks.
+pub spec fn Table.gives(self, mark: Fraction, ticks: Int) -> Bool {
+  any line in @lines { line.gives(mark, ticks) }
+}
+
+spec fn Line.gives(self, mark: Fraction, ticks: Int) -> Bool {
+  @marks.span().holds(mark.top, mark.bottom)
+    and ticks == mark.top * @slope.value() + @offset.value() * mark.bottom
+}
+
+spec fn Line.ticks_at(self, mark: Int) -> Int { mark * @slope.value() + @offset.value() }
+
+pub spec fn Table.image(self, marks: Span) -> Span? { image_of(@lines, marks) }
+
+spec fn image_of(lines: [Line], marks: Span) -> Span? {
+  line = lines.last() else return none
+  earlier = image_of(lines[..lines.size - 1], marks)
+  if marks.overlap(line.marks.span()).is_empty() { return earlier }
+  if earlier is some(found) { found.hull(line.image(marks)) } else { line.image(marks) }
+}
+
+spec fn Line.image(self, marks: Span) -> Span {
+  marks.overlap(@marks.span()).times(@slope.value()).plus(span.point(@offset.value()))
+}
