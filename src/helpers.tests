@@ -1,4 +1,6 @@
 import big { Integer }
+import ./conversion { Row, Table }
+import ./mark { Mark }
 import ./number
 import ./range { End, Range }
 
@@ -12,4 +14,11 @@ pub fn range_of(text: Str) -> Range {
 fn end_of(digits: Str, is_open: Bool) -> End {
   at = number.Billionths.read(digits.trim()) else panic("an end is a number")
   End { at: Integer.from_int(at.units), is_open }
+}
+
+// A mark on a scale from 0 to 100, where each mark is worth as many points.
+pub fn mark_of(text: Str) -> Mark {
+  row = Row { marks: range_of("[0, 100]"), points_at_low: 0, points_at_high: 100 }
+  table = Table([row], Integer.from_int(1)) catch _ { panic("the table is sound") }
+  mark.convert(Frozen.of(table), range_of(text)) else panic("the mark is on the scale")
 }

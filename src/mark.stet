@@ -1,0 +1,72 @@
+// What's known about one true mark, and the points that it may earn.
+import ./conversion { Table }
+import ./range { Range }
+import ./span { Fraction }
+
+pub type Mark { table: Frozen<Table>, marks: Range, pub readonly points: Range }
+  claim @table.value.image(@marks.span()) == some(@points.span())
+
+// Returns none if all the marks are off the table's scale.
+pub fn convert(table: Frozen<Table>, marks: Range) -> Mark? {
+  claim every truth: Truth {
+    if truth.fits(table.value, marks) { result is some(mark) and mark.allows(truth) }
+  }
+
+  prove every truth: Truth {
+    if truth.fits(table.value, marks) { table.value.image(marks.span()) is not none }
+  } by {
+    conversion.image_holds(table.value, marks.span(), truth.mark, truth.ticks)
+  }
+
+  Mark { table, marks, points: try table.value.convert(marks) }
+}
+
+// Adds a second report of the same mark. Both are true, so the mark lies where they overlap. Taking
+// the new one alone could widen the range: 89.5 to one place reaches past where 89 ends.
+// Returns none if the two contradict each other.
+pub fn Mark.refined(self, marks: Range) -> Mark? {
+  claim if result is some(refined) { refined.is_as_precise_as(self) }
+  claim every truth: Truth {
+    if @allows(truth) and marks.span().holds(truth.mark.top, truth.mark.bottom) {
+      result is some(refined) and refined.allows(truth)
+    }
+  }
+
+  spec shared = @marks.span().overlap(marks.span())
+  prove every truth: Truth {
+    if @allows(truth) and marks.span().holds(truth.mark.top, truth.mark.bottom) {
+      shared.holds(truth.mark.top, truth.mark.bottom) and not shared.is_empty()
+    }
+  } by {
+    span.overlap_holds(@marks.span(), marks.span(), truth.mark.top, truth.mark.bottom)
+  }
+
+  convert(@table, try @marks.overlap(marks))
+}
+
+// A mark as it really was, and the `ticks / mark.bottom` ticks that it really earns.
+pub spec data Truth { mark: Fraction, ticks: Int }
+
+spec fn Truth.fits(self, table: Table, marks: Range) -> Bool {
+  @mark.bottom > 0 and marks.span().holds(@mark.top, @mark.bottom) and table.gives(@mark, @ticks)
+}
+
+pub spec fn Mark.allows(self, truth: Truth) -> Bool { truth.fits(@table.value, @marks) }
+
+pub spec fn Mark.is_as_precise_as(self, other: Mark) -> Bool {
+  @table == other.table and @marks.span().is_within(other.marks.span())
+}
+
+pub proof fn points_hold(mark: Mark, truth: Truth) {
+  require mark.allows(truth)
+  claim mark.points.span().holds(truth.ticks, truth.mark.bottom)
+
+  conversion.image_holds(mark.table.value, mark.marks.span(), truth.mark, truth.ticks)
+}
+
+pub proof fn points_narrow(precise: Mark, rough: Mark) {
+  require precise.is_as_precise_as(rough)
+  claim precise.points.span().is_within(rough.points.span())
+
+  conversion.image_narrows(rough.table.value, precise.marks.span(), rough.marks.span())
+}
