@@ -13,6 +13,19 @@ pub fn units(number: Number) -> Integer {
   Integer.from_int(number.units)
 }
 
+pub fn sum(numbers: [Number]) -> Integer {
+  claim result.value() == numbers.sum(number => number.units)
+
+  var total = Integer.from_int(0)
+  for at, number in numbers {
+    invariant total.value() == numbers[..at].sum(earlier => earlier.units)
+
+    total = total.add_int(number.units)
+  }
+
+  total
+}
+
 pub fn parse(text: Str) -> Number? { Number.of(try Billionths.read(text)) }
 
 expect parse("89.5") == 89.5

@@ -94,6 +94,45 @@ pub fn Range.times(self, factor: Integer) -> Range {
   if factor.sign() > 0 { Range { low, high } } else { Range { low: high, high: low } }
 }
 
+// What the higher of a number from this range and one from the other can be.
+fn Range.higher(self, other: Range) -> Range {
+  claim result.span() == @span().higher(other.span())
+
+  Range {
+    low: if @starts_before(other) { other.low } else { @low },
+    high: if other.ends_after(self) { other.high } else { @high },
+  }
+}
+
+pub fn sum(parts: [Range]) -> Range {
+  claim result.span() == span.sum(spans_of(parts))
+
+  var total = point(Integer.from_int(0))
+  for at, part in parts {
+    invariant total.span() == span.sum(spans_of(parts)[..at])
+
+    total = total.plus(part)
+  }
+
+  total
+}
+
+pub fn highest(parts: [Range]) -> Range {
+  require parts.size > 0
+  claim result.span() == span.highest(spans_of(parts))
+
+  var best = parts[0]
+  for at in 1..parts.size {
+    invariant best.span() == span.highest(spans_of(parts)[..at])
+
+    best = best.higher(parts[at])
+  }
+
+  best
+}
+
+pub spec fn spans_of(ranges: [Range]) -> [Span] { ranges.map(range => range.span()) }
+
 fn End.plus(self, other: End) -> End {
   End { at: @at.add(other.at), is_open: @is_open or other.is_open }
 }

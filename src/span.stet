@@ -73,6 +73,31 @@ pub spec fn Span.times(self, factor: Int) -> Span {
   }
 }
 
+pub spec fn Span.higher(self, other: Span) -> Span {
+  from_ends(
+    if @low_rank() >= other.low_rank() { self } else { other },
+    if @high_rank() >= other.high_rank() { self } else { other },
+  )
+}
+
+pub spec fn sum(parts: [Span]) -> Span {
+  last = parts.last() else return point(0)
+  sum(parts[..parts.size - 1]).plus(last)
+}
+
+pub spec fn highest(parts: [Span]) -> Span {
+  last = parts.last() else return point(0)
+  if parts.size == 1 { last } else { highest(parts[..parts.size - 1]).higher(last) }
+}
+
+pub spec fn greatest(values: [Int]) -> Int {
+  claim every value in values { value <= result }
+  claim values.size == 0 or any value in values { value == result }
+
+  last = values.last() else return 0
+  if values.size == 1 { last } else { max(greatest(values[..values.size - 1]), last) }
+}
+
 pub proof fn outer_holds(inner: Span, outer: Span, top: Int, bottom: Int) {
   require bottom > 0, inner.is_within(outer), inner.holds(top, bottom)
   claim outer.holds(top, bottom)
@@ -91,4 +116,25 @@ pub proof fn times_holds(a: Span, factor: Int, top: Int, bottom: Int) {
 pub proof fn times_narrows(inner: Span, outer: Span, factor: Int) {
   require inner.is_within(outer)
   claim inner.times(factor).is_within(outer.times(factor))
+}
+
+pub proof fn sum_and_highest_hold(parts: [Span], tops: [Int], bottom: Int) {
+  require bottom > 0, parts.size == tops.size
+  require every at, part in parts { part.holds(tops[at], bottom) }
+  claim sum(parts).holds(tops.sum(), bottom)
+  claim highest(parts).holds(greatest(tops), bottom)
+
+  if parts.size > 0 {
+    sum_and_highest_hold(parts[..parts.size - 1], tops[..tops.size - 1], bottom)
+  }
+}
+
+pub proof fn sum_and_highest_narrow(inner: [Span], outer: [Span]) {
+  require inner.size == outer.size, every at, part in inner { part.is_within(outer[at]) }
+  claim sum(inner).is_within(sum(outer))
+  claim highest(inner).is_within(highest(outer))
+
+  if inner.size > 0 {
+    sum_and_highest_narrow(inner[..inner.size - 1], outer[..outer.size - 1])
+  }
 }

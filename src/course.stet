@@ -1,0 +1,131 @@
+// One applicant's attempts at one course, and what the repeat rule makes of them.
+part proofs/course
+
+import big { Integer }
+import ./mark { Mark, Truth }
+import ./number { Number }
+import ./range { Range }
+import ./span { Span }
+
+pub type RepeatRule =
+  | all  // Every attempt counts, each with its own credits.
+  | first
+  | latest
+  | best  // The attempt with the most points counts, though we may not know which that is.
+
+// A later attempt has a higher number.
+pub data Attempt { number: Int, credits: Number, mark: Mark }
+
+pub type Course {
+  pub readonly name: Text,
+  pub readonly rule: RepeatRule,
+  pub readonly attempts: List<Attempt>,
+}
+  claim @attempts.size > 0
+  claim every i in 0..@attempts.size {
+    every j in 0..i { @attempts[j].number < @attempts[i].number }
+  }
+  // Otherwise the credits would depend on which attempt turned out to be best.
+  claim if @rule is :best {
+    every attempt in @attempts { attempt.credits == @attempts[0].credits }
+  }
+
+pub type Clash = attempt_listed_twice | credits_differ
+
+pub fn Course.new(take name: Text, rule: RepeatRule, take attempt: Attempt) -> Course {
+  Course { name, rule, attempts: [attempt] }
+}
+
+// Attempts may be added in any order.
+pub fn Course.add(edit self, take attempt: Attempt) {
+  claim @rule == old @rule
+  claim if fails {
+    @attempts == old @attempts
+  } else {
+    any at in 0..@attempts.size {
+      @attempts[at] == old attempt and @attempts.without(at) == old @attempts
+    }
+  }
+
+  if @attempts.any(other => other.number == attempt.number) { fail Clash.attempt_listed_twice }
+  if @rule is :best and attempt.credits != @attempts[0].credits { fail Clash.credits_differ }
+  at = @attempts.find_where(other => other.number > attempt.number) else @attempts.size
+  @attempts.insert(at, attempt)
+}
+
+// The credits that count, in billionths.
+pub fn Course.credits(self) -> Integer {
+  claim result.value() == @counted_credits()
+
+  match @rule {
+    :all => number.sum(@attempts.map(attempt => attempt.credits))
+    :first | :best => number.units(@attempts[0].credits)
+    :latest => number.units(@attempts[@attempts.size - 1].credits)
+  }
+}
+
+// What the course may add to the total of credits times ticks.
+pub fn Course.weighted(self) -> Range {
+  claim result.span() == @span()
+
+  parts = @attempts.map(attempt => attempt.mark.points.times(number.units(attempt.credits)))
+  prove range.spans_of(parts) == @spans()
+  match @rule {
+    :all => range.sum(parts)
+    :first => parts[0]
+    :latest => parts[parts.size - 1]
+    :best => range.highest(parts)
+  }
+}
+
+pub spec fn Course.counted_credits(self) -> Int {
+  match @rule {
+    :all => @attempts.sum(attempt => attempt.credits.units)
+    :first | :best => @attempts[0].credits.units
+    :latest => @attempts[@attempts.size - 1].credits.units
+  }
+}
+
+// Whether these could be the true marks of the attempts. They're fractions over one `bottom`.
+pub spec fn Course.allows(self, truths: [Truth], bottom: Int) -> Bool {
+  truths.size == @attempts.size and every at, truth in truths {
+    truth.mark.bottom == bottom and @attempts[at].mark.allows(truth)
+  }
+}
+
+// What the policy directs when every mark is known: credits times ticks, over the same `bottom`.
+pub spec fn Course.true_weighted(self, truths: [Truth]) -> Int {
+  earned = @earned(truths)
+  match @rule {
+    :all => earned.sum()
+    :first => earned[0]
+    :latest => earned[earned.size - 1]
+    :best => span.greatest(earned)
+  }
+}
+
+spec fn Course.earned(self, truths: [Truth]) -> [Int] {
+  range_list(0, @attempts.size)
+    .map(at => (truths.get(at)?.ticks else 0) * @attempts[at].credits.units)
+}
+
+// Whether this is the same course, with each mark known at least as precisely.
+pub spec fn Course.is_as_precise_as(self, other: Course) -> Bool {
+  @rule == other.rule and @attempts.size == other.attempts.size and every at, attempt in @attempts {
+    attempt.credits == other.attempts[at].credits
+      and attempt.mark.is_as_precise_as(other.attempts[at].mark)
+  }
+}
+
+pub spec fn Course.span(self) -> Span {
+  match @rule {
+    :all => span.sum(@spans())
+    :first => @spans()[0]
+    :latest => @spans()[@attempts.size - 1]
+    :best => span.highest(@spans())
+  }
+}
+
+spec fn Course.spans(self) -> [Span] {
+  @attempts.map(attempt => attempt.mark.points.span().times(attempt.credits.units))
+}

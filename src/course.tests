@@ -1,0 +1,41 @@
+import ./helpers { mark_of, range_of }
+
+fn attempt(order: Int, credits: Number, marks: Str) -> Attempt {
+  Attempt { number: order, credits, mark: mark_of(marks) }
+}
+
+// The attempts come out of order, and the best of them may be either of the first two.
+fn taken_three_times(rule: RepeatRule) -> Course {
+  var course = Course("Algebra", rule, attempt(2, 2, "[85, 86)"))
+  course.add(attempt(3, 2, "[60, 60]"))
+  course.add(attempt(1, 2, "[80, 90)"))
+  course
+}
+
+fn expect_counted(course: Course, credits: Number, weighted: Str) {
+  expect course.credits() == number.units(credits)
+  expect course.weighted() == range_of(weighted).times(number.units(1))
+}
+
+test "each rule counts its own attempts" {
+  expect_counted(taken_three_times(:all), 6, "[450, 472)")
+  expect_counted(taken_three_times(:first), 2, "[160, 180)")
+  expect_counted(taken_three_times(:latest), 2, "[120, 120]")
+  expect_counted(taken_three_times(:best), 2, "[170, 180)")
+}
+
+test "an attempt brings its own credits" {
+  var course = Course("Algebra", :latest, attempt(1, 4, "[50, 50]"))
+  course.add(attempt(2, 3, "[70, 70]"))
+  expect_counted(course, 3, "[210, 210]")
+}
+
+test "an attempt can't be counted twice" {
+  var course = taken_three_times(each(:all, :first, :latest, :best))
+  expect course.add(attempt(2, 2, "[85, 86)")) fails :attempt_listed_twice
+}
+
+test "the best attempt can't be chosen among different credits" {
+  var course = taken_three_times(:best)
+  expect course.add(attempt(4, 3, "[99, 99]")) fails :credits_differ
+}
