@@ -99,8 +99,8 @@ fn Range.higher(self, other: Range) -> Range {
   claim result.span() == @span().higher(other.span())
 
   Range {
-    low: if @starts_before(other) { other.low } else { @low },
-    high: if other.ends_after(self) { other.high } else { @high },
+    low: if @starts_before(other) { copy other.low } else { copy @low },
+    high: if other.ends_after(self) { copy other.high } else { copy @high },
   }
 }
 

@@ -1,0 +1,81 @@
+// An applicant's credit-weighted average, and how it compares with a cutoff.
+part proofs/average
+
+import big { Integer }
+import ./course { Course }
+import ./mark { Truth }
+import ./number { Number }
+import ./range { Range }
+import ./span { Span }
+
+// The average is `total / divisor` billionths of a point. It's only divided to be printed.
+pub type Average { pub readonly total: Range, pub readonly divisor: Integer }
+  claim @divisor.value() > 0
+
+pub type Verdict = eligible | ineligible | unresolved
+
+// Returns none if no credits count. `ticks` is what the courses' tables were made with.
+pub fn of(courses: [Course], ticks: Integer) -> Average? {
+  claim (result is none) == (credits_of(courses) * ticks.value() <= 0)
+  claim if result is some(average) {
+    average.total.span() == span_of(courses)
+      and average.divisor.value() == credits_of(courses) * ticks.value()
+  }
+
+  var credits = Integer.from_int(0)
+  for at, course in courses {
+    invariant credits.value() == credits_of(courses[..at])
+
+    credits = credits.add(course.credits())
+  }
+
+  divisor = credits.mul(ticks)
+  if divisor.sign() <= 0 { return none }
+  parts = courses.map(course => course.weighted())
+  prove range.spans_of(parts) == spans_of(courses)
+  Average { total: range.sum(parts), divisor }
+}
+
+pub fn Average.verdict(self, cutoff: Number) -> Verdict {
+  spec needed = cutoff.units * @divisor.value()
+  claim (result is :eligible) == (@total.span().low_rank() >= 2 * needed)
+  claim (result is :ineligible) == (@total.span().high_rank() < 2 * needed)
+
+  bar = range.point(number.units(cutoff).mul(@divisor))
+  if not @total.starts_before(bar) { return :eligible }
+  if bar.ends_after(@total) { :ineligible } else { :unresolved }
+}
+
+// Finds the course whose exact marks would narrow the average most. The total's width is the sum of
+// the courses' widths, so exact marks take a course's whole width off it, whatever they turn out to
+// be. A tie goes to the earlier course. Returns none if the average is already exact.
+pub fn find_widest(courses: [Course]) -> Size? {
+  claim (result is none) == every course in courses { course.span().width() <= 0 }
+  claim if result is some(widest) {
+    widest < courses.size
+      and every course in courses { course.span().width() <= courses[widest].span().width() }
+  }
+
+  var widest: Size? = none, most = Integer.from_int(0)
+  for at, course in courses {
+    invariant every earlier in courses[..at] { earlier.span().width() <= most.value() }
+    invariant match widest {
+      some(found) => found < at and 0 < most.value() == courses[found].span().width()
+      none => most.value() == 0
+    }
+
+    width = course.weighted().width()
+    if width.compare(most) > 0 {
+      widest = at
+      most = width
+    }
+  }
+
+  widest
+}
+
+spec fn credits_of(courses: [Course]) -> Int { courses.sum(course => course.counted_credits()) }
+
+spec fn spans_of(courses: [Course]) -> [Span] { courses.map(course => course.span()) }
+
+spec fn span_of(courses: [Course]) -> Span { span.sum(spans_of(courses)) }
