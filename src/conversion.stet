@@ -75,6 +75,12 @@ pub fn Table.new(take rows: List<Row>, ticks: Integer) -> Table {
   Table { lines: rows.map(row => row.line(ticks)) }
 }
 
+// Whether all these marks are on the scale.
+pub fn Table.covers(self, marks: Range) -> Bool {
+  @lines.any(line => not marks.starts_before(line.marks))
+    and @lines.any(line => not marks.ends_after(line.marks))
+}
+
 // The smallest range that holds the ticks for all these marks, or none if they're all off the
 // scale. The table may jump or fall, so converting the two ends wouldn't do.
 pub fn Table.convert(self, marks: Range) -> Range? {

@@ -5,8 +5,6 @@ pub type Billionths = Decimal(9)
 pub type Number = Billionths where it >= 0, "can't be negative"
 
 // Ranges count in whole billionths.
-pub const units_in_one = 1_000_000_000
-
 pub fn units(number: Number) -> Integer {
   claim result.value() == number.units
 
@@ -28,5 +26,16 @@ pub fn sum(numbers: [Number]) -> Integer {
 
 pub fn parse(text: Str) -> Number? { Number.of(try Billionths.read(text)) }
 
+// Writes a count of billionths as staff would.
+pub fn show(billionths: Integer) -> Text { with_places(billionths, 9).without_trailing_zeros() }
+
+// Writes a count of the last place, which isn't negative, with a decimal point.
+pub fn with_places(count: Integer, places: Size) -> Text {
+  digits = count.decimal().pad_start(places + 1, '0')
+  "{digits[..digits.size - places]}.{digits[digits.size - places..]}"
+}
+
+expect show(units(90)) == "90"
+expect show(units(0.05)) == "0.05"
 expect parse("89.5") == 89.5
 expect parse(each("", "-1", "89,5", "0.0000000001")) is none

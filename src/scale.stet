@@ -1,0 +1,41 @@
+// A school's scale: how it reports marks, and the table that converts them.
+import ./conversion { Table }
+import ./mark { Mark }
+import ./number
+import ./precision { Precision }
+import ./range { Range }
+
+pub type Reporting = number(Precision) | band
+
+pub data Scale { table: Frozen<Table>, reporting: Reporting, bands: Map<Text, Range> }
+
+// Each message finishes a sentence that starts with the mark.
+pub table Misfit | message: Str {
+  not_a_number   | "isn't a number of 0 or more, with at most 9 decimal places"
+  off_step       | "isn't a multiple of the step that it's reported to"
+  unknown_band   | "isn't one of its scale's bands"
+  off_scale      | "is outside its scale's table"
+}
+
+pub const reporting_forms =
+  `"exact", "band", "rounded to STEP", "rounded half up to STEP" or "truncated to STEP"`
+
+pub fn parse_reporting(words: Str) -> Reporting? {
+  if words == "band" { :band } else { :number(try precision.parse(words)) }
+}
+
+// The digits that are written don't say how precise a mark is, since a spreadsheet may have turned
+// 89 into 89.00. Only `reporting` does.
+pub fn Scale.true_marks(self, written: Str, reporting: Reporting) -> Range {
+  match reporting {
+    :band => @bands.get(written) else fail Misfit.unknown_band
+    :number(kept) => {
+      reported = number.parse(written) else fail Misfit.not_a_number
+      kept.true_marks(reported) else fail Misfit.off_step
+    }
+  }
+}
+
+pub fn Scale.read_mark(self, written: Str, reporting: Reporting) -> Mark {
+  mark.convert(@table, @true_marks(written, reporting)) else fail Misfit.off_scale
+}
