@@ -22,3 +22,23 @@ pub fn mark_of(text: Str) -> Mark {
   table = Table([row], Integer.from_int(1)) catch _ { panic("the table is sound") }
   mark.convert(Frozen.of(table), range_of(text)) else panic("the mark is on the scale")
 }
+
+// On the scale "plain" a mark is worth as many points. The scale "steps" jumps at 90.
+pub const policy_text = `
+  {
+    "cutoffs": {"Merit": 85},
+    "repeats": "best",
+    "repeats_by_course": {"Band": "all"},
+    "scales": {
+      "plain": {
+        "reported": "truncated to 1",
+        "bands": {"B": {"from": 80, "below": 90}},
+        "table": [{"from": 0, "to": 100, "points": 0, "points_to": 100}]
+      },
+      "steps": {
+        "reported": "rounded to 1",
+        "table": [{"from": 0, "below": 90, "points": 70}, {"from": 90, "to": 100, "points": 100}]
+      }
+    }
+  }
+  `

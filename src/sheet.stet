@@ -1,0 +1,59 @@
+// A CSV file that staff have filled in. Every bad row is reported, and then none of it is used.
+import csv
+import unicode
+
+pub data Problem { line: Size, message: Text }
+pub data Refused { problems: List<Problem> }
+
+// What's wrong with the row that's being read.
+pub data BadRow { message: Text }
+
+pub data Columns { required: [Str], optional: [Str] }
+
+pub type Cells { reader: read csv.Reader }
+
+// An optional column that's left out reads as blank.
+pub fn Cells.optional(self, column: Str) -> Str { unicode.trim(@reader.get(column) else "") }
+
+pub fn Cells.required(self, column: Str) -> Str {
+  cell = @optional(column)
+  if cell.is_empty() { fail BadRow { message: "{column} is blank" } }
+  cell
+}
+
+pub fn each_row(text: Str, columns: Columns, handle: fn(Cells) fails BadRow) {
+  var problems = List<Problem>()
+  {
+    var reader = csv.named_reader(text, ',')
+    reader.rename_columns(name => name.trim().lower_ascii())
+    check_header(reader.names, columns)
+    while reader.next() {
+      if reader.row.all(cell => cell.is_blank()) { continue }
+      handle(Cells { reader }) catch bad {
+        problems.push(Problem { line: reader.line, message: bad.message })
+      }
+    }
+  } catch csv.ParseError(e) {
+    problems.push(Problem { line: e.line, message: "{e.kind.message()}" })
+  }
+
+  if not problems.is_empty() { fail Refused { problems } }
+}
+
+// An unknown column is refused, since a misspelled "reported" would change marks without a word.
+fn check_header(names: [Text], columns: Columns) {
+  var messages = List<Text>()
+  for column in columns.required {
+    if not names.any(name => name == column) { messages.push("the column \"{column}\" is missing") }
+  }
+
+  for name in names {
+    if not (columns.required.has(name) or columns.optional.has(name)) {
+      messages.push("the column \"{name}\" is unknown")
+    }
+  }
+
+  if not messages.is_empty() {
+    fail Refused { problems: messages.map(message => Problem { line: 1, message }) }
+  }
+}

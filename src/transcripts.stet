@@ -1,0 +1,75 @@
+// Reads the applicants' transcripts, which have a row for each attempt at a course.
+import ./course { Attempt, Clash, Course }
+import ./number
+import ./policy { Policy }
+import ./scale { Misfit, Reporting }
+import ./sheet { BadRow, Cells, Columns }
+
+// One applicant's courses, by their keys.
+pub data Transcript { courses: Map<Text, Course> }
+
+const columns = Columns {
+  required: ["file", "course", "credits", "scale", "mark"],
+  optional: ["attempt", "reported", "note"],
+}
+
+// Returns each transcript by its file's id, in the order that the files first appear.
+pub fn parse(text: Str, rules: Policy) -> Map<Text, Transcript> {
+  var files = Map<Text, Transcript>()
+  sheet.each_row(text, columns, cells => {
+    id = cells.required("file")
+    name = cells.required("course")
+    attempt = read_attempt(cells, rules)
+    files.get_or_insert(id, Transcript { courses: Map() }).add(name, attempt, rules)
+  })
+
+  files
+}
+
+fn Transcript.add(edit self, name: Str, take attempt: Attempt, rules: Policy) {
+  key = policy.course_key(name)
+  edit known = @courses.get(key) else {
+    @courses[key] = Course(name, rules.rule_for(name), attempt)
+    return
+  }
+
+  order = attempt.number
+  known.add(attempt) catch clash {
+    fail bad_row(match clash {
+      :attempt_listed_twice =>
+        "attempt {order} at {name} is listed twice; number repeats in the column \"attempt\""
+      :credits_differ => "the attempts at {name} need the same credits for the best one to count"
+    })
+  }
+}
+
+fn read_attempt(cells: Cells, rules: Policy) -> Attempt {
+  scale_name = cells.required("scale")
+  school =
+    rules.scales.get(scale_name) else fail bad_row("the policy has no scale \"{scale_name}\"")
+  credits = number.parse(cells.required("credits"))
+    else fail bad_row("credits {Misfit.not_a_number.message}")
+  written = cells.required("mark")
+  reporting = read_reporting(cells) else school.reporting
+  mark = school.read_mark(written, reporting) catch misfit { fail bad_mark(written, misfit) }
+  Attempt { number: read_attempt_number(cells), credits, mark }
+}
+
+fn read_attempt_number(cells: Cells) -> Int {
+  digits = cells.optional("attempt")
+  if digits.is_empty() { return 1 }
+  digits.parse_digits(10) else fail bad_row("attempt isn't a whole number")
+}
+
+// Returns none if the cell is blank.
+fn read_reporting(cells: Cells) -> Reporting? {
+  words = cells.optional("reported")
+  if words.is_empty() { return none }
+  scale.parse_reporting(words) else fail bad_row("reported must be {scale.reporting_forms}")
+}
+
+fn bad_mark(written: Str, misfit: Misfit) -> BadRow {
+  bad_row("the mark \"{written}\" {misfit.message}")
+}
+
+fn bad_row(take message: Text) -> BadRow { BadRow { message } }

@@ -1,0 +1,66 @@
+import csv
+import ./helpers { policy_text, range_of }
+
+const header = "file,course,attempt,credits,scale,mark,reported\n"
+
+fn problems_in(text: Str) -> List<Text> {
+  _ = parse(text, policy.parse(policy_text)) catch sheet.Refused(refused) {
+    return refused.problems.map(problem => "{problem.line}: {problem.message}")
+  }
+
+  []
+}
+
+test "rows are gathered by file and course, wherever they are" {
+  rows = "A,Algebra,2,3,plain,B,band\nB,Algebra,,3,plain,70,\nA, ALGEBRA ,1,3,plain,60,\n"
+  files = parse(header + rows, policy.parse(policy_text))
+  expect files.keys() == ["A", "B"]
+  [algebra] = files.values()[0].courses.values() else panic("A has one course")
+  expect algebra.name == "Algebra"
+  expect algebra.attempts.map(attempt => attempt.mark.points)
+    == [range_of("[60, 61)"), range_of("[80, 90)")]
+}
+
+test "a spreadsheet's export is read" {
+  text =
+    "\u{feff}Mark, File ,Course,Credits,Scale,Note\r\n70,A,\"Art, II\",1,plain,late\r\n,,,,,\r\n"
+  expect problems_in(text) == []
+}
+
+test "every bad row is reported" {
+  rows = """
+    ,Art,,1,plain,70,
+    A,Art,,1,moon,70,
+    A,Art,,-1,plain,70,
+    A,Art,,1,plain,70.5,
+    A,Art,,1,plain,101,
+    A,Art,,1,plain,,
+    A,Art,one,1,plain,70,
+    A,Art,,1,plain,70,
+    A,Art,,1,plain,75,
+    A,Art,2,2,plain,75,
+    A,Art,3,1,plain,75,roughly
+    A,Art,4
+    """
+
+  expect problems_in(header + rows) == [
+    "2: file is blank",
+    "3: the policy has no scale \"moon\"",
+    "4: credits isn't a number of 0 or more, with at most 9 decimal places",
+    "5: the mark \"70.5\" isn't a multiple of the step that it's reported to",
+    "6: the mark \"101\" is outside its scale's table",
+    "7: mark is blank",
+    "8: attempt isn't a whole number",
+    "10: attempt 1 at Art is listed twice; number repeats in the column \"attempt\"",
+    "11: the attempts at Art need the same credits for the best one to count",
+    "12: reported must be {scale.reporting_forms}",
+    "13: {csv.ErrorKind.wrong_cell_count.message()}",
+  ]
+}
+
+test "a misspelled or missing column is refused" {
+  expect problems_in("file,course,credits,scale,reproted\n")
+    == ["1: the column \"mark\" is missing", "1: the column \"reproted\" is unknown"]
+  expect problems_in("file,course,credits,scale,mark,Mark\n").size == 1
+  expect problems_in("").size == 5
+}
