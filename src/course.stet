@@ -68,7 +68,7 @@ pub fn Course.credits(self) -> Integer {
 pub fn Course.weighted(self) -> Range {
   claim result.span() == @span()
 
-  parts = @attempts.map(attempt => attempt.mark.points.times(number.units(attempt.credits)))
+  parts = @attempts.map(attempt => attempt.weighted())
   prove range.spans_of(parts) == @spans()
   match @rule {
     :all => range.sum(parts)
@@ -76,6 +76,27 @@ pub fn Course.weighted(self) -> Range {
     :latest => parts[parts.size - 1]
     :best => range.highest(parts)
   }
+}
+
+fn Attempt.weighted(self) -> Range { @mark.points.times(number.units(@credits)) }
+
+// The numbers of the attempts whose missing digits could change what the course adds.
+pub fn Course.attempts_in_doubt(self) -> List<Int> {
+  floor = @weighted().low.at
+  var in_doubt = List<Int>()
+  for at, attempt in @attempts {
+    part = attempt.weighted()
+    may_count = match @rule {
+      :all => true
+      :first => at == 0
+      :latest => at == @attempts.size - 1
+      :best => part.high.at.compare(floor) > 0
+    }
+
+    if may_count and not part.width().is_zero() { in_doubt.push(attempt.number) }
+  }
+
+  in_doubt
 }
 
 pub spec fn Course.counted_credits(self) -> Int {

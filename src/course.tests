@@ -39,3 +39,13 @@ test "the best attempt can't be chosen among different credits" {
   var course = taken_three_times(:best)
   expect course.add(attempt(4, 3, "[99, 99]")) fails :credits_differ
 }
+
+test "only an attempt that may count is in doubt" {
+  expect taken_three_times(each(:all, :best)).attempts_in_doubt() == [1, 2]
+  expect taken_three_times(:first).attempts_in_doubt() == [1]
+  expect taken_three_times(:latest).attempts_in_doubt() == []
+
+  var course = taken_three_times(:best)
+  course.add(attempt(4, 2, "[86, 86]"))
+  expect course.attempts_in_doubt() == [1]
+}

@@ -94,6 +94,25 @@ pub fn Range.times(self, factor: Integer) -> Range {
   if factor.sign() > 0 { Range { low, high } } else { Range { low: high, high: low } }
 }
 
+// Rounds both ends outward, so that nothing is lost. An end that had to move is open.
+pub fn Range.divided_by(self, divisor: Integer) -> Range {
+  require divisor.sign() > 0
+  claim @span().is_within(result.span().times(divisor.value()))
+  claim (result.span().low + 1) * divisor.value() > @span().low
+  claim (result.span().high - 1) * divisor.value() < @span().high
+
+  low = @low.at.div_rem_floor(divisor) else panic("the divisor isn't 0")
+  high = @high.at.div_rem_floor(divisor) else panic("the divisor isn't 0")
+  is_high_rounded = not high.remainder.is_zero()
+  Range {
+    low: End { at: low.quotient, is_open: @low.is_open or not low.remainder.is_zero() },
+    high: End {
+      at: if is_high_rounded { high.quotient.add_int(1) } else { high.quotient },
+      is_open: @high.is_open or is_high_rounded,
+    },
+  }
+}
+
 // What the higher of a number from this range and one from the other can be.
 fn Range.higher(self, other: Range) -> Range {
   claim result.span() == @span().higher(other.span())

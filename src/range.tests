@@ -21,3 +21,9 @@ test "a negative factor turns a range around, and zero makes it a point" {
   expect range_of("[1, 2)").times(Integer.from_int(-3)) == range_of("(-6, -3]")
   expect range_of("(1, 2)").times(Integer.from_int(0)) == range_of("[0, 0]")
 }
+
+test "division rounds outward" {
+  three = Integer.from_int(3)
+  expect range_of("[3, 6)").divided_by(three) == range_of("[1, 2)")
+  expect range_of("[1, 1]").divided_by(three) == range_of("(0.333333333, 0.333333334)")
+}

@@ -12,6 +12,8 @@ pub data Columns { required: [Str], optional: [Str] }
 
 pub type Cells { reader: read csv.Reader }
 
+pub fn Cells.line(self) -> Size { @reader.line }
+
 // An optional column that's left out reads as blank.
 pub fn Cells.optional(self, column: Str) -> Str { unicode.trim(@reader.get(column) else "") }
 

@@ -5,8 +5,8 @@ import ./policy { Policy }
 import ./scale { Misfit, Reporting }
 import ./sheet { BadRow, Cells, Columns }
 
-// One applicant's courses, by their keys.
-pub data Transcript { courses: Map<Text, Course> }
+// One applicant's courses, by their keys, and the line that the first is on.
+pub data Transcript { line: Size, courses: Map<Text, Course> }
 
 const columns = Columns {
   required: ["file", "course", "credits", "scale", "mark"],
@@ -20,7 +20,8 @@ pub fn parse(text: Str, rules: Policy) -> Map<Text, Transcript> {
     id = cells.required("file")
     name = cells.required("course")
     attempt = read_attempt(cells, rules)
-    files.get_or_insert(id, Transcript { courses: Map() }).add(name, attempt, rules)
+    files.get_or_insert(id, Transcript { line: cells.line(), courses: Map() })
+      .add(name, attempt, rules)
   })
 
   files

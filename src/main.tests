@@ -1,0 +1,63 @@
+// These tests run the real main on a simulated machine.
+import server/scenarios { CommandResult, run_command, write_file }
+import ./helpers { policy_text }
+
+const applicants = """
+  file,course,attempt,credits,scale,mark,reported
+  Near,Algebra,,3,plain,84,
+  Jump,Art,,1,plain,85,
+  Jump,Physics,,2,steps,90,
+  Safe,Algebra,1,3,plain,60,
+  Safe,Algebra,2,3,plain,85,
+  Third,Band,1,1,plain,90,exact
+  Third,Band,2,2,plain,80,exact
+
+  """
+
+fn with_tool(scene: fn()) {
+  scenarios.run(main, autostart: false, files: [("p", policy_text), ("t", applicants)], scene)
+}
+
+fn refusal(message: Str) -> CommandResult {
+  CommandResult { exit_code: 1, stderr: "cutoff-bounds: {message}\n" }
+}
+
+test "files are sorted by verdict, each with the course to ask about" with scenarios {
+  expected = """
+    Merit, cutoff 85: 1 eligible, 2 ineligible, 1 unresolved
+    verdict     file     lowest   highest  narrows by  ask about
+    eligible    Safe    85.0000  <86.0000      1.0000  Algebra (attempt 2)
+    ineligible  Near    84.0000  <85.0000      1.0000  Algebra
+    ineligible  Third  >83.3333  <83.3334
+    unresolved  Jump    75.0000  <95.3334     20.0000  Physics
+
+    """
+
+  with_tool(() => {
+    expect run_command("p t") == CommandResult { stdout: expected }
+  })
+}
+
+test "one bad row stops every verdict" with scenarios {
+  with_tool(() => {
+    write_file("t", applicants + "Safe,Art,,1,plain,7O,\n")
+    expect run_command("p t")
+      == refusal(`t:9: the mark "7O" isn't a number of 0 or more, with at most 9 decimal places`)
+
+    write_file("t", applicants + "Idle,Art,,0,plain,70,\n")
+    expect run_command("p t")
+      == refusal("t:9: the file Idle has no credits that count, so it has no average")
+  })
+}
+
+test "a bad policy, a missing file and a wrong command line are told apart" with scenarios {
+  with_tool(() => {
+    expect run_command("p x")
+      == CommandResult { exit_code: 2, stderr: "cutoff-bounds: \"x\": no such file or folder\n" }
+    expect run_command("p").exit_code == 2
+    expect run_command("--help").stdout.contains("POLICY TRANSCRIPTS")
+
+    write_file("p", policy_text.replace("best", "worst"))
+    expect run_command("p t") == refusal(`p: "repeats": must be all, first, latest or best`)
+  })
+}
