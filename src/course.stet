@@ -53,6 +53,21 @@ pub fn Course.add(edit self, take attempt: Attempt) {
   @attempts.insert(at, attempt)
 }
 
+// Adds a second report of one attempt's mark. Returns false if it contradicts what's known.
+pub fn Course.refine(edit self, at: Size, marks: Range) -> Bool {
+  require at < @attempts.size
+  claim @is_as_precise_as(old self)
+  claim match (old @attempts)[at].mark.refined(marks) {
+    some(mark) => result and @attempts[at].mark == mark
+    none => not result and @attempts[at] == (old @attempts)[at]
+  }
+
+  claim @attempts.without(at) == (old @attempts).without(at)
+
+  @attempts[at].mark = @attempts[at].mark.refined(marks) else return false
+  true
+}
+
 // The credits that count, in billionths.
 pub fn Course.credits(self) -> Integer {
   claim result.value() == @counted_credits()

@@ -12,9 +12,12 @@ import ./transcripts
 data Options {
   policy: cli.File,       // JSON with the scales, repeat rules and cutoffs
   transcripts: cli.File,  // CSV with a row for each attempt at a course
+  marks: List<cli.File>,  // CSV with more precise marks; may be given more than once
 }
 
-Options is cli.Cli { policy as "POLICY", transcripts as "TRANSCRIPTS" }
+Options is cli.Cli {
+  policy as "POLICY", transcripts as "TRANSCRIPTS", marks as "--marks FILE"
+}
 
 // Mistakes in what staff supplied, each with its file's name.
 data BadInput { messages: List<Text> }
@@ -24,7 +27,11 @@ fn judge(options: Options) -> Text {
     fail BadInput { messages: ["{options.policy.text()}: {invalid.message}"] }
   }
 
-  files = read_sheet(options.transcripts, text => transcripts.parse(text, rules))
+  var files = read_sheet(options.transcripts, text => transcripts.parse(text, rules))
+  for file in options.marks {
+    read_sheet(file, text => transcripts.refine(edit files, text))
+  }
+
   findings = finding.assess(files, rules.ticks) catch refused {
     fail bad_rows(options.transcripts, refused)
   }

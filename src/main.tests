@@ -61,3 +61,22 @@ test "a bad policy, a missing file and a wrong command line are told apart" with
     expect run_command("p t") == refusal(`p: "repeats": must be all, first, latest or best`)
   })
 }
+
+test "more precise marks settle a file, and a rougher one undoes nothing" with scenarios {
+  with_tool(() => {
+    write_file("m", "file,course,mark,reported\nJump,physics,90.2,truncated to 0.1\n")
+    write_file("n", "file,course,mark,reported\nJump,Physics,90,rounded to 10\n")
+    printed =
+      run_command(each("p t --marks m", "p t --marks m --marks n", "p t --marks n --marks m"))
+    expect printed.stdout.contains("eligible    Jump    95.0000  <95.3334      0.3333  Art\n")
+    expect printed.stdout.contains("2 eligible, 2 ineligible, 0 unresolved")
+  })
+}
+
+test "a mark that contradicts the transcript stops every verdict" with scenarios {
+  with_tool(() => {
+    write_file("m", "file,course,mark,reported\nNear,Algebra,85,exact\n")
+    expect run_command("p t --marks m")
+      == refusal(`m:2: the mark "85" contradicts its scale or what was reported before`)
+  })
+}

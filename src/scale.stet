@@ -25,17 +25,17 @@ pub fn parse_reporting(words: Str) -> Reporting? {
 }
 
 // The digits that are written don't say how precise a mark is, since a spreadsheet may have turned
-// 89 into 89.00. Only `reporting` does.
-pub fn Scale.true_marks(self, written: Str, reporting: Reporting) -> Range {
-  match reporting {
-    :band => @bands.get(written) else fail Misfit.unknown_band
-    :number(kept) => {
-      reported = number.parse(written) else fail Misfit.not_a_number
-      kept.true_marks(reported) else fail Misfit.off_step
-    }
-  }
+// 89 into 89.00. Only `kept` does.
+pub fn read_number(written: Str, kept: Precision) -> Range {
+  reported = number.parse(written) else fail Misfit.not_a_number
+  kept.true_marks(reported) else fail Misfit.off_step
 }
 
 pub fn Scale.read_mark(self, written: Str, reporting: Reporting) -> Mark {
-  mark.convert(@table, @true_marks(written, reporting)) else fail Misfit.off_scale
+  marks = match reporting {
+    :band => @bands.get(written) else fail Misfit.unknown_band
+    :number(kept) => read_number(written, kept)
+  }
+
+  mark.convert(@table, marks) else fail Misfit.off_scale
 }

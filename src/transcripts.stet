@@ -1,4 +1,5 @@
-// Reads the applicants' transcripts, which have a row for each attempt at a course.
+// Reads the applicants' transcripts, which have a row for each attempt at a course, and the more
+// precise marks that schools send later.
 import ./course { Attempt, Clash, Course }
 import ./number
 import ./policy { Policy }
@@ -8,15 +9,21 @@ import ./sheet { BadRow, Cells, Columns }
 // One applicant's courses, by their keys, and the line that the first is on.
 pub data Transcript { line: Size, courses: Map<Text, Course> }
 
-const columns = Columns {
+const transcript_columns = Columns {
   required: ["file", "course", "credits", "scale", "mark"],
   optional: ["attempt", "reported", "note"],
+}
+
+// "reported" is required, since taking a mark for exact when it isn't could rule someone out.
+const refinement_columns = Columns {
+  required: ["file", "course", "mark", "reported"],
+  optional: ["attempt", "note"],
 }
 
 // Returns each transcript by its file's id, in the order that the files first appear.
 pub fn parse(text: Str, rules: Policy) -> Map<Text, Transcript> {
   var files = Map<Text, Transcript>()
-  sheet.each_row(text, columns, cells => {
+  sheet.each_row(text, transcript_columns, cells => {
     id = cells.required("file")
     name = cells.required("course")
     attempt = read_attempt(cells, rules)
@@ -25,6 +32,35 @@ pub fn parse(text: Str, rules: Policy) -> Map<Text, Transcript> {
   })
 
   files
+}
+
+// Narrows the transcripts' marks with a sheet of more precise ones.
+pub fn refine(edit files: Map<Text, Transcript>, text: Str) {
+  sheet.each_row(text, refinement_columns, cells => {
+    id = cells.required("file")
+    name = cells.required("course")
+    edit transcript = files.get(id) else fail bad_row("there's no file {id} in the transcripts")
+    edit known = transcript.courses.get(policy.course_key(name))
+      else fail bad_row("the file {id} has no course {name}")
+    refine_course(edit known, cells)
+  })
+}
+
+fn refine_course(edit known: Course, cells: Cells) {
+  at = match read_attempt_number(cells) {
+    some(order) => known.attempts.find_where(attempt => attempt.number == order)
+      else fail bad_row("there's no attempt {order} at {known.name}")
+    none if known.attempts.size == 1 => 0
+    none => fail bad_row("{known.name} was repeated, so attempt can't be blank")
+  }
+
+  written = cells.required("mark")
+  some(:number(kept)) = read_reporting(cells)
+    else fail bad_row(`reported must say how precise the number is, as "exact" does`)
+  marks = scale.read_number(written, kept) catch misfit { fail bad_mark(written, misfit) }
+  if not known.refine(at, marks) {
+    fail bad_row("the mark \"{written}\" contradicts its scale or what was reported before")
+  }
 }
 
 fn Transcript.add(edit self, name: Str, take attempt: Attempt, rules: Policy) {
@@ -53,12 +89,13 @@ fn read_attempt(cells: Cells, rules: Policy) -> Attempt {
   written = cells.required("mark")
   reporting = read_reporting(cells) else school.reporting
   mark = school.read_mark(written, reporting) catch misfit { fail bad_mark(written, misfit) }
-  Attempt { number: read_attempt_number(cells), credits, mark }
+  Attempt { number: read_attempt_number(cells) else 1, credits, mark }
 }
 
-fn read_attempt_number(cells: Cells) -> Int {
+// Returns none if the cell is blank.
+fn read_attempt_number(cells: Cells) -> Int? {
   digits = cells.optional("attempt")
-  if digits.is_empty() { return 1 }
+  if digits.is_empty() { return none }
   digits.parse_digits(10) else fail bad_row("attempt isn't a whole number")
 }
 

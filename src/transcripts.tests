@@ -64,3 +64,36 @@ test "a misspelled or missing column is refused" {
   expect problems_in("file,course,credits,scale,mark,Mark\n").size == 1
   expect problems_in("").size == 5
 }
+
+test "a more precise mark has to match one attempt, and agree with it" {
+  rows = "A,Art,,1,plain,70,\nA,Band,1,1,plain,70,\nA,Band,2,1,plain,80,\n"
+  var files = parse(header + rows, policy.parse(policy_text))
+  marks = """
+    file,course,attempt,mark,reported
+    B,Art,,70.5,exact
+    A,Math,,70.5,exact
+    A,Art,2,70.5,exact
+    A,Band,,70.5,exact
+    A,Art,,70.5,
+    A,Art,,B,band
+    A,Art,,71,exact
+    A,Band,2,80.5,exact
+    A,Band,2,80.6,exact
+    """
+
+  refine(edit files, marks) catch refused {
+    expect refused.problems.map(problem => "{problem.line}: {problem.message}") == [
+      "2: there's no file B in the transcripts",
+      "3: the file A has no course Math",
+      "4: there's no attempt 2 at Art",
+      "5: Band was repeated, so attempt can't be blank",
+      `6: reported must say how precise the number is, as "exact" does`,
+      `7: reported must say how precise the number is, as "exact" does`,
+      `8: the mark "71" contradicts its scale or what was reported before`,
+      `10: the mark "80.6" contradicts its scale or what was reported before`,
+    ]
+    return
+  }
+
+  panic("the marks weren't refused")
+}
