@@ -13,6 +13,7 @@ data Options {
   policy: cli.File,       // JSON with the scales, repeat rules and cutoffs
   transcripts: cli.File,  // CSV with a row for each attempt at a course
   marks: List<cli.File>,  // CSV with more precise marks; may be given more than once
+  csv: Bool,              // print CSV in place of tables
 }
 
 Options is cli.Cli {
@@ -36,6 +37,7 @@ fn judge(options: Options) -> Text {
     fail bad_rows(options.transcripts, refused)
   }
 
+  if options.csv { return report.as_csv(findings, rules.cutoffs) }
   report.as_text(findings, rules.cutoffs)
 }
 

@@ -80,3 +80,31 @@ test "a mark that contradicts the transcript stops every verdict" with scenarios
       == refusal(`m:2: the mark "85" contradicts its scale or what was reported before`)
   })
 }
+
+test "CSV has a row for each scholarship and file" with scenarios {
+  expected = """
+    scholarship,verdict,file,lowest,lowest_included,highest,highest_included,narrows_by,ask_about,attempts
+    Merit,eligible,Safe,85.0000,yes,86.0000,no,1.0000,Algebra,2
+    Merit,ineligible,Near,84.0000,yes,85.0000,no,1.0000,Algebra,
+    Merit,ineligible,Third,83.3333,no,83.3334,no,,,
+    Merit,unresolved,Jump,75.0000,yes,95.3334,no,20.0000,Physics,
+    Entry,eligible,Near,84.0000,yes,85.0000,no,1.0000,Algebra,
+    Entry,eligible,Jump,75.0000,yes,95.3334,no,20.0000,Physics,
+    Entry,eligible,Safe,85.0000,yes,86.0000,no,1.0000,Algebra,2
+    Entry,eligible,Third,83.3333,no,83.3334,no,,,
+
+    """
+
+  with_tool(() => {
+    write_file("p", policy_text.replace(`"Merit": 85`, `"Merit": 85, "Entry": 75`))
+    expect run_command("p t --csv") == CommandResult { stdout: expected }
+  })
+}
+
+test "a course's name can't run as a formula, or steer the terminal" with scenarios {
+  with_tool(() => {
+    write_file("t", "file,course,credits,scale,mark\nA,=1+1\u{1b}[2J,1,plain,70\n")
+    expect run_command("p t --csv").stdout.contains("'=1+1")
+    expect not run_command("p t").stdout.contains("\u{1b}")
+  })
+}
