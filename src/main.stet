@@ -42,7 +42,9 @@ fn judge(options: Options) -> Text {
 }
 
 fn read_sheet<T: Owned>(file: cli.File, parse: fn(Str) -> T fails sheet.Refused) -> T {
-  parse(io.read_text(file.path())) catch sheet.Refused(refused) { fail bad_rows(file, refused) }
+  text = io.read(file.path()).into_text()
+    else fail BadInput { messages: ["{file.text()}: must be saved as UTF-8"] }
+  parse(text) catch sheet.Refused(refused) { fail bad_rows(file, refused) }
 }
 
 fn bad_rows(file: cli.File, refused: sheet.Refused) -> BadInput {

@@ -1,6 +1,7 @@
 // These tests run the real main on a simulated machine.
 import server/scenarios { CommandResult, run_command, write_file }
 import ./helpers { policy_text }
+import ./model
 
 const applicants = """
   file,course,attempt,credits,scale,mark,reported
@@ -106,5 +107,44 @@ test "a course's name can't run as a formula, or steer the terminal" with scenar
     write_file("t", "file,course,credits,scale,mark\nA,=1+1\u{1b}[2J,1,plain,70\n")
     expect run_command("p t --csv").stdout.contains("'=1+1")
     expect not run_command("p t").stdout.contains("\u{1b}")
+  })
+}
+
+test "verdicts, ranges and questions match a model that tries every mark" (case: model.Case)
+    with scenarios {
+  with_tool(() => {
+    write_file("p", case.policy_json())
+    write_file("t", case.transcripts_csv())
+    write_file("m", case.marks_csv())
+    printed = run_command("p t --marks m --csv")
+    expect printed.stderr == ""
+    expect printed.stdout.lines()[1..].map(row => Text(row.cut_last(',').0)) == case.expected_rows()
+  })
+}
+
+// Changes one byte of an input, or cuts it off there.
+test "damaged input is judged or refused, and never crashes" (
+  is_policy: Bool,
+  position: u16,
+  new_byte: u8?,
+) with scenarios {
+  var input = copy (if is_policy { policy_text } else { applicants }).bytes
+  at = Int(position) % input.size
+  if new_byte is some(byte) { input[at] = byte } else { input.truncate(at) }
+  with_tool(() => {
+    write_file(if is_policy { "p" } else { "t" }, input)
+    printed = run_command("p t")
+    if printed.exit_code == 0 {
+      expect printed.stdout.contains("verdict") and printed.stderr == ""
+    } else {
+      expect printed.exit_code == 1 and printed.stdout == ""
+    }
+  })
+}
+
+test "a sheet in another encoding is a mistake in the input" with scenarios {
+  with_tool(() => {
+    write_file("t", concat([[u8(128)], applicants.bytes]))
+    expect run_command("p t") == refusal("t: must be saved as UTF-8")
   })
 }
