@@ -12,7 +12,7 @@ import ./transcripts
 data Options {
   policy: cli.File,       // JSON with the scales, repeat rules and cutoffs
   transcripts: cli.File,  // CSV with a row for each attempt at a course
-  marks: List<cli.File>,  // CSV with more precise marks; may be given more than once
+  marks: List<cli.File>,  // CSV with more precise marks
   csv: Bool,              // print CSV in place of tables
 }
 

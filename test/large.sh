@@ -1,0 +1,14 @@
+#!/bin/sh
+# A large university's year: 100,000 files with 30 marks each. A file's marks are all 89, 90 or 91,
+# which the jump at 90 makes ineligible, unresolved and eligible.
+set -e
+
+awk 'BEGIN {
+  print "file,course,attempt,credits,scale,mark"
+  for (row = 0; row < 30; row++)
+    for (file = 0; file < 100000; file++)
+      printf "F%d,Course %d,%d,3,percent,%d\n", file, row % 28, 1 + int(row / 28), 89 + file % 3
+}' > transcripts.csv
+
+"$PROGRAM" "$(dirname "$0")/../examples/policy.json" transcripts.csv > out
+grep -qx 'Regents, cutoff 3.75: 33333 eligible, 33334 ineligible, 33333 unresolved' out
