@@ -40,12 +40,7 @@ fn Row.rise(self) -> Integer {
 }
 
 fn Row.line(self, ticks: Integer) -> Line {
-  // The line passes exactly through the points that staff gave for both ends of the row.
-  claim if succeeds {
-    result.marks == @marks
-      and result.ticks_at(@marks.span().low) == @points_at_low.units * ticks.value()
-      and result.ticks_at(@marks.span().high) == @points_at_high.units * ticks.value()
-  }
+  claim if succeeds { result.follows(self, ticks) }
 
   rise = @rise().mul(ticks)
   slope = match rise.div_rem_floor(@marks.width()) {
@@ -62,6 +57,18 @@ fn Row.line(self, ticks: Integer) -> Line {
 // The rows may come in any order, but have to meet exactly, so that each mark from the lowest to
 // the highest has one value.
 pub fn Table.new(take rows: List<Row>, ticks: Integer) -> Table {
+  claim if succeeds {
+    every row in old rows {
+      any line in result.lines { line.follows(row, ticks) }
+    }
+  }
+
+  claim if succeeds {
+    every line in result.lines {
+      any row in old rows { line.follows(row, ticks) }
+    }
+  }
+
   rows.sort_with((a, b) => a.marks.starts_before(b.marks))
   for at in 1..rows.size {
     before = rows[at - 1].marks
@@ -110,6 +117,13 @@ pub spec fn Table.gives(self, mark: Fraction, ticks: Int) -> Bool {
 spec fn Line.gives(self, mark: Fraction, ticks: Int) -> Bool {
   @marks.span().holds(mark.top, mark.bottom)
     and ticks == mark.top * @slope.value() + @offset.value() * mark.bottom
+}
+
+// The line passes exactly through the points that staff gave for both ends of the row.
+spec fn Line.follows(self, row: Row, ticks: Integer) -> Bool {
+  @marks == row.marks
+    and @ticks_at(@marks.span().low) == row.points_at_low.units * ticks.value()
+    and @ticks_at(@marks.span().high) == row.points_at_high.units * ticks.value()
 }
 
 spec fn Line.ticks_at(self, mark: Int) -> Int { mark * @slope.value() + @offset.value() }
