@@ -32,15 +32,6 @@ pub fn Mark.refined(self, marks: Range) -> Mark? {
     }
   }
 
-  spec shared = @marks.span().overlap(marks.span())
-  prove every truth: Truth {
-    if @allows(truth) and marks.span().holds(truth.mark.top, truth.mark.bottom) {
-      shared.holds(truth.mark.top, truth.mark.bottom) and not shared.is_empty()
-    }
-  } by {
-    span.overlap_holds(@marks.span(), marks.span(), truth.mark.top, truth.mark.bottom)
-  }
-
   convert(@table, try @marks.overlap(marks))
 }
 

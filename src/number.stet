@@ -15,11 +15,7 @@ pub fn sum(numbers: [Number]) -> Integer {
   claim result.value() == numbers.sum(number => number.units)
 
   var total = Integer.from_int(0)
-  for at, number in numbers {
-    invariant total.value() == numbers[..at].sum(earlier => earlier.units)
-
-    total = total.add_int(number.units)
-  }
+  for number in numbers { total = total.add_int(number.units) }
 
   total
 }

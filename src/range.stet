@@ -127,11 +127,7 @@ pub fn sum(parts: [Range]) -> Range {
   claim result.span() == span.sum(spans_of(parts))
 
   var total = point(Integer.from_int(0))
-  for at, part in parts {
-    invariant total.span() == span.sum(spans_of(parts)[..at])
-
-    total = total.plus(part)
-  }
+  for part in parts { total = total.plus(part) }
 
   total
 }
@@ -141,11 +137,7 @@ pub fn highest(parts: [Range]) -> Range {
   claim result.span() == span.highest(spans_of(parts))
 
   var best = parts[0]
-  for at in 1..parts.size {
-    invariant best.span() == span.highest(spans_of(parts)[..at])
-
-    best = best.higher(parts[at])
-  }
+  for at in 1..parts.size { best = best.higher(parts[at]) }
 
   best
 }

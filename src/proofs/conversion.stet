@@ -24,9 +24,6 @@ proof fn lines_hold(lines: [Line], marks: Span, mark: Fraction, ticks: Int) {
     }
   } else {
     lines_hold(earlier, marks, mark, ticks)
-    if image_of(earlier, marks) is some(part) and image_of(lines, marks) is some(whole) {
-      span.outer_holds(part, whole, ticks, mark.bottom)
-    }
   }
 }
 

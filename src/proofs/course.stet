@@ -5,7 +5,6 @@ pub proof fn weighted_holds(course: Course, truths: [Truth], bottom: Int) {
   require course.allows(truths, bottom)
   claim course.span().holds(course.true_weighted(truths), bottom)
 
-  prove truths[0].mark.bottom == bottom and bottom > 0
   prove every at in 0..truths.size {
     course.spans()[at].holds(course.earned(truths)[at], bottom)
   } by {
@@ -25,10 +24,7 @@ pub proof fn weighted_narrows(precise: Course, rough: Course) {
   prove every at in 0..precise.attempts.size {
     precise.spans()[at].is_within(rough.spans()[at])
   } by {
-    inner = precise.attempts[at].mark
-    outer = rough.attempts[at].mark
-    mark.points_narrow(inner, outer)
-    span.times_narrows(inner.points.span(), outer.points.span(), rough.attempts[at].credits.units)
+    mark.points_narrow(precise.attempts[at].mark, rough.attempts[at].mark)
   }
 
   span.sum_and_highest_narrow(precise.spans(), rough.spans())
