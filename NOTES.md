@@ -18,3 +18,19 @@ SPEC.md is a brief, so these were decided without the owner.
 5. Supplying a more precise mark never widens the computed range.
 6. The course that's named is the one whose exact mark would narrow the range most.
 7. Nobody is judged on a transcript that was only partly understood.
+
+## Other rules
+- Course names match whatever their case and spacing. File ids, scale names and band labels have to
+  match exactly, apart from spaces around a cell.
+- The digits that are written never set a mark's precision: 89.00 and 89 are the same report.
+- A mark that isn't a multiple of its step is refused, as is an unknown column or policy field.
+- Numbers are 0 or more and below about 9 billion, with at most 9 decimal places, or 8 for a step.
+- A blank `attempt` in a transcript is attempt 1. The same attempt can't be listed twice.
+- A course with 0 credits counts for nothing, and a file with no credits that count is refused.
+- Under `first` and `latest`, the attempt that counts brings its own credits.
+- A more precise mark is a number, and never a band.
+- A repeated course is asked about as a whole, with the attempts that could still matter.
+- If two courses would narrow the range equally, the one that's listed first is named. None is named
+  if the average is already exact.
+- Files with the same verdict stay in the order of the transcripts.
+- In CSV output, a name that a spreadsheet would run as a formula gets a `'` before it.
