@@ -17,6 +17,7 @@ pub data Row { marks: Range, points_at_low: Number, points_at_high: Number }
 type Line { marks: Range, slope: Integer, offset: Integer }
 
 pub type Table { lines: List<Line> }
+  claim are_joined(@lines)
 
 // Each holds the mark at which the table goes wrong, in billionths.
 pub type Flaw = gap_after(Integer) | overlap_at(Integer) | two_values_at(Integer)
@@ -71,6 +72,8 @@ pub fn Table.new(take rows: List<Row>, ticks: Integer) -> Table {
 
   rows.sort_with((a, b) => a.marks.starts_before(b.marks))
   for at in 1..rows.size {
+    invariant every done in 1..at { rows[done - 1].marks.span().meets(rows[done].marks.span()) }
+
     before = rows[at - 1].marks
     after = rows[at].marks
     if before.overlap(after) is not none { fail Flaw.overlap_at(after.low.at) }
@@ -84,6 +87,10 @@ pub fn Table.new(take rows: List<Row>, ticks: Integer) -> Table {
 
 // Whether all these marks are on the scale.
 pub fn Table.covers(self, marks: Range) -> Bool {
+  claim every mark: Fraction {
+    if result and mark.bottom > 0 and marks.span().holds(mark.top, mark.bottom) { @spans(mark) }
+  }
+
   @lines.any(line => not marks.starts_before(line.marks))
     and @lines.any(line => not marks.ends_after(line.marks))
 }
@@ -112,6 +119,16 @@ pub fn Table.convert(self, marks: Range) -> Range? {
 // Whether the table gives a mark `ticks / mark.bottom` ticks.
 pub spec fn Table.gives(self, mark: Fraction, ticks: Int) -> Bool {
   any line in @lines { line.gives(mark, ticks) }
+}
+
+// Whether a mark lies between the table's lowest and highest. That doesn't say which row it's in.
+pub spec fn Table.spans(self, mark: Fraction) -> Bool {
+  (any line in @lines { line.marks.span().starts_by(mark.top, mark.bottom) })
+    and any line in @lines { line.marks.span().lasts_until(mark.top, mark.bottom) }
+}
+
+spec fn are_joined(lines: [Line]) -> Bool {
+  every at in 1..lines.size { lines[at - 1].marks.span().meets(lines[at].marks.span()) }
 }
 
 spec fn Line.gives(self, mark: Fraction, ticks: Int) -> Bool {

@@ -40,3 +40,38 @@ test "every mark has to have one value" {
   expect table_of([row("[0, 100]", 3, 3), row("[50, 60]", 4, 4)]) fails :overlap_at(_)
   expect table_of([row("[5, 5]", 3, 4)]) fails :two_values_at(_)
 }
+
+// The ends are 0 to 2, so the whole and half marks stand for all the others.
+fn small_ranges() -> List<Range> {
+  var texts: List<Text> = ["[0, 0]", "[1, 1]", "[2, 2]"]
+  for ends in ["0, 1", "1, 2", "0, 2"] { texts += ["[{ends}]", "[{ends})", "({ends}]", "({ends})"] }
+
+  texts.map(text => range_of(text))
+}
+
+test "any three small rows are accepted just if they leave no gap and don't overlap" {
+  marks = ["0", "0.5", "1", "1.5", "2"].map(mark => range_of("[{mark}, {mark}]"))
+  ranges = small_ranges()
+  for first in ranges {
+    for second in ranges {
+      for third in ranges {
+        rows = [first, second, third].map(held => Row {
+          marks: held,
+          points_at_low: 1,
+          points_at_high: 1,
+        })
+
+        counts = marks.map(mark => "{rows.count(row => row.marks.overlap(mark) is not none)}")
+        is_sound = counts.join("").trim_chars("0").bytes.all(count => count == '1')
+        is_accepted = {
+          _ = table_of(rows)
+          true
+        } catch _ {
+          false
+        }
+
+        expect is_accepted == is_sound
+      }
+    }
+  }
+}

@@ -20,8 +20,20 @@ pub spec fn Span.is_empty(self) -> Bool { @low_rank() > @high_rank() }
 pub spec fn Span.width(self) -> Int { @high - @low }
 
 pub spec fn Span.holds(self, top: Int, bottom: Int) -> Bool {
-  (if @is_low_open { @low * bottom < top } else { @low * bottom <= top })
-    and (if @is_high_open { top < @high * bottom } else { top <= @high * bottom })
+  @starts_by(top, bottom) and @lasts_until(top, bottom)
+}
+
+pub spec fn Span.starts_by(self, top: Int, bottom: Int) -> Bool {
+  if @is_low_open { @low * bottom < top } else { @low * bottom <= top }
+}
+
+pub spec fn Span.lasts_until(self, top: Int, bottom: Int) -> Bool {
+  if @is_high_open { top < @high * bottom } else { top <= @high * bottom }
+}
+
+// Whether `next` starts just where this ends, with no number in both and none between them.
+pub spec fn Span.meets(self, next: Span) -> Bool {
+  @high == next.low and @is_high_open != next.is_low_open
 }
 
 pub spec fn Span.is_within(self, outer: Span) -> Bool {

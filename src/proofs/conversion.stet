@@ -50,3 +50,53 @@ proof fn lines_narrow(lines: [Line], inner: Span, outer: Span) {
     prove line.image(inner).is_within(line.image(outer))
   }
 }
+
+// No mark falls in a gap, where it would count as impossible and could rule someone out.
+pub proof fn every_mark_has_a_value(table: Table, mark: Fraction) {
+  require mark.bottom > 0, table.spans(mark)
+  claim table.gives(mark, ticks_for(table.lines, mark))
+
+  lines_are_in_order(table.lines)
+  prove table.lines[0].marks.span().starts_by(mark.top, mark.bottom)
+  prove table.lines[table.lines.size - 1].marks.span().lasts_until(mark.top, mark.bottom)
+  some_line_gives(table.lines, mark)
+}
+
+pub proof fn no_mark_has_two_values(table: Table, mark: Fraction, ticks: Int, other_ticks: Int) {
+  require mark.bottom > 0, table.gives(mark, ticks), table.gives(mark, other_ticks)
+  claim ticks == other_ticks
+
+  lines_are_in_order(table.lines)
+}
+
+// What the last line that starts by this mark gives it.
+spec fn ticks_for(lines: [Line], mark: Fraction) -> Int {
+  line = lines.last() else return 0
+  if line.marks.span().starts_by(mark.top, mark.bottom) {
+    mark.top * line.slope.value() + line.offset.value() * mark.bottom
+  } else {
+    ticks_for(lines[..lines.size - 1], mark)
+  }
+}
+
+proof fn some_line_gives(lines: [Line], mark: Fraction) {
+  require are_joined(lines), lines.size > 0
+  require lines[0].marks.span().starts_by(mark.top, mark.bottom)
+  require lines[lines.size - 1].marks.span().lasts_until(mark.top, mark.bottom)
+  claim any line in lines { line.gives(mark, ticks_for(lines, mark)) }
+
+  if not lines[lines.size - 1].marks.span().starts_by(mark.top, mark.bottom) {
+    some_line_gives(lines[..lines.size - 1], mark)
+  }
+}
+
+proof fn lines_are_in_order(lines: [Line]) {
+  require are_joined(lines), every line in lines { not line.marks.span().is_empty() }
+  claim every later in 0..lines.size {
+    every at in 0..later {
+      lines[at].marks.span().high_rank() < lines[later].marks.span().low_rank()
+    }
+  }
+
+  if lines.size > 0 { lines_are_in_order(lines[..lines.size - 1]) }
+}
