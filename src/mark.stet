@@ -9,7 +9,7 @@ pub type Mark { table: Frozen<Table>, marks: Range, pub readonly points: Range }
 // Returns none if all the marks are off the table's scale.
 pub fn convert(table: Frozen<Table>, marks: Range) -> Mark? {
   claim every truth: Truth {
-    if truth.fits(table.value, marks) { result is some(mark) and mark.allows(truth) }
+    truth.fits(table.value, marks) == (result is some(mark) and mark.allows(truth))
   }
 
   prove every truth: Truth {
@@ -27,9 +27,8 @@ pub fn convert(table: Frozen<Table>, marks: Range) -> Mark? {
 pub fn Mark.refined(self, marks: Range) -> Mark? {
   claim if result is some(refined) { refined.is_as_precise_as(self) }
   claim every truth: Truth {
-    if @allows(truth) and marks.span().holds(truth.mark.top, truth.mark.bottom) {
-      result is some(refined) and refined.allows(truth)
-    }
+    (@allows(truth) and marks.span().holds(truth.mark.top, truth.mark.bottom))
+      == (result is some(refined) and refined.allows(truth))
   }
 
   convert(@table, try @marks.overlap(marks))

@@ -1,9 +1,10 @@
 // A school's scale: how it reports marks, and the table that converts them.
 import ./conversion { Table }
-import ./mark { Mark }
+import ./mark { Mark, Truth }
 import ./number
 import ./precision { Precision }
 import ./range { Range }
+import ./span { Fraction }
 
 pub type Reporting = number(Precision) | band
 
@@ -27,15 +28,41 @@ pub fn parse_reporting(words: Str) -> Reporting? {
 // The digits that are written don't say how precise a mark is, since a spreadsheet may have turned
 // 89 into 89.00. Only `kept` does.
 pub fn read_number(written: Str, kept: Precision) -> Range {
+  claim every truth: Fraction {
+    if truth.bottom > 0 {
+      may_write(kept, truth, written) == (succeeds and result.span().holds(truth.top, truth.bottom))
+    }
+  }
+
   reported = number.parse(written) else fail Misfit.not_a_number
   kept.true_marks(reported) else fail Misfit.off_step
 }
 
 pub fn Scale.read_mark(self, written: Str, reporting: Reporting) -> Mark {
+  // No true mark that could lie behind the cell is left out, and no other is let in.
+  claim every truth: Truth {
+    (succeeds and result.allows(truth))
+      == (truth.mark.bottom > 0
+        and @may_write(reporting, truth.mark, written)
+        and @table.value.gives(truth.mark, truth.ticks))
+  }
+
   marks = match reporting {
     :band => @bands.get(written) else fail Misfit.unknown_band
     :number(kept) => read_number(written, kept)
   }
 
   mark.convert(@table, marks) else fail Misfit.off_scale
+}
+
+// Whether a school on this scale may write this for a true mark.
+spec fn Scale.may_write(self, reporting: Reporting, truth: Fraction, written: Str) -> Bool {
+  match reporting {
+    :band => @bands.get(written) is some(marks) and marks.span().holds(truth.top, truth.bottom)
+    :number(kept) => may_write(kept, truth, written)
+  }
+}
+
+spec fn may_write(kept: Precision, truth: Fraction, written: Str) -> Bool {
+  number.parse(written) is some(reported) and kept.may_report(truth, reported.units)
 }
