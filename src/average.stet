@@ -2,11 +2,11 @@
 part proofs/average
 
 import big { Integer }
+import ./conversion { Truth }
 import ./course { Course }
-import ./mark { Truth }
 import ./number { Number }
 import ./range { Range }
-import ./span { Span }
+import ./span { Side, Span }
 
 // The average is `total / divisor` billionths of a point. It's only divided to be printed.
 pub type Average { pub readonly total: Range, pub readonly divisor: Integer }

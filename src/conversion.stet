@@ -8,7 +8,7 @@ part proofs/conversion
 import big { Integer }
 import ./number { Number }
 import ./range { Range }
-import ./span { Fraction, Span }
+import ./span { Fraction, Side, Span }
 
 // Points run in a straight line from the row's lowest mark to its highest, up, down or level.
 pub data Row { marks: Range, points_at_low: Number, points_at_high: Number }
@@ -114,6 +114,13 @@ pub fn Table.convert(self, marks: Range) -> Range? {
   }
 
   found
+}
+
+// A mark as it really was, and the `ticks / mark.bottom` ticks that it really earns.
+pub spec data Truth { mark: Fraction, ticks: Int }
+
+pub spec fn Truth.fits(self, table: Table, marks: Range) -> Bool {
+  @mark.bottom > 0 and marks.span().holds(@mark.top, @mark.bottom) and table.gives(@mark, @ticks)
 }
 
 // Whether the table gives a mark `ticks / mark.bottom` ticks.

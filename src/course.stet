@@ -2,10 +2,11 @@
 part proofs/course
 
 import big { Integer }
-import ./mark { Mark, Truth }
+import ./conversion { Truth }
+import ./mark { Mark }
 import ./number { Number }
 import ./range { Range }
-import ./span { Span }
+import ./span { Side, Span }
 
 pub type RepeatRule =
   | all  // Every attempt counts, each with its own credits.

@@ -1,7 +1,7 @@
 // What's known about one true mark, and the points that it may earn.
-import ./conversion { Table }
+import ./conversion { Table, Truth }
 import ./range { Range }
-import ./span { Fraction }
+import ./span { Side }
 
 pub type Mark { table: Frozen<Table>, marks: Range, pub readonly points: Range }
   claim @table.value.image(@marks.span()) == some(@points.span())
@@ -34,13 +34,6 @@ pub fn Mark.refined(self, marks: Range) -> Mark? {
   convert(@table, try @marks.overlap(marks))
 }
 
-// A mark as it really was, and the `ticks / mark.bottom` ticks that it really earns.
-pub spec data Truth { mark: Fraction, ticks: Int }
-
-spec fn Truth.fits(self, table: Table, marks: Range) -> Bool {
-  @mark.bottom > 0 and marks.span().holds(@mark.top, @mark.bottom) and table.gives(@mark, @ticks)
-}
-
 pub spec fn Mark.allows(self, truth: Truth) -> Bool { truth.fits(@table.value, @marks) }
 
 pub spec fn Mark.is_as_precise_as(self, other: Mark) -> Bool {
@@ -59,4 +52,25 @@ pub proof fn points_narrow(precise: Mark, rough: Mark) {
   claim precise.points.span().is_within(rough.points.span())
 
   conversion.image_narrows(rough.table.value, precise.marks.span(), rough.marks.span())
+}
+
+// A true mark that earns the least or the most that this one may, to within `slack() / bottom`.
+pub spec fn Mark.extreme(self, side: Side, bottom: Int) -> Truth {
+  @table.value.extreme(@marks.span(), side, bottom)
+}
+
+pub spec fn Mark.slack(self) -> Int {
+  claim result >= 0
+
+  @table.value.slack()
+}
+
+pub proof fn extreme_is_near(mark: Mark, side: Side, bottom: Int) {
+  require bottom >= 2
+
+  spec truth = mark.extreme(side, bottom)
+  claim mark.allows(truth) and truth.mark.bottom == bottom
+  claim mark.points.span().is_near(side, truth.ticks, bottom, mark.slack())
+
+  conversion.extreme_is_near(mark.table.value, mark.marks.span(), side, bottom)
 }

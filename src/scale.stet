@@ -1,6 +1,6 @@
 // A school's scale: how it reports marks, and the table that converts them.
-import ./conversion { Table }
-import ./mark { Mark, Truth }
+import ./conversion { Table, Truth }
+import ./mark { Mark }
 import ./number
 import ./precision { Precision }
 import ./range { Range }

@@ -36,6 +36,28 @@ pub spec fn Span.meets(self, next: Span) -> Bool {
   @high == next.low and @is_high_open != next.is_low_open
 }
 
+pub type Side = low | high
+
+pub spec fn Span.is_open_at(self, side: Side) -> Bool {
+  if side is :low { @is_low_open } else { @is_high_open }
+}
+
+// How far inside one end `top / bottom` lies, over the same `bottom`.
+pub spec fn Span.distance(self, side: Side, top: Int, bottom: Int) -> Int {
+  if side is :low { top - @low * bottom } else { @high * bottom - top }
+}
+
+// Whether `top / bottom` reaches a closed end, or comes within `slack / bottom` of an open one.
+pub spec fn Span.is_near(self, side: Side, top: Int, bottom: Int, slack: Int) -> Bool {
+  @distance(side, top, bottom) <= if @is_open_at(side) { slack } else { 0 }
+}
+
+// The top of the outermost fraction over `bottom` that the span holds.
+pub spec fn Span.outermost(self, side: Side, bottom: Int) -> Int {
+  step = if @is_open_at(side) { 1 } else { 0 }
+  if side is :low { @low * bottom + step } else { @high * bottom - step }
+}
+
 pub spec fn Span.is_within(self, outer: Span) -> Bool {
   outer.low_rank() <= @low_rank() and @high_rank() <= outer.high_rank()
 }
@@ -149,4 +171,62 @@ pub proof fn sum_and_highest_narrow(inner: [Span], outer: [Span]) {
   if inner.size > 0 {
     sum_and_highest_narrow(inner[..inner.size - 1], outer[..outer.size - 1])
   }
+}
+
+pub proof fn outermost_holds(a: Span, side: Side, bottom: Int) {
+  require bottom >= 2, not a.is_empty()
+  claim a.holds(a.outermost(side, bottom), bottom)
+}
+
+pub proof fn times_is_near(a: Span, factor: Int, side: Side, top: Int, bottom: Int, slack: Int) {
+  require factor >= 0, a.is_near(side, top, bottom, slack)
+  claim a.times(factor).is_near(side, top * factor, bottom, slack * factor)
+}
+
+pub proof fn sum_is_near(parts: [Span], side: Side, tops: [Int], bottom: Int, slacks: [Int]) {
+  require parts.size == tops.size == slacks.size
+  require every at, part in parts {
+    slacks[at] >= 0 and part.is_near(side, tops[at], bottom, slacks[at])
+  }
+
+  claim sum(parts).is_near(side, tops.sum(), bottom, slacks.sum())
+
+  last = parts.size - 1
+  if last >= 0 {
+    sum_is_near(parts[..last], side, tops[..last], bottom, slacks[..last])
+  }
+}
+
+pub proof fn highest_is_near(parts: [Span], side: Side, tops: [Int], bottom: Int, slack: Int) {
+  require parts.size == tops.size, 0 <= slack <= bottom
+  require every at, part in parts { part.is_near(side, tops[at], bottom, slack) }
+  claim highest(parts).is_near(side, greatest(tops), bottom, slack)
+
+  last = parts.size - 1
+  if last > 0 {
+    highest_is_near(parts[..last], side, tops[..last], bottom, slack)
+    higher_is_near(
+      highest(parts[..last]),
+      parts[last],
+      side,
+      greatest(tops[..last]),
+      tops[last],
+      bottom,
+      slack,
+    )
+  }
+}
+
+proof fn higher_is_near(
+  a: Span,
+  b: Span,
+  side: Side,
+  a_top: Int,
+  b_top: Int,
+  bottom: Int,
+  slack: Int,
+) {
+  require 0 <= slack <= bottom
+  require a.is_near(side, a_top, bottom, slack), b.is_near(side, b_top, bottom, slack)
+  claim a.higher(b).is_near(side, max(a_top, b_top), bottom, slack)
 }

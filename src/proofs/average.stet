@@ -36,6 +36,95 @@ pub proof fn verdict_is_never_wrong(
   true_total_is_in_range(courses, truth)
 }
 
+// A file is only left unresolved if some consistent marks would qualify and others would fall
+// short.
+pub proof fn unresolved_could_go_either_way(courses: [Course], ticks: Integer, cutoff: Number) {
+  claim if of(courses, ticks) is some(average) and average.verdict(cutoff) is :unresolved {
+    could_go_either_way(courses, ticks, cutoff)
+  }
+
+  extremes_straddle(courses, ticks, cutoff)
+}
+
+spec fn could_go_either_way(courses: [Course], ticks: Integer, cutoff: Number) -> Bool {
+  (any truth: TrueMarks {
+    truth.are_consistent_with(courses) and truth.qualify(courses, ticks, cutoff)
+  })
+    and any truth: TrueMarks {
+      truth.are_consistent_with(courses) and not truth.qualify(courses, ticks, cutoff)
+    }
+}
+
+proof fn extremes_straddle(courses: [Course], ticks: Integer, cutoff: Number) {
+  spec needed = cutoff.units * (credits_of(courses) * ticks.value())
+  claim if span_of(courses).low_rank() < 2 * needed <= span_of(courses).high_rank() {
+    could_go_either_way(courses, ticks, cutoff)
+  }
+
+  bottom = slack_of(courses) + 2
+  extreme_is_near(courses, :low, bottom)
+  extreme_is_near(courses, :high, bottom)
+  prove if span_of(courses).low_rank() < 2 * needed {
+    not extreme(courses, :low, bottom).qualify(courses, ticks, cutoff)
+  }
+
+  prove if span_of(courses).high_rank() >= 2 * needed {
+    extreme(courses, :high, bottom).qualify(courses, ticks, cutoff)
+  }
+}
+
+// The range is no wider than it has to be. Consistent marks reach a closed end, and come within
+// `1 / parts` of an open one, however many parts that is.
+pub proof fn range_is_tight(courses: [Course], side: Side, parts: Int) {
+  require parts > 0
+  claim any truth: TrueMarks {
+    truth.are_consistent_with(courses)
+      and span_of(courses)
+        .is_near(side, truth.weighted(courses).sum(), truth.bottom, truth.bottom / parts)
+  }
+
+  bottom = (slack_of(courses) + 2) * parts
+  extreme_is_near(courses, side, bottom)
+  prove bottom / parts == slack_of(courses) + 2
+}
+
+// The true marks over `bottom` that give the lowest or the highest total. A mark stays one step
+// inside an open end, which costs `slack_of(courses) / bottom` at most. So a larger `bottom` gets
+// closer.
+spec fn extreme(courses: [Course], side: Side, bottom: Int) -> TrueMarks {
+  TrueMarks { by_course: courses.map(course => course.extreme(side, bottom)), bottom }
+}
+
+spec fn slack_of(courses: [Course]) -> Int {
+  claim result >= 0 and every course in courses { course.slack() <= result }
+
+  courses.map(course => course.slack()).sum()
+}
+
+proof fn extreme_is_near(courses: [Course], side: Side, bottom: Int) {
+  require bottom >= slack_of(courses) + 2
+
+  spec truth = extreme(courses, side, bottom)
+  claim truth.are_consistent_with(courses)
+  claim span_of(courses).is_near(side, truth.weighted(courses).sum(), bottom, slack_of(courses))
+
+  prove every at in 0..courses.size {
+    courses[at].allows(truth.by_course[at], bottom)
+      and spans_of(courses)[at]
+        .is_near(side, truth.weighted(courses)[at], bottom, courses[at].slack())
+  } by {
+    course.extreme_is_near(courses[at], side, bottom)
+  }
+
+  span.sum_is_near(
+    spans_of(courses),
+    side,
+    truth.weighted(courses),
+    bottom,
+    courses.map(course => course.slack()),
+  )
+}
+
 pub proof fn true_total_is_in_range(courses: [Course], truth: TrueMarks) {
   require truth.are_consistent_with(courses)
   claim span_of(courses).holds(truth.weighted(courses).sum(), truth.bottom)

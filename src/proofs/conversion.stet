@@ -100,3 +100,87 @@ proof fn lines_are_in_order(lines: [Line]) {
 
   if lines.size > 0 { lines_are_in_order(lines[..lines.size - 1]) }
 }
+
+// A mark over `bottom` that earns the least or the most of all these marks.
+pub spec fn Table.extreme(self, marks: Span, side: Side, bottom: Int) -> Truth {
+  extreme_of(@lines, marks, side, bottom)
+}
+
+// The most ticks that an extreme loses by staying one step inside an open end.
+pub spec fn Table.slack(self) -> Int {
+  claim result >= 0
+
+  slack_of(@lines)
+}
+
+pub proof fn extreme_is_near(table: Table, marks: Span, side: Side, bottom: Int) {
+  require bottom >= 2, table.image(marks) is not none
+
+  spec truth = table.extreme(marks, side, bottom)
+  claim truth.mark.bottom == bottom
+    and marks.holds(truth.mark.top, bottom)
+    and table.gives(truth.mark, truth.ticks)
+  claim table.image(marks) is some(points)
+    and points.is_near(side, truth.ticks, bottom, table.slack())
+
+  lines_are_near(table.lines, marks, side, bottom, table.slack())
+}
+
+spec fn slack_of(lines: [Line]) -> Int {
+  span.greatest(lines.map(line => line.slope.value().abs()))
+}
+
+spec fn extreme_of(lines: [Line], marks: Span, side: Side, bottom: Int) -> Truth {
+  line = lines.last() else return Truth { mark: Fraction { top: 0, bottom }, ticks: 0 }
+  earlier = lines[..lines.size - 1]
+  if sets_end(lines, marks, side) {
+    line.extreme(marks, side, bottom)
+  } else {
+    extreme_of(earlier, marks, side, bottom)
+  }
+}
+
+// Whether the last line gives the converted range its end.
+spec fn sets_end(lines: [Line], marks: Span, side: Side) -> Bool {
+  line = lines.last() else return false
+  if marks.overlap(line.marks.span()).is_empty() { return false }
+  found = image_of(lines[..lines.size - 1], marks) else return true
+  own = line.image(marks)
+  if side is :low { own.low_rank() < found.low_rank() } else { own.high_rank() > found.high_rank() }
+}
+
+spec fn Line.extreme(self, marks: Span, side: Side, bottom: Int) -> Truth {
+  end: Side = if (side is :low) == (@slope.value() >= 0) { :low } else { :high }
+  top = marks.overlap(@marks.span()).outermost(end, bottom)
+  Truth { mark: Fraction { top, bottom }, ticks: top * @slope.value() + @offset.value() * bottom }
+}
+
+proof fn line_is_near(line: Line, marks: Span, side: Side, bottom: Int) {
+  require bottom >= 2, not marks.overlap(line.marks.span()).is_empty()
+
+  spec truth = line.extreme(marks, side, bottom)
+  claim marks.holds(truth.mark.top, bottom) and line.gives(truth.mark, truth.ticks)
+  claim line.image(marks).is_near(side, truth.ticks, bottom, line.slope.value().abs())
+
+  shared = marks.overlap(line.marks.span())
+  span.outermost_holds(shared, :low, bottom)
+  span.outermost_holds(shared, :high, bottom)
+  span.outer_holds(shared, marks, truth.mark.top, bottom)
+  span.outer_holds(shared, line.marks.span(), truth.mark.top, bottom)
+}
+
+proof fn lines_are_near(lines: [Line], marks: Span, side: Side, bottom: Int, slack: Int) {
+  require bottom >= 2, image_of(lines, marks) is not none
+  require every line in lines { line.slope.value().abs() <= slack }
+
+  spec truth = extreme_of(lines, marks, side, bottom)
+  claim truth.mark.bottom == bottom and marks.holds(truth.mark.top, bottom)
+  claim any line in lines { line.gives(truth.mark, truth.ticks) }
+  claim image_of(lines, marks) is some(points) and points.is_near(side, truth.ticks, bottom, slack)
+
+  if sets_end(lines, marks, side) {
+    line_is_near(lines[lines.size - 1], marks, side, bottom)
+  } else {
+    lines_are_near(lines[..lines.size - 1], marks, side, bottom, slack)
+  }
+}

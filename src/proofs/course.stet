@@ -29,3 +29,61 @@ pub proof fn weighted_narrows(precise: Course, rough: Course) {
 
   span.sum_and_highest_narrow(precise.spans(), rough.spans())
 }
+
+// True marks that make the course add the least or the most, to within `slack() / bottom`.
+pub spec fn Course.extreme(self, side: Side, bottom: Int) -> [Truth] {
+  @attempts.map(attempt => attempt.mark.extreme(side, bottom))
+}
+
+pub spec fn Course.slack(self) -> Int {
+  claim result >= 0
+
+  @slacks().sum()
+}
+
+spec fn Course.slacks(self) -> [Int] {
+  claim every slack in result { slack >= 0 }
+
+  @attempts.map(attempt => attempt.mark.slack() * attempt.credits.units)
+}
+
+pub proof fn extreme_is_near(course: Course, side: Side, bottom: Int) {
+  require bottom >= 2, bottom >= course.slack()
+
+  spec truths = course.extreme(side, bottom)
+  claim course.allows(truths, bottom)
+  claim course.span().is_near(side, course.true_weighted(truths), bottom, course.slack())
+
+  attempts_are_near(course, side, bottom)
+  span.sum_is_near(course.spans(), side, course.earned(truths), bottom, course.slacks())
+  span.highest_is_near(course.spans(), side, course.earned(truths), bottom, course.slack())
+}
+
+proof fn attempts_are_near(course: Course, side: Side, bottom: Int) {
+  require bottom >= 2
+
+  spec truths = course.extreme(side, bottom)
+  claim course.allows(truths, bottom)
+  claim every at in 0..truths.size {
+    course.spans()[at].is_near(side, course.earned(truths)[at], bottom, course.slacks()[at])
+  }
+
+  claim every slack in course.slacks() { slack <= course.slack() }
+
+  prove every at in 0..truths.size {
+    truths[at].mark.bottom == bottom
+      and course.attempts[at].mark.allows(truths[at])
+      and course.spans()[at].is_near(side, course.earned(truths)[at], bottom, course.slacks()[at])
+  } by {
+    attempt = course.attempts[at]
+    mark.extreme_is_near(attempt.mark, side, bottom)
+    span.times_is_near(
+      attempt.mark.points.span(),
+      attempt.credits.units,
+      side,
+      truths[at].ticks,
+      bottom,
+      attempt.mark.slack(),
+    )
+  }
+}
