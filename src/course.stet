@@ -1,5 +1,5 @@
 // One applicant's attempts at one course, and what the repeat rule makes of them.
-part proofs/course
+part proofs/course, proofs/doubt
 
 import big { Integer }
 import ./conversion { Truth }
@@ -98,9 +98,13 @@ fn Attempt.weighted(self) -> Range { @mark.points.times(number.units(@credits)) 
 
 // The numbers of the attempts whose missing digits could change what the course adds.
 pub fn Course.attempts_in_doubt(self) -> List<Int> {
+  claim result == @numbers_in_doubt()
+
   floor = @weighted().low.at
   var in_doubt = List<Int>()
   for at, attempt in @attempts {
+    invariant in_doubt == @doubts_before(at)
+
     part = attempt.weighted()
     may_count = match @rule {
       :all => true
@@ -113,6 +117,40 @@ pub fn Course.attempts_in_doubt(self) -> List<Int> {
   }
 
   in_doubt
+}
+
+// proofs/doubt shows that these are enough to ask about, and that each of them is needed.
+pub spec fn Course.numbers_in_doubt(self) -> [Int] {
+  claim every at, attempt in @attempts { result.has(attempt.number) == @is_in_doubt(at) }
+  claim every order in result {
+    any attempt in @attempts { attempt.number == order }
+  }
+
+  @doubts_before(@attempts.size)
+}
+
+spec fn Course.doubts_before(self, end: Int) -> [Int] {
+  claim every at, attempt in @attempts {
+    result.has(attempt.number) == (at < end and @is_in_doubt(at))
+  }
+
+  claim every order in result {
+    any attempt in @attempts { attempt.number == order }
+  }
+
+  if end <= 0 { return [] }
+  earlier = @doubts_before(end - 1)
+  if @is_in_doubt(end - 1) { earlier + [@attempts[end - 1].number] } else { earlier }
+}
+
+spec fn Course.is_in_doubt(self, at: Int) -> Bool {
+  part = @spans().get(at) else return false
+  part.width() > 0 and match @rule {
+    :all => true
+    :first => at == 0
+    :latest => at == @attempts.size - 1
+    :best => part.high > @span().low
+  }
 }
 
 pub spec fn Course.counted_credits(self) -> Int {

@@ -74,3 +74,10 @@ pub proof fn extreme_is_near(mark: Mark, side: Side, bottom: Int) {
 
   conversion.extreme_is_near(mark.table.value, mark.marks.span(), side, bottom)
 }
+
+pub proof fn one_mark_earns_one_value(mark: Mark, one: Truth, other: Truth) {
+  require mark.allows(one), mark.allows(other), one.mark == other.mark
+  claim one.ticks == other.ticks
+
+  conversion.no_mark_has_two_values(mark.table.value, one.mark, one.ticks, other.ticks)
+}

@@ -5,6 +5,14 @@ pub proof fn weighted_holds(course: Course, truths: [Truth], bottom: Int) {
   require course.allows(truths, bottom)
   claim course.span().holds(course.true_weighted(truths), bottom)
 
+  attempts_hold(course, truths, bottom)
+  span.sum_and_highest_hold(course.spans(), course.earned(truths), bottom)
+}
+
+proof fn attempts_hold(course: Course, truths: [Truth], bottom: Int) {
+  require course.allows(truths, bottom)
+  claim every at in 0..truths.size { course.spans()[at].holds(course.earned(truths)[at], bottom) }
+
   prove every at in 0..truths.size {
     course.spans()[at].holds(course.earned(truths)[at], bottom)
   } by {
@@ -12,8 +20,6 @@ pub proof fn weighted_holds(course: Course, truths: [Truth], bottom: Int) {
     mark.points_hold(attempt.mark, truths[at])
     span.times_holds(attempt.mark.points.span(), attempt.credits.units, truths[at].ticks, bottom)
   }
-
-  span.sum_and_highest_hold(course.spans(), course.earned(truths), bottom)
 }
 
 pub proof fn weighted_narrows(precise: Course, rough: Course) {

@@ -1,0 +1,66 @@
+// The attempts that staff are told to ask about are the right ones.
+part of course
+
+// Staff never have to go back to the school. Once the true marks of the named attempts are known,
+// those of the others can't change what the course adds.
+pub proof fn named_attempts_are_enough(course: Course, one: [Truth], other: [Truth], bottom: Int) {
+  require course.allows(one, bottom), course.allows(other, bottom)
+  require every at, attempt in course.attempts {
+    if course.numbers_in_doubt().has(attempt.number) { one[at].mark == other[at].mark }
+  }
+
+  claim course.true_weighted(one) == course.true_weighted(other)
+
+  attempts_hold(course, one, bottom)
+  attempts_hold(course, other, bottom)
+  weighted_holds(course, one, bottom)
+  weighted_holds(course, other, bottom)
+  prove bottom > 0
+  prove every at in 0..one.size {
+    if course.is_in_doubt(at) or course.spans()[at].width() <= 0 {
+      course.earned(one)[at] == course.earned(other)[at]
+    }
+  } by {
+    if course.is_in_doubt(at) {
+      mark.one_mark_earns_one_value(course.attempts[at].mark, one[at], other[at])
+    }
+  }
+
+  if course.rule is :all { prove course.earned(one) == course.earned(other) }
+  if course.rule is :best {
+    prove every at in 0..one.size {
+      course.earned(one)[at] == course.earned(other)[at]
+        or max(course.earned(one)[at], course.earned(other)[at]) <= course.span().low * bottom
+    }
+  }
+}
+
+// A course's true marks, and a second true mark for one of its attempts.
+spec data Alternatives { truths: List<Truth>, other: Truth, bottom: Int }
+
+// No attempt is named in vain. Its true mark alone can change what the course adds.
+pub proof fn named_attempts_are_needed(course: Course, at: Int) {
+  require 0 <= at < course.attempts.size, course.numbers_in_doubt().has(course.attempts[at].number)
+  claim any case: Alternatives { case.differ(course, at) }
+
+  // Every attempt is at its worst, and then this one is at its best.
+  bottom = 2 * course.slack() + 2
+  worst = course.extreme(:low, bottom)
+  best = course.extreme(:high, bottom)
+  mixed = worst.with_item_at(at, best[at])
+  attempts_are_near(course, :low, bottom)
+  attempts_are_near(course, :high, bottom)
+  extreme_is_near(course, :low, bottom)
+  prove course.allows(mixed, bottom)
+  prove course.earned(mixed) == course.earned(worst).with_item_at(at, course.earned(best)[at])
+  prove course.earned(best)[at] > course.earned(worst)[at]
+  if course.rule is :best { prove course.earned(best)[at] > course.true_weighted(worst) }
+  prove Alternatives { truths: worst, other: best[at], bottom }.differ(course, at)
+}
+
+spec fn Alternatives.differ(self, course: Course, at: Int) -> Bool {
+  0 <= at < @truths.size
+    and course.allows(@truths, @bottom)
+    and course.allows(@truths.with_item_at(at, @other), @bottom)
+    and course.true_weighted(@truths) != course.true_weighted(@truths.with_item_at(at, @other))
+}
