@@ -51,16 +51,15 @@ pub fn Average.verdict(self, cutoff: Number) -> Verdict {
 // be. A tie goes to the earlier course. Returns none if the average is already exact.
 pub fn find_widest(courses: [Course]) -> Size? {
   claim (result is none) == every course in courses { course.span().width() <= 0 }
-  claim if result is some(widest) {
-    widest < courses.size
-      and every course in courses { course.span().width() <= courses[widest].span().width() }
-  }
+  claim if result is some(widest) { is_widest(courses, widest) }
 
   var widest: Size? = none, most = Integer.from_int(0)
   for at, course in courses {
     invariant every earlier in courses[..at] { earlier.span().width() <= most.value() }
     invariant match widest {
-      some(found) => found < at and 0 < most.value() == courses[found].span().width()
+      some(found) => found < at
+        and most.value() == courses[found].span().width()
+        and is_widest(courses[..at], found)
       none => most.value() == 0
     }
 
@@ -72,6 +71,14 @@ pub fn find_widest(courses: [Course]) -> Size? {
   }
 
   widest
+}
+
+// Whether this course has some width, more than any before it, and as much as any after it.
+pub spec fn is_widest(courses: [Course], widest: Int) -> Bool {
+  width = courses.get(widest)?.span().width() else 0
+  width > 0 and every at, course in courses {
+    if at < widest { course.span().width() < width } else { course.span().width() <= width }
+  }
 }
 
 spec fn credits_of(courses: [Course]) -> Int { courses.sum(course => course.counted_credits()) }

@@ -36,6 +36,8 @@ pub fn Mark.refined(self, marks: Range) -> Mark? {
 
 pub spec fn Mark.allows(self, truth: Truth) -> Bool { truth.fits(@table.value, @marks) }
 
+pub spec fn Mark.is_exact(self) -> Bool { @marks.span().width() == 0 }
+
 pub spec fn Mark.is_as_precise_as(self, other: Mark) -> Bool {
   @table == other.table and @marks.span().is_within(other.marks.span())
 }
@@ -80,4 +82,14 @@ pub proof fn one_mark_earns_one_value(mark: Mark, one: Truth, other: Truth) {
   claim one.ticks == other.ticks
 
   conversion.no_mark_has_two_values(mark.table.value, one.mark, one.ticks, other.ticks)
+}
+
+pub proof fn exact_mark_earns_exact_points(mark: Mark) {
+  require mark.is_exact()
+  claim mark.points.span().width() == 0
+
+  bottom = 2 * mark.slack() + 2
+  extreme_is_near(mark, :low, bottom)
+  extreme_is_near(mark, :high, bottom)
+  one_mark_earns_one_value(mark, mark.extreme(:low, bottom), mark.extreme(:high, bottom))
 }

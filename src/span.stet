@@ -230,3 +230,11 @@ proof fn higher_is_near(
   require a.is_near(side, a_top, bottom, slack), b.is_near(side, b_top, bottom, slack)
   claim a.higher(b).is_near(side, max(a_top, b_top), bottom, slack)
 }
+
+pub proof fn ends_of_sum_and_highest(parts: [Span]) {
+  claim sum(parts).width() == parts.sum(part => part.width())
+  claim highest(parts).low == greatest(parts.map(part => part.low))
+  claim highest(parts).high == greatest(parts.map(part => part.high))
+
+  if parts.size > 0 { ends_of_sum_and_highest(parts[..parts.size - 1]) }
+}

@@ -159,6 +159,29 @@ pub proof fn precision_never_widens(precise: [Course], rough: [Course], ticks: I
   span.sum_and_highest_narrow(spans_of(precise), spans_of(rough))
 }
 
+// The school's answers take the named course's whole width off the range, whatever they are. No
+// marks for any one course could take more.
+pub proof fn named_course_narrows_most(
+  courses: [Course],
+  named: Int,
+  answered: Course,
+  other: Int,
+  other_answered: Course,
+) {
+  require 0 <= named < courses.size, is_widest(courses, named), answered.answers(courses[named])
+  require 0 <= other < courses.size
+
+  spec left = span_of(courses.with_item_at(named, answered)).width()
+  claim left == span_of(courses).width() - courses[named].span().width()
+  claim left <= span_of(courses.with_item_at(other, other_answered)).width()
+
+  course.answers_leave_no_width(answered, courses[named])
+  course.width_is_never_negative(other_answered)
+  widths_add_up(courses)
+  widths_add_up(courses.with_item_at(named, answered))
+  widths_add_up(courses.with_item_at(other, other_answered))
+}
+
 // This is why the widest course is the one to ask about.
 pub proof fn widths_add_up(courses: [Course]) {
   claim span_of(courses).width() == courses.sum(course => course.span().width())

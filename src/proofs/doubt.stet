@@ -64,3 +64,40 @@ spec fn Alternatives.differ(self, course: Course, at: Int) -> Bool {
     and course.allows(@truths.with_item_at(at, @other), @bottom)
     and course.true_weighted(@truths) != course.true_weighted(@truths.with_item_at(at, @other))
 }
+
+// Whether this is `asked` with an exact mark for each of the attempts that were named.
+pub spec fn Course.answers(self, asked: Course) -> Bool {
+  @is_as_precise_as(asked) and every at, attempt in asked.attempts {
+    if asked.numbers_in_doubt().has(attempt.number) { @attempts[at].mark.is_exact() }
+  }
+}
+
+pub proof fn answers_leave_no_width(answered: Course, asked: Course) {
+  require answered.answers(asked)
+  claim answered.span().width() == 0
+
+  prove every at in 0..asked.attempts.size {
+    answered.spans()[at].is_within(asked.spans()[at])
+      and answered.spans()[at].width() >= 0
+      and if asked.is_in_doubt(at) or asked.spans()[at].width() <= 0 {
+        answered.spans()[at].width() == 0
+      }
+  } by {
+    mark.points_narrow(answered.attempts[at].mark, asked.attempts[at].mark)
+    if asked.is_in_doubt(at) {
+      mark.exact_mark_earns_exact_points(answered.attempts[at].mark)
+    }
+  }
+
+  weighted_narrows(answered, asked)
+  width_is_never_negative(answered)
+  span.ends_of_sum_and_highest(answered.spans())
+}
+
+pub proof fn width_is_never_negative(course: Course) {
+  claim course.span().width() >= 0
+
+  prove every part in course.spans() { part.width() >= 0 }
+
+  span.ends_of_sum_and_highest(course.spans())
+}
