@@ -16,11 +16,8 @@ pub type Verdict = eligible | ineligible | unresolved
 
 // Returns none if no credits count. `ticks` is what the courses' tables were made with.
 pub fn of(courses: [Course], ticks: Integer) -> Average? {
-  claim (result is none) == (credits_of(courses) * ticks.value() <= 0)
-  claim if result is some(average) {
-    average.total.span() == span_of(courses)
-      and average.divisor.value() == credits_of(courses) * ticks.value()
-  }
+  claim (result is none) == (divisor_of(courses, ticks) <= 0)
+  claim if result is some(average) { average.is_of(courses, ticks) }
 
   var credits = Integer.from_int(0)
   for at, course in courses {
@@ -37,9 +34,7 @@ pub fn of(courses: [Course], ticks: Integer) -> Average? {
 }
 
 pub fn Average.verdict(self, cutoff: Number) -> Verdict {
-  spec needed = cutoff.units * @divisor.value()
-  claim (result is :eligible) == (@total.span().low_rank() >= 2 * needed)
-  claim (result is :ineligible) == (@total.span().high_rank() < 2 * needed)
+  claim @calls_for(result, cutoff)
 
   bar = range.point(number.units(cutoff).mul(@divisor))
   if not @total.starts_before(bar) { return :eligible }
@@ -71,6 +66,20 @@ pub fn find_widest(courses: [Course]) -> Size? {
   }
 
   widest
+}
+
+pub spec fn Average.is_of(self, courses: [Course], ticks: Integer) -> Bool {
+  @total.span() == span_of(courses) and @divisor.value() == divisor_of(courses, ticks)
+}
+
+pub spec fn Average.calls_for(self, verdict: Verdict, cutoff: Number) -> Bool {
+  needed = cutoff.units * @divisor.value()
+  (verdict is :eligible) == (@total.span().low_rank() >= 2 * needed)
+    and (verdict is :ineligible) == (@total.span().high_rank() < 2 * needed)
+}
+
+pub spec fn divisor_of(courses: [Course], ticks: Integer) -> Int {
+  credits_of(courses) * ticks.value()
 }
 
 // Whether this course has some width, more than any before it, and as much as any after it.

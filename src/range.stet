@@ -98,8 +98,7 @@ pub fn Range.times(self, factor: Integer) -> Range {
 pub fn Range.divided_by(self, divisor: Integer) -> Range {
   require divisor.sign() > 0
   claim @span().is_within(result.span().times(divisor.value()))
-  claim (result.span().low + 1) * divisor.value() > @span().low
-  claim (result.span().high - 1) * divisor.value() < @span().high
+  claim @span().rounds_out_to(result.span(), divisor.value())
 
   low = @low.at.div_rem_floor(divisor) else panic("the divisor isn't 0")
   high = @high.at.div_rem_floor(divisor) else panic("the divisor isn't 0")

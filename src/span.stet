@@ -62,6 +62,15 @@ pub spec fn Span.is_within(self, outer: Span) -> Bool {
   outer.low_rank() <= @low_rank() and @high_rank() <= outer.high_rank()
 }
 
+// Whether `rounded` is this span in whole steps, with each end moved outward by less than a step.
+// An end is only closed if the span really holds it.
+pub spec fn Span.rounds_out_to(self, rounded: Span, step: Int) -> Bool {
+  rounded.low * step <= @low < (rounded.low + 1) * step
+    and (rounded.high - 1) * step < @high <= rounded.high * step
+    and rounded.is_low_open == (@is_low_open or rounded.low * step != @low)
+    and rounded.is_high_open == (@is_high_open or rounded.high * step != @high)
+}
+
 pub spec fn point(at: Int) -> Span {
   Span { low: at, is_low_open: false, high: at, is_high_open: false }
 }
@@ -237,4 +246,16 @@ pub proof fn ends_of_sum_and_highest(parts: [Span]) {
   claim highest(parts).high == greatest(parts.map(part => part.high))
 
   if parts.size > 0 { ends_of_sum_and_highest(parts[..parts.size - 1]) }
+}
+
+pub proof fn rounding_narrows(
+  inner: Span,
+  inner_rounded: Span,
+  outer: Span,
+  outer_rounded: Span,
+  step: Int,
+) {
+  require step > 0, inner.is_within(outer)
+  require inner.rounds_out_to(inner_rounded, step), outer.rounds_out_to(outer_rounded, step)
+  claim inner_rounded.is_within(outer_rounded)
 }

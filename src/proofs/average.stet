@@ -4,19 +4,19 @@ part of average
 // A true mark for each attempt at each course. Any fractions can be put over one `bottom`.
 pub spec data TrueMarks { by_course: List<List<Truth>>, bottom: Int }
 
-spec fn TrueMarks.are_consistent_with(self, courses: [Course]) -> Bool {
+pub spec fn TrueMarks.are_consistent_with(self, courses: [Course]) -> Bool {
   @bottom > 0
     and @by_course.size == courses.size
     and every at, course in courses { course.allows(@by_course[at], @bottom) }
 }
 
-spec fn TrueMarks.weighted(self, courses: [Course]) -> [Int] {
+pub spec fn TrueMarks.weighted(self, courses: [Course]) -> [Int] {
   range_list(0, courses.size).map(at => courses[at].true_weighted(@by_course.get(at) else []))
 }
 
 // The true total, divided by the credits that count, is at least the cutoff.
 spec fn TrueMarks.qualify(self, courses: [Course], ticks: Integer, cutoff: Number) -> Bool {
-  @weighted(courses).sum() >= cutoff.units * (credits_of(courses) * ticks.value()) * @bottom
+  @weighted(courses).sum() >= cutoff.units * divisor_of(courses, ticks) * @bottom
 }
 
 // Nobody is ruled ineligible while any consistent marks would qualify, or eligible while any would
@@ -36,14 +36,38 @@ pub proof fn verdict_is_never_wrong(
   true_total_is_in_range(courses, truth)
 }
 
-// A file is only left unresolved if some consistent marks would qualify and others would fall
-// short.
-pub proof fn unresolved_could_go_either_way(courses: [Course], ticks: Integer, cutoff: Number) {
-  claim if of(courses, ticks) is some(average) and average.verdict(cutoff) is :unresolved {
-    could_go_either_way(courses, ticks, cutoff)
+// What each verdict tells staff. It speaks only of true marks, and not of ranges.
+pub spec fn is_true(verdict: Verdict, courses: [Course], ticks: Integer, cutoff: Number) -> Bool {
+  match verdict {
+    :eligible => every truth: TrueMarks {
+      if truth.are_consistent_with(courses) { truth.qualify(courses, ticks, cutoff) }
+    }
+    :ineligible => every truth: TrueMarks {
+      if truth.are_consistent_with(courses) { not truth.qualify(courses, ticks, cutoff) }
+    }
+    :unresolved => could_go_either_way(courses, ticks, cutoff)
   }
+}
+
+// In particular, a file is only left unresolved if the missing digits could change the answer.
+pub proof fn verdict_is_true(
+  average: Average,
+  verdict: Verdict,
+  courses: [Course],
+  ticks: Integer,
+  cutoff: Number,
+) {
+  require average.is_of(courses, ticks), average.calls_for(verdict, cutoff)
+  claim is_true(verdict, courses, ticks, cutoff)
 
   extremes_straddle(courses, ticks, cutoff)
+  prove every truth: TrueMarks {
+    if truth.are_consistent_with(courses) {
+      average.total.span().holds(truth.weighted(courses).sum(), truth.bottom)
+    }
+  } by {
+    true_total_is_in_range(courses, truth)
+  }
 }
 
 spec fn could_go_either_way(courses: [Course], ticks: Integer, cutoff: Number) -> Bool {
@@ -56,7 +80,7 @@ spec fn could_go_either_way(courses: [Course], ticks: Integer, cutoff: Number) -
 }
 
 proof fn extremes_straddle(courses: [Course], ticks: Integer, cutoff: Number) {
-  spec needed = cutoff.units * (credits_of(courses) * ticks.value())
+  spec needed = cutoff.units * divisor_of(courses, ticks)
   claim if span_of(courses).low_rank() < 2 * needed <= span_of(courses).high_rank() {
     could_go_either_way(courses, ticks, cutoff)
   }
@@ -138,14 +162,26 @@ pub proof fn true_total_is_in_range(courses: [Course], truth: TrueMarks) {
   span.sum_and_highest_hold(spans_of(courses), truth.weighted(courses), truth.bottom)
 }
 
+pub spec fn are_as_precise(precise: [Course], rough: [Course]) -> Bool {
+  precise.size == rough.size
+    and every at in 0..rough.size { precise[at].is_as_precise_as(rough[at]) }
+}
+
 pub proof fn precision_never_widens(precise: [Course], rough: [Course], ticks: Integer) {
-  require precise.size == rough.size
-  require every at in 0..rough.size { precise[at].is_as_precise_as(rough[at]) }
+  require are_as_precise(precise, rough)
   claim if of(rough, ticks) is some(wide) {
     of(precise, ticks) is some(narrow)
       and narrow.divisor.value() == wide.divisor.value()
       and narrow.total.span().is_within(wide.total.span())
   }
+
+  total_narrows(precise, rough, ticks)
+}
+
+pub proof fn total_narrows(precise: [Course], rough: [Course], ticks: Integer) {
+  require are_as_precise(precise, rough)
+  claim span_of(precise).is_within(span_of(rough))
+  claim divisor_of(precise, ticks) == divisor_of(rough, ticks)
 
   prove every at in 0..rough.size {
     spans_of(precise)[at].is_within(spans_of(rough)[at])

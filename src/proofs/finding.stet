@@ -1,0 +1,42 @@
+part of finding
+
+// Rounding for print loses no average that the applicant may really have.
+pub proof fn true_average_is_in_printed_range(
+  found: Finding,
+  courses: [Course],
+  ticks: Integer,
+  truth: TrueMarks,
+) {
+  require found.describes(found.file, courses, ticks), truth.are_consistent_with(courses)
+  claim found.printed.span()
+    .holds(truth.weighted(courses).sum(), ten_thousandth(courses, ticks) * truth.bottom)
+
+  average.true_total_is_in_range(courses, truth)
+  span.outer_holds(
+    found.average.total.span(),
+    found.printed.span().times(ten_thousandth(courses, ticks)),
+    truth.weighted(courses).sum(),
+    truth.bottom,
+  )
+}
+
+pub proof fn precision_never_widens_printed_range(
+  narrow: Finding,
+  precise: [Course],
+  wide: Finding,
+  rough: [Course],
+  ticks: Integer,
+) {
+  require narrow.describes(narrow.file, precise, ticks), wide.describes(wide.file, rough, ticks)
+  require average.are_as_precise(precise, rough)
+  claim narrow.printed.span().is_within(wide.printed.span())
+
+  average.total_narrows(precise, rough, ticks)
+  span.rounding_narrows(
+    narrow.average.total.span(),
+    narrow.printed.span(),
+    wide.average.total.span(),
+    wide.printed.span(),
+    ten_thousandth(rough, ticks),
+  )
+}
