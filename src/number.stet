@@ -27,8 +27,28 @@ pub fn show(billionths: Integer) -> Text { with_places(billionths, 9).without_tr
 
 // Writes a count of the last place, which isn't negative, with a decimal point.
 pub fn with_places(count: Integer, places: Size) -> Text {
+  require count.sign() >= 0
+  claim spells(result, count.value(), places)
+
   digits = count.decimal().pad_start(places + 1, '0')
+  proof int_reads_back(count.value(), places + 1)
+  proof ascii_has_a_char_per_byte(signed_decimal(count.value()))
+  prove digits == zero_padded(count.value(), places + 1)
+  prove (digits[..digits.size - places] + "." + digits[digits.size - places..]).without(
+    digits.size - places
+  ) == digits
   "{digits[..digits.size - places]}.{digits[digits.size - places..]}"
+}
+
+// Whether the text has this many places after its point, and its digits read as `count`.
+pub spec fn spells(text: [u8], count: Int, places: Int) -> Bool {
+  point = text.size - places - 1
+  0 < point < text.size and text[point] == '.' and parsed_int(text.without(point)) == some(count)
+}
+
+proof fn ascii_has_a_char_per_byte(text: [u8]) {
+  require every byte in text { byte < 128 }
+  claim text.char_count() == text.size
 }
 
 expect show(units(90)) == "90"
