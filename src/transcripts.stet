@@ -1,5 +1,6 @@
 // Reads the applicants' transcripts, which have a row for each attempt at a course, and the more
 // precise marks that schools send later.
+import ./average
 import ./course { Attempt, Clash, Course }
 import ./number
 import ./policy { Policy }
@@ -36,7 +37,11 @@ pub fn parse(text: Str, rules: Policy) -> Map<Text, Transcript> {
 
 // Narrows the transcripts' marks with a sheet of more precise ones.
 pub fn refine(edit files: Map<Text, Transcript>, text: Str) {
+  claim are_as_precise(files, old files)
+
   sheet.each_row(text, refinement_columns, cells => {
+    invariant are_as_precise(files, old files)
+
     id = cells.required("file")
     name = cells.required("course")
     edit transcript = files.get(id) else fail bad_row("there's no file {id} in the transcripts")
@@ -47,6 +52,8 @@ pub fn refine(edit files: Map<Text, Transcript>, text: Str) {
 }
 
 fn refine_course(edit known: Course, cells: Cells) {
+  claim known.is_as_precise_as(old known)
+
   at = match read_attempt_number(cells) {
     some(order) => known.attempts.find_where(attempt => attempt.number == order)
       else fail bad_row("there's no attempt {order} at {known.name}")
@@ -111,3 +118,10 @@ fn bad_mark(written: Str, misfit: Misfit) -> BadRow {
 }
 
 fn bad_row(take message: Text) -> BadRow { BadRow { message } }
+
+// Whether these are the same files and courses, with each mark known at least as precisely.
+spec fn are_as_precise(precise: Map<Text, Transcript>, rough: Map<Text, Transcript>) -> Bool {
+  precise.keys() == rough.keys() and every at, transcript in precise.values() {
+    average.are_as_precise(transcript.courses.values(), rough.values()[at].courses.values())
+  }
+}
