@@ -1,7 +1,8 @@
 import cli
 import io
 import system
-import ./finding
+import ./finding { Finding }
+import ./number { Number }
 import ./policy
 import ./report
 import ./sheet
@@ -24,12 +25,25 @@ Options is cli.Cli {
 data BadInput { messages: List<Text> }
 
 fn judge(options: Options) -> Text {
+  // Nobody is judged until every sheet has been accepted, or in ticks that the tables don't use.
+  claim before finding.assess(_, ticks) {
+    sheet.each_row never failed
+      and transcripts.refine.calls.size == options.marks.size
+      and last policy.parse returned rules
+      and ticks == rules.ticks
+  }
+
+  claim before report.as_text(findings, cutoffs) { are_as_found(findings, cutoffs) }
+  claim before report.as_csv(findings, cutoffs) { are_as_found(findings, cutoffs) }
+
   rules = policy.parse(io.read(options.policy.path())) catch policy.Invalid(invalid) {
     fail BadInput { messages: ["{options.policy.text()}: {invalid.message}"] }
   }
 
   var files = read_sheet(options.transcripts, text => transcripts.parse(text, rules))
-  for file in options.marks {
+  for at, file in options.marks {
+    invariant transcripts.refine.calls.size == at and sheet.each_row never failed
+
     read_sheet(file, text => transcripts.refine(edit files, text))
   }
 
@@ -39,6 +53,12 @@ fn judge(options: Options) -> Text {
 
   if options.csv { return report.as_csv(findings, rules.cutoffs) }
   report.as_text(findings, rules.cutoffs)
+}
+
+spec fn are_as_found(findings: [Finding], cutoffs: Map<Text, Number>) -> Bool {
+  (last finding.assess returned found and findings == found)
+    and last policy.parse returned rules
+    and identical(cutoffs, rules.cutoffs)
 }
 
 fn read_sheet<T: Owned>(file: cli.File, parse: fn(Str) -> T fails sheet.Refused) -> T {
@@ -54,6 +74,8 @@ fn bad_rows(file: cli.File, refused: sheet.Refused) -> BadInput {
 }
 
 fn main() -> u8 {
+  claim before io.write_stdout(text) { last judge returned output and text == output }
+
   options = cli.read<Options>("cutoff-bounds") catch e { return cli.report(e) }
   output = judge(options) catch failure {
     match failure {

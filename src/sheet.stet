@@ -24,14 +24,20 @@ pub fn Cells.required(self, column: Str) -> Str {
 }
 
 pub fn each_row(text: Str, columns: Columns, handle: fn(Cells) fails BadRow) {
+  // The sheet is only accepted if it was read to its end, and no row was bad.
+  claim if succeeds { last csv.Reader.next returned false }
+  claim if succeeds { handle_row never failed }
+
   var problems = List<Problem>()
   {
     var reader = csv.named_reader(text, ',')
     reader.rename_columns(name => name.trim().lower_ascii())
     check_header(reader.names, columns)
     while reader.next() {
+      invariant if problems.is_empty() { handle_row never failed }
+
       if reader.row.all(cell => cell.is_blank()) { continue }
-      handle(Cells { reader }) catch bad {
+      handle_row(Cells { reader }, handle) catch bad {
         problems.push(Problem { line: reader.line, message: bad.message })
       }
     }
@@ -41,6 +47,9 @@ pub fn each_row(text: Str, columns: Columns, handle: fn(Cells) fails BadRow) {
 
   if not problems.is_empty() { fail Refused { problems } }
 }
+
+// Claims can name this function's calls, though not those of `handle` itself.
+fn handle_row(cells: Cells, handle: fn(Cells) fails BadRow) { handle(cells) }
 
 // An unknown column is refused, since a misspelled "reported" would change marks without a word.
 fn check_header(names: [Text], columns: Columns) {

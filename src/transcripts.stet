@@ -42,13 +42,19 @@ pub fn refine(edit files: Map<Text, Transcript>, text: Str) {
   sheet.each_row(text, refinement_columns, cells => {
     invariant are_as_precise(files, old files)
 
-    id = cells.required("file")
-    name = cells.required("course")
-    edit transcript = files.get(id) else fail bad_row("there's no file {id} in the transcripts")
-    edit known = transcript.courses.get(policy.course_key(name))
-      else fail bad_row("the file {id} has no course {name}")
-    refine_course(edit known, cells)
+    refine_row(edit files, cells)
   })
+}
+
+fn refine_row(edit files: Map<Text, Transcript>, cells: Cells) {
+  claim are_as_precise(files, old files)
+
+  id = cells.required("file")
+  name = cells.required("course")
+  edit transcript = files.get(id) else fail bad_row("there's no file {id} in the transcripts")
+  edit known = transcript.courses.get(policy.course_key(name))
+    else fail bad_row("the file {id} has no course {name}")
+  refine_course(edit known, cells)
 }
 
 fn refine_course(edit known: Course, cells: Cells) {
