@@ -118,7 +118,7 @@ test "verdicts, ranges and questions match a model that tries every mark" (case:
     write_file("m", case.marks_csv())
     printed = run_command("p t --marks m --csv")
     expect printed.stderr == ""
-    expect printed.stdout.lines()[1..].map(row => Text(row.cut_last(',').0)) == case.expected_rows()
+    expect printed.stdout.lines()[1..].map(row => Text(row)) == case.expected_rows()
   })
 }
 

@@ -131,15 +131,11 @@ fn Case.totals(self, marks: [Int]) -> (Int, Int) {
   (total, credits)
 }
 
-// The lowest and highest totals, if the true marks for one subject were known.
-fn Case.extremes(self, known: Subject?) -> (Int, Int) {
-  choices = @attempts.map(taken => {
-    if known == taken.subject { List.filled(1, taken.truth()) } else { taken.candidates() }
-  })
-
+// The total for each way to choose one mark for each attempt. The first attempt's changes fastest.
+fn Case.every_total(self, choices: [List<Int>]) -> List<Int> {
   var combinations = 1
   for choice in choices { combinations *= choice.size }
-  var low = Int.max_value(), high = 0, marks = List.filled(choices.size, 0)
+  var totals = List<Int>(), marks = List.filled(choices.size, 0)
   for combination in 0..combinations {
     var rest = combination
     for at, choice in choices {
@@ -147,12 +143,41 @@ fn Case.extremes(self, known: Subject?) -> (Int, Int) {
       rest /= choice.size
     }
 
-    total = @totals(marks).0
-    low = min(low, total)
-    high = max(high, total)
+    totals.push(@totals(marks).0)
   }
 
+  totals
+}
+
+// The lowest and highest totals, if the true marks for one subject were known.
+fn Case.extremes(self, known: Subject?) -> (Int, Int) {
+  totals = @every_total(@attempts.map(taken => {
+    if known == taken.subject { List.filled(1, taken.truth()) } else { taken.candidates() }
+  }))
+
+  (some(low), some(high)) = (totals.min(), totals.max()) else panic("the true marks are a choice")
   (low, high)
+}
+
+// The attempts at a repeated subject whose mark alone can ever change the total.
+fn Case.attempts_that_matter(self, subject: Subject) -> List<Int> {
+  if @attempts.count(taken => taken.subject == subject) == 1 { return [] }
+  choices = @attempts.map(taken => {
+    if taken.subject == subject { taken.candidates() } else { List.filled(1, taken.truth()) }
+  })
+
+  totals = @every_total(choices)
+  var found = List<Int>(), stride = 1
+  for at, choice in choices {
+    for combination, total in totals {
+      has_earlier_choice = combination / stride % choice.size > 0
+      if has_earlier_choice and total != totals[combination - stride] { found.push_unique(at) }
+    }
+
+    stride *= choice.size
+  }
+
+  found
 }
 
 // Rounding takes out the nudges.
@@ -161,7 +186,7 @@ fn Case.width(self, known: Subject?) -> Int {
   (high - low + 500) / 1000 * 1000
 }
 
-// The CSV that's expected, apart from its header and last column.
+// The CSV that's expected, apart from its header.
 pub fn Case.expected_rows(self) -> List<Text> {
   (low, high) = @extremes(none)
   divisor = 3 * @totals(@attempts.map(taken => taken.truth())).1
@@ -169,13 +194,14 @@ pub fn Case.expected_rows(self) -> List<Text> {
   bounds = "{four_places(low / place)},{yes_if(low % place == 0)},"
     + "{four_places(high.ceil_div(place))},{yes_if(high % place == 0)}"
 
-  var question = ",", most = 0
+  var question = ",,", most = 0
   width = @width(none)
   for taken in reverse @attempts {
     gain = width - @width(taken.subject)
     if gain > most {
       most = gain
-      question = "{four_places((gain + place / 2) / place)},{taken.subject.name}"
+      attempts = @attempts_that_matter(taken.subject).map(at => "{at}").join(" and ")
+      question = "{four_places((gain + place / 2) / place)},{taken.subject.name},{attempts}"
     }
   }
 
