@@ -110,16 +110,31 @@ test "a course's name can't run as a formula, or steer the terminal" with scenar
   })
 }
 
+fn write_inputs(case: model.Case) {
+  write_file("p", case.policy_json())
+  write_file("t", case.transcripts_csv())
+  write_file("m", case.marks_csv())
+  write_file("n", case.second_marks_csv())
+}
+
+fn expect_as_modeled(drawn: model.Case) {
+  command = "p t --marks m --marks n"
+  refusals = drawn.expected_refusals()
+  if not refusals.is_empty() {
+    write_inputs(drawn)
+    expect run_command(command) == CommandResult { exit_code: 1, stderr: refusals }
+  }
+
+  case = drawn.without_refused_files()
+  write_inputs(case)
+  printed = run_command("{command} --csv")
+  expect printed.stderr == "" and printed.exit_code == 0
+  expect printed.stdout.lines()[1..].map(row => Text(row)) == case.expected_rows()
+}
+
 test "verdicts, ranges and questions match a model that tries every mark" (case: model.Case)
     with scenarios {
-  with_tool(() => {
-    write_file("p", case.policy_json())
-    write_file("t", case.transcripts_csv())
-    write_file("m", case.marks_csv())
-    printed = run_command("p t --marks m --csv")
-    expect printed.stderr == ""
-    expect printed.stdout.lines()[1..].map(row => Text(row)) == case.expected_rows()
-  })
+  with_tool(() => expect_as_modeled(case))
 }
 
 // Changes one byte of an input, or cuts it off there.
