@@ -129,7 +129,10 @@ fn expect_as_modeled(drawn: model.Case) {
   write_inputs(case)
   printed = run_command("{command} --csv")
   expect printed.stderr == "" and printed.exit_code == 0
-  expect printed.stdout.lines()[1..].map(row => Text(row)) == case.expected_rows()
+  rows = case.expected_rows()
+  expect printed.stdout.lines()[1..].map(row => Text(row)) == rows
+  expect run_command(command).stdout.lines().map(line => line.words().list().join(" "))
+    == model.as_tables(rows)
 }
 
 test "verdicts, ranges and questions match a model that tries every mark" (case: model.Case)

@@ -1,38 +1,41 @@
 // A slow, plain model of SPEC.md, which calls none of the program's code. It tries every
 // combination of true marks that matters, and prints what the command should.
 //
-// Marks count in billionths, and credits in halves. Points count in thirds of a billionth, which
-// the slopes below need.
+// Marks count in billionths, and credits in halves. Points count in 840ths of a billionth, which
+// suits a slope over any run from 1 to 8.
 
 const one = 1_000_000_000
+const fine = 840
 
-// "up" has slopes, jumps and a spike at 5. On "down", low marks are best.
-const scales = `
-  "scales": {
-    "up": {
-      "reported": "exact",
-      "bands": {"0": {"from": 0, "below": 2}, "2": {"from": 2, "below": 4},
-                "4": {"from": 4, "to": 6}, "6": {"above": 6, "to": 8}},
-      "table": [
-        {"from": 0, "below": 3, "points": 0, "points_to": 1},
-        {"from": 3, "below": 5, "points": 3},
-        {"from": 5, "to": 5, "points": 4},
-        {"above": 5, "to": 8, "points": 2, "points_to": 4}
-      ]
-    },
-    "down": {
-      "reported": "exact",
-      "bands": {"0": {"from": 0, "below": 2}, "2": {"from": 2, "below": 4},
-                "4": {"from": 4, "to": 6}, "6": {"above": 6, "to": 8}},
-      "table": [
-        {"above": 3, "to": 8, "points": 1},
-        {"from": 0, "to": 3, "points": 4, "points_to": 2}
-      ]
-    }
-  }
+// Every scale has these.
+const bands = `
+  "reported": "exact",
+  "bands": {"0": {"from": 0, "below": 2}, "2": {"from": 2, "below": 4},
+            "4": {"from": 4, "to": 6}, "6": {"above": 6, "to": 8}}
   `
 
-type School = up | down
+// It has slopes, jumps and a spike at 5.
+const up_rows = `
+  {"from": 0, "below": 3, "points": 0, "points_to": 1},
+  {"from": 3, "below": 5, "points": 3},
+  {"from": 5, "to": 5, "points": 4},
+  {"above": 5, "to": 8, "points": 2, "points_to": 4}
+  `
+
+// Low marks are best.
+const down_rows = `
+  {"above": 3, "to": 8, "points": 1},
+  {"from": 0, "to": 3, "points": 4, "points_to": 2}
+  `
+
+type Points = Int where 0 <= it <= 4
+type Run = Int where 1 <= it <= 3
+
+// A row of the drawn table, which starts where the one before it ends. The last one runs on to 8.
+data Piece { run: Run, holds_high_end: Bool, at_low: Points, at_high: Points }
+type Pieces = List<Piece> where 1 <= it.size <= 3
+
+type School = drawn | up | down
 type Subject = art | biology | chemistry
 
 table Rule  | word: Str {
@@ -79,22 +82,60 @@ type Attempts = List<Taken> where 1 <= it.size <= 4
 type Files = List<Attempts> where it.size <= 3
 
 // `by_subject` is in the order of Subject's cases.
-data Rules { usual: Rule, by_subject: [Rule?; 3] }
+data Rules { usual: Rule, by_subject: [Rule?; 3], pieces: Pieces }
 
 pub data Case { rules: Rules, files: Files }
 data File { id: Text, rules: Rules, attempts: Attempts }
 
 fn Rules.of(self, subject: Subject) -> Rule { @by_subject[Int(subject)] else @usual }
 
-fn points(school: School, mark: Int) -> Int {
+fn Rules.points(self, school: School, mark: Int) -> Int {
+  third = fine / 3
   match school {
-    :up if mark < 3 * one => mark
-    :up if mark < 5 * one => 9 * one
-    :up if mark == 5 * one => 12 * one
-    :up => 6 * one + 2 * (mark - 5 * one)
-    :down if mark <= 3 * one => 12 * one - 2 * mark
-    :down => 3 * one
+    :drawn => @drawn_points(mark)
+    :up if mark < 3 * one => third * mark
+    :up if mark < 5 * one => fine * 3 * one
+    :up if mark == 5 * one => fine * 4 * one
+    :up => fine * 2 * one + 2 * third * (mark - 5 * one)
+    :down if mark <= 3 * one => fine * 4 * one - 2 * third * mark
+    :down => fine * one
   }
+}
+
+fn Rules.drawn_points(self, mark: Int) -> Int {
+  var low = 0
+  for at, piece in @pieces {
+    is_last = at == @pieces.size - 1
+    high = if is_last { 8 } else { low + piece.run }
+    if is_last or mark < high * one or (mark == high * one and piece.holds_high_end) {
+      slope = fine * (piece.at_high - piece.at_low) / (high - low)
+      return fine * piece.at_low * one + slope * (mark - low * one)
+    }
+
+    low = high
+  }
+
+  panic("there's a last piece")
+}
+
+// The highest row is listed first.
+fn Rules.drawn_rows(self) -> Text {
+  var rows = List<Text>(), high = 0, start = "\"from\": 0"
+  for at, piece in @pieces {
+    high += piece.run
+    end = if at == @pieces.size - 1 {
+      "\"to\": 8"
+    } else if piece.holds_high_end {
+      "\"to\": {high}"
+    } else {
+      "\"below\": {high}"
+    }
+
+    rows.push("\{{start}, {end}, \"points\": {piece.at_low}, \"points_to\": {piece.at_high}}")
+    start = if piece.holds_high_end { "\"above\": {high}" } else { "\"from\": {high}" }
+  }
+
+  rows.reversed().join(", ")
 }
 
 // What a school prints for a true mark. One that only says "rounded" takes a tie down here.
@@ -150,7 +191,7 @@ fn File.counted_credits(self) -> Int { @totals(@attempts.map(taken => taken.trut
 fn File.totals(self, marks: [Int]) -> (Int, Int) {
   var total = 0, credits = 0
   for at, taken in @attempts {
-    earned = points(taken.school, marks[at])
+    earned = @rules.points(taken.school, marks[at])
     var is_displaced = false
     for other_at, other in @attempts {
       if other.subject != taken.subject { continue }
@@ -158,7 +199,7 @@ fn File.totals(self, marks: [Int]) -> (Int, Int) {
         :every_one => false
         :first => other_at < at
         :latest => other_at > at
-        :best => (points(other.school, marks[other_at]), other_at) > (earned, at)
+        :best => (@rules.points(other.school, marks[other_at]), other_at) > (earned, at)
       }
 
       if displaces { is_displaced = true }
@@ -224,13 +265,13 @@ fn File.attempts_that_matter(self, subject: Subject) -> List<Int> {
 // Rounding takes out the nudges.
 fn File.width(self, known: Subject?) -> Int {
   (low, high) = @extremes(known)
-  (high - low + 500) / 1000 * 1000
+  (high - low + 500_000) / 1_000_000 * 1_000_000
 }
 
 // For each cutoff, the file's verdict and the rest of its row in the CSV.
 fn File.expected(self) -> List<(Text, Text)> {
   (low, high) = @extremes(none)
-  divisor = 3 * @counted_credits()
+  divisor = fine * @counted_credits()
   place = divisor * one / 10_000
   bounds = "{four_places(low / place)},{yes_if(low % place == 0)},"
     + "{four_places(high.ceil_div(place))},{yes_if(high % place == 0)}"
@@ -272,7 +313,7 @@ pub fn Case.expected_rows(self) -> List<Text> {
   by_file = @listed_files().map(file => file.expected())
   var rows = List<Text>()
   for quarters in cutoffs() {
-    for wanted in ["eligible", "ineligible", "unresolved"] {
+    for wanted in verdicts {
       for expected in by_file {
         (verdict, rest) = expected[quarters]
         if verdict == wanted { rows.push("s{quarters},{verdict},{rest}") }
@@ -281,6 +322,34 @@ pub fn Case.expected_rows(self) -> List<Text> {
   }
 
   rows
+}
+
+// The same findings as tables, with one space between words.
+pub fn as_tables(csv_rows: [Text]) -> List<Text> {
+  rows = csv_rows.map(row => row.split(',').map(cell => Text(cell)))
+  var lines = List<Text>()
+  for quarters in cutoffs() {
+    own = rows.filter(cells => cells[0] == "s{quarters}")
+    counts = verdicts.map(verdict => "{own.count(cells => cells[1] == verdict)} {verdict}")
+    if quarters > 0 { lines.push("") }
+    lines.push("s{quarters}, cutoff {F64(quarters) / 4.0}: {counts.join(", ")}")
+    lines.push("verdict file lowest highest narrows by ask about")
+    for cells in own { lines.push(table_line(cells)) }
+  }
+
+  lines
+}
+
+fn table_line(cells: [Text]) -> Text {
+  [_, verdict, id, low, has_low, high, has_high, gain, subject, attempts] =
+    cells else panic("a row has ten cells")
+  above = if has_low == "no" { ">" } else { "" }
+  below = if has_high == "no" { "<" } else { "" }
+  line = "{verdict} {id} {above}{low} {below}{high}"
+  if subject == "" { return line }
+  if attempts == "" { return "{line} {gain} {subject}" }
+  noun = if attempts.contains("and") { "attempts" } else { "attempt" }
+  "{line} {gain} {subject} ({noun} {attempts})"
 }
 
 // What's said of the files that have no average, if the transcripts are named t.
@@ -304,6 +373,8 @@ pub fn Case.without_refused_files(self) -> Case {
   }
 }
 
+const verdicts: List<Text> = ["eligible", "ineligible", "unresolved"]
+
 fn cutoffs() -> List<Int> { List.filled_by(18, quarters => quarters) }
 
 fn four_places(count: Int) -> Text { "{count / 10_000}.{(count % 10_000).zero_pad(4)}" }
@@ -319,8 +390,18 @@ pub fn Case.policy_json(self) -> Text {
     "\"{subject.name.upper_ascii()}\": \"{rule.word}\""
   })
 
+  scales = School.all.map(school => {
+    rows = match school {
+      :drawn => @rules.drawn_rows()
+      :up => Text(up_rows)
+      :down => Text(down_rows)
+    }
+
+    "\"{school.name}\": \{{bands}, \"table\": [{rows}]}"
+  })
+
   "\{\"cutoffs\": \{{scholarships}}, \"repeats\": \"{@rules.usual.word}\", "
-    + "\"repeats_by_course\": \{{by_course.join(", ")}}, {scales}}"
+    + "\"repeats_by_course\": \{{by_course.join(", ")}}, \"scales\": \{{scales.join(", ")}}}"
 }
 
 // The files' rows are mixed together. The latest attempt is listed first, so that the order of the
