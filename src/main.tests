@@ -15,6 +15,8 @@ const applicants = """
 
   """
 
+const header = "file,course,attempt,credits,scale,mark,note\n"
+
 fn with_tool(scene: fn()) {
   scenarios.run(main, autostart: false, files: [("p", policy_text), ("t", applicants)], scene)
 }
@@ -164,5 +166,14 @@ test "a sheet in another encoding is a mistake in the input" with scenarios {
   with_tool(() => {
     write_file("t", concat([[u8(128)], applicants.bytes]))
     expect run_command("p t") == refusal("t: must be saved as UTF-8")
+  })
+}
+
+test "no kind of space or invisible character hides a repeat" with scenarios {
+  name =
+    each("Art\u{202f}I", "Art \u{2003}I", "Art\u{3000}I", "Art I\u{200b}", "A\u{ad}rt \u{feff} I")
+  with_tool(() => {
+    write_file("t", "{header}A,Art I,1,1,plain,50,\nA,{name},2,1,plain,95,\n")
+    expect run_command("p t").stdout.contains("\neligible  A     95.0000  <96.0000")
   })
 }

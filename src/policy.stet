@@ -58,8 +58,10 @@ pub fn parse(source: [u8]) -> Policy {
 }
 
 // Names with the same key are the same course, so a slip in case or spacing can't hide a repeat.
+// Nor can a character that doesn't show, which text often picks up when it's pasted.
 pub fn course_key(name: Str) -> Text {
-  unicode.name_key(name.replace("\u{a0}", " ").words().list().join(" "))
+  visible = unicode.split_where(name, c => unicode.is_default_ignorable(c)).join("")
+  unicode.name_key(unicode.words(visible).join(" "))
 }
 
 pub fn Policy.rule_for(self, course_name: Str) -> RepeatRule {
