@@ -177,3 +177,19 @@ test "no kind of space or invisible character hides a repeat" with scenarios {
     expect run_command("p t").stdout.contains("\neligible  A     95.0000  <96.0000")
   })
 }
+
+test "two stray quotes can't swallow a row" with scenarios {
+  with_tool(() => {
+    write_file("t", header + "A,Art,,1,plain,50,\"\nA,Math,,9,plain,95,\"\n")
+    expect run_command("p t") == refusal(
+      "t:2: a quote runs over what may be another row; remove it, or the cell's line breaks"
+    )
+
+    write_file(
+      "t",
+      header
+        + "A,Art,,1,plain,50,\"late, ill,\nand excused\"\nA,Math,,9,plain,95,\"a,b,c,d,e,f,g\"\n",
+    )
+    expect run_command("p t").stdout.contains("\neligible  A     90.5000  <91.5000")
+  })
+}

@@ -48,8 +48,21 @@ pub fn each_row(text: Str, columns: Columns, handle: fn(Cells) fails BadRow) {
   if not problems.is_empty() { fail Refused { problems } }
 }
 
-// Claims can name this function's calls, though not those of `handle` itself.
-fn handle_row(cells: Cells, handle: fn(Cells) fails BadRow) { handle(cells) }
+fn handle_row(cells: Cells, handle: fn(Cells) fails BadRow) {
+  if cells.may_hide_a_row() {
+    fail BadRow {
+      message: "a quote runs over what may be another row; remove it, or the cell's line breaks",
+    }
+  }
+
+  handle(cells)
+}
+
+// Two stray quotes in one column, such as ditto marks, make one cell of all that's between them.
+// That's valid CSV, but it loses rows. Such a cell has a line break and a whole row's commas.
+fn Cells.may_hide_a_row(self) -> Bool {
+  @reader.row.any(cell => cell.has('\n') and cell.count(",") >= @reader.names.size - 1)
+}
 
 // An unknown column is refused, since a misspelled "reported" would change marks without a word.
 fn check_header(names: [Text], columns: Columns) {
