@@ -1,5 +1,6 @@
 // Reads the applicants' transcripts, which have a row for each attempt at a course, and the more
 // precise marks that schools send later.
+import unicode
 import ./average
 import ./course { Attempt, Clash, Course }
 import ./number
@@ -25,7 +26,7 @@ const refinement_columns = Columns {
 pub fn parse(text: Str, rules: Policy) -> Map<Text, Transcript> {
   var files = Map<Text, Transcript>()
   sheet.each_row(text, transcript_columns, cells => {
-    id = cells.required("file")
+    id = read_file_id(cells)
     name = cells.required("course")
     attempt = read_attempt(cells, rules)
     files.get_or_insert(id, Transcript { line: cells.line(), courses: Map() })
@@ -49,7 +50,7 @@ pub fn refine(edit files: Map<Text, Transcript>, text: Str) {
 fn refine_row(edit files: Map<Text, Transcript>, cells: Cells) {
   claim are_as_precise(files, old files)
 
-  id = cells.required("file")
+  id = read_file_id(cells)
   name = cells.required("course")
   edit transcript = files.get(id) else fail bad_row("there's no file {id} in the transcripts")
   edit known = transcript.courses.get(policy.course_key(name))
@@ -91,6 +92,17 @@ fn Transcript.add(edit self, name: Str, take attempt: Attempt, rules: Policy) {
       :credits_differ => "the attempts at {name} need the same credits for the best one to count"
     })
   }
+}
+
+// An id that only looked like another would split a transcript, and each half would be judged.
+fn read_file_id(cells: Cells) -> Str {
+  id = cells.required("file")
+  if id.is_ascii() { return id }
+  for c in id.chars {
+    if unicode.is_default_ignorable(c) { fail bad_row("file has an invisible character in it") }
+  }
+
+  id
 }
 
 fn read_attempt(cells: Cells, rules: Policy) -> Attempt {

@@ -97,3 +97,9 @@ test "a more precise mark has to match one attempt, and agree with it" {
 
   panic("the marks weren't refused")
 }
+
+test "an invisible character can't split a file in two" {
+  id = each("\u{feff}A", "A\u{200b}", "A\u{200e}")
+  expect problems_in(header + "A,Art,,1,plain,70,\n{id},Math,,1,plain,70,\n")
+    == ["3: file has an invisible character in it"]
+}
