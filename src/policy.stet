@@ -60,8 +60,14 @@ pub fn parse(source: [u8]) -> Policy {
 // Names with the same key are the same course, so a slip in case or spacing can't hide a repeat.
 // Nor can a character that doesn't show, which text often picks up when it's pasted.
 pub fn course_key(name: Str) -> Text {
+  if is_plain(name) { return name.lower_ascii() }  // This runs for every row.
   visible = unicode.split_where(name, c => unicode.is_default_ignorable(c)).join("")
   unicode.name_key(unicode.words(visible).join(" "))
+}
+
+// Whether a name is just ASCII words, with one space between them.
+fn is_plain(name: Str) -> Bool {
+  name.bytes.all(byte => byte is ' '..='~') and name.trim() == name and not name.contains("  ")
 }
 
 pub fn Policy.rule_for(self, course_name: Str) -> RepeatRule {

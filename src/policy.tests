@@ -63,3 +63,7 @@ test "other mistakes are refused, and say where they are" {
   expect complaint("points_to", "point_to").contains("point_to")
   expect complaint(`"Dean": 3.5`, `"Dean": 3.5, "Dean": 3`).contains("Dean")
 }
+
+test "a plain name gets the same key as it would with an invisible character" (name: Text) {
+  expect course_key(name) == course_key("\u{200b}{name}")
+}
