@@ -1,5 +1,5 @@
 // These tests run the real main on a simulated machine.
-import server/scenarios { CommandResult, run_command, write_file }
+import server/scenarios { CommandResult, run_command, start_command, write_file }
 import ./helpers { policy_text }
 import ./model
 
@@ -191,5 +191,21 @@ test "two stray quotes can't swallow a row" with scenarios {
         + "A,Art,,1,plain,50,\"late, ill,\nand excused\"\nA,Math,,9,plain,95,\"a,b,c,d,e,f,g\"\n",
     )
     expect run_command("p t").stdout.contains("\neligible  A     90.5000  <91.5000")
+  })
+}
+
+test "a scholarship's name can't steer the terminal" with scenarios {
+  with_tool(() => {
+    write_file("p", policy_text.replace("Merit", `Me\u001brit`))
+    printed = run_command("p t").stdout
+    expect printed.contains("rit, cutoff 85") and not printed.contains("\u{1b}")
+  })
+}
+
+test "a report that was lost doesn't count as a success" with scenarios {
+  with_tool(() => {
+    tool = start_command("p t", has_piped_output: true)
+    tool.close_output()
+    expect tool.wait_for_exit(5s) == 3
   })
 }

@@ -31,7 +31,7 @@ test "a scale reads numbers and bands" {
   expect north.read_mark("B", north.reporting) fails :not_a_number
   expect north.read_mark("90.5", north.reporting) fails :off_step
   expect north.read_mark("101", north.reporting) fails :off_scale
-  expect north.read_mark("C", :band) fails :unknown_band
+  expect north.read_mark(each("C", "b"), :band) fails :unknown_band
 }
 
 test "a course can have its own repeat rule, however its name is typed" {
@@ -48,6 +48,8 @@ test "a flawed table is refused" {
     == `"scales.north.table[1]": has no marks between its ends`
   expect complaint(`"above": 80`, `"above": 80, "from": 80`)
     == `"scales.north.table[1]": needs one of "from" and "above"`
+  expect complaint(`"from": 0, "to": 80,`, `"from": 80, "to": 80, "points_to": 3,`)
+    == table + "gives two values for the mark 80"
   expect complaint(`"to": 80, `, "") == `"scales.north.table[0]": needs one of "to" and "below"`
 }
 
@@ -66,4 +68,11 @@ test "other mistakes are refused, and say where they are" {
 
 test "a plain name gets the same key as it would with an invisible character" (name: Text) {
   expect course_key(name) == course_key("\u{200b}{name}")
+}
+
+test "a band has to start inside its table, and a table needs a row" {
+  expect complaint(`{"from": 0, "to": 80, "points": 2},`, "")
+    == `"scales.north.bands.B": reaches outside the table`
+  expect complaint(`"scales": {`, `"scales": {"south": {"reported": "exact", "table": []}, `)
+    == `"scales.south.table": needs at least one row`
 }

@@ -79,6 +79,7 @@ test "a more precise mark has to match one attempt, and agree with it" {
     A,Art,,71,exact
     A,Band,2,80.5,exact
     A,Band,2,80.6,exact
+    A,Art,,70.5,rounded to 1
     """
 
   refine(edit files, marks) catch refused {
@@ -91,6 +92,7 @@ test "a more precise mark has to match one attempt, and agree with it" {
       `7: reported must say how precise the number is, as "exact" does`,
       `8: the mark "71" contradicts its scale or what was reported before`,
       `10: the mark "80.6" contradicts its scale or what was reported before`,
+      `11: the mark "70.5" isn't a multiple of the step that it's reported to`,
     ]
     return
   }
@@ -102,4 +104,15 @@ test "an invisible character can't split a file in two" {
   id = each("\u{feff}A", "A\u{200b}", "A\u{200e}")
   expect problems_in(header + "A,Art,,1,plain,70,\n{id},Math,,1,plain,70,\n")
     == ["3: file has an invisible character in it"]
+}
+
+test "ids ignore any spaces around them, but not their case" {
+  rows = "A,Art,,1,plain,70,\n\u{a0}A\u{2003},Math,,1,plain,70,\na,Art,,1,plain,70,\nÄ,Art,,1,plain,70,\n"
+  expect parse(header + rows, policy.parse(policy_text)).keys() == ["A", "a", "Ä"]
+}
+
+test "a more precise mark may have a note, and needs no attempt if there was only one" {
+  var files = parse(header + "A,Art,7,1,plain,70,\n", policy.parse(policy_text))
+  refine(edit files, "file,course,mark,reported,note\nA,Art,70.5,exact,by phone\n")
+  expect files.values()[0].courses.values()[0].attempts[0].mark.points == range_of("[70.5, 70.5]")
 }
