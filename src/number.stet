@@ -33,10 +33,6 @@ pub fn with_places(count: Integer, places: Size) -> Text {
   digits = count.decimal().pad_start(places + 1, '0')
   proof int_reads_back(count.value(), places + 1)
   proof ascii_has_a_char_per_byte(signed_decimal(count.value()))
-  prove digits == zero_padded(count.value(), places + 1)
-  prove (digits[..digits.size - places] + "." + digits[digits.size - places..]).without(
-    digits.size - places
-  ) == digits
   "{digits[..digits.size - places]}.{digits[digits.size - places..]}"
 }
 

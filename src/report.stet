@@ -93,13 +93,7 @@ fn csv_rows(findings: [Finding], scholarship: Str, cutoff: Number) -> List<List<
     any found in findings { is_csv_row(row, scholarship, found, cutoff) }
   }
 
-  rulings = rule_on(findings, cutoff)
-  rows = rulings.map(ruling => csv_row(scholarship, ruling.verdict, findings[ruling.at]))
-  prove every place, ruling in rulings {
-    is_csv_row(rows[place], scholarship, findings[ruling.at], cutoff)
-  }
-
-  rows
+  rule_on(findings, cutoff).map(ruling => csv_row(scholarship, ruling.verdict, findings[ruling.at]))
 }
 
 fn csv_row(scholarship: Str, verdict: Verdict, found: Finding) -> List<Text> {
@@ -130,7 +124,6 @@ fn rule_on(findings: [Finding], cutoff: Number) -> List<Ruling> {
     at,
   })
 
-  prove every at in 0..findings.size { rulings[at].at == at }
   rulings.sort_by_int(ruling => Int(ruling.verdict))
   rulings
 }

@@ -214,30 +214,7 @@ pub proof fn highest_is_near(parts: [Span], side: Side, tops: [Int], bottom: Int
   last = parts.size - 1
   if last > 0 {
     highest_is_near(parts[..last], side, tops[..last], bottom, slack)
-    higher_is_near(
-      highest(parts[..last]),
-      parts[last],
-      side,
-      greatest(tops[..last]),
-      tops[last],
-      bottom,
-      slack,
-    )
   }
-}
-
-proof fn higher_is_near(
-  a: Span,
-  b: Span,
-  side: Side,
-  a_top: Int,
-  b_top: Int,
-  bottom: Int,
-  slack: Int,
-) {
-  require 0 <= slack <= bottom
-  require a.is_near(side, a_top, bottom, slack), b.is_near(side, b_top, bottom, slack)
-  claim a.higher(b).is_near(side, max(a_top, b_top), bottom, slack)
 }
 
 pub proof fn ends_of_sum_and_highest(parts: [Span]) {

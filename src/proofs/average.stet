@@ -88,12 +88,12 @@ proof fn extremes_straddle(courses: [Course], ticks: Integer, cutoff: Number) {
   bottom = slack_of(courses) + 2
   extreme_is_near(courses, :low, bottom)
   extreme_is_near(courses, :high, bottom)
-  prove if span_of(courses).low_rank() < 2 * needed {
-    not extreme(courses, :low, bottom).qualify(courses, ticks, cutoff)
-  }
 
-  prove if span_of(courses).high_rank() >= 2 * needed {
+  // An open end is a whole unit past the cutoff, and the extremes miss their ends by less than
+  // that.
+  prove if span_of(courses).low_rank() < 2 * needed <= span_of(courses).high_rank() {
     extreme(courses, :high, bottom).qualify(courses, ticks, cutoff)
+      and not extreme(courses, :low, bottom).qualify(courses, ticks, cutoff)
   }
 }
 
@@ -109,7 +109,6 @@ pub proof fn range_is_tight(courses: [Course], side: Side, parts: Int) {
 
   bottom = (slack_of(courses) + 2) * parts
   extreme_is_near(courses, side, bottom)
-  prove bottom / parts == slack_of(courses) + 2
 }
 
 // The true marks over `bottom` that give the lowest or the highest total. A mark stays one step
@@ -189,8 +188,6 @@ pub proof fn total_narrows(precise: [Course], rough: [Course], ticks: Integer) {
   } by {
     course.weighted_narrows(precise[at], rough[at])
   }
-
-  prove credits_of(precise) == credits_of(rough)
 
   span.sum_and_highest_narrow(spans_of(precise), spans_of(rough))
 }

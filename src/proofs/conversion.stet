@@ -163,10 +163,10 @@ proof fn line_is_near(line: Line, marks: Span, side: Side, bottom: Int) {
   claim line.image(marks).is_near(side, truth.ticks, bottom, line.slope.value().abs())
 
   shared = marks.overlap(line.marks.span())
+
+  // A falling line takes its least from the high end, so either end may be the one.
   span.outermost_holds(shared, :low, bottom)
   span.outermost_holds(shared, :high, bottom)
-  span.outer_holds(shared, marks, truth.mark.top, bottom)
-  span.outer_holds(shared, line.marks.span(), truth.mark.top, bottom)
 }
 
 proof fn lines_are_near(lines: [Line], marks: Span, side: Side, bottom: Int, slack: Int) {

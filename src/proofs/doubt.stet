@@ -15,7 +15,6 @@ pub proof fn named_attempts_are_enough(course: Course, one: [Truth], other: [Tru
   attempts_hold(course, other, bottom)
   weighted_holds(course, one, bottom)
   weighted_holds(course, other, bottom)
-  prove bottom > 0
   prove every at in 0..one.size {
     if course.is_in_doubt(at) or course.spans()[at].width() <= 0 {
       course.earned(one)[at] == course.earned(other)[at]
@@ -26,7 +25,6 @@ pub proof fn named_attempts_are_enough(course: Course, one: [Truth], other: [Tru
     }
   }
 
-  if course.rule is :all { prove course.earned(one) == course.earned(other) }
   if course.rule is :best {
     prove every at in 0..one.size {
       course.earned(one)[at] == course.earned(other)[at]
@@ -51,10 +49,8 @@ pub proof fn named_attempts_are_needed(course: Course, at: Int) {
   attempts_are_near(course, :low, bottom)
   attempts_are_near(course, :high, bottom)
   extreme_is_near(course, :low, bottom)
-  prove course.allows(mixed, bottom)
   prove course.earned(mixed) == course.earned(worst).with_item_at(at, course.earned(best)[at])
   prove course.earned(best)[at] > course.earned(worst)[at]
-  if course.rule is :best { prove course.earned(best)[at] > course.true_weighted(worst) }
   prove Alternatives { truths: worst, other: best[at], bottom }.differ(course, at)
 }
 

@@ -12,12 +12,6 @@ pub proof fn true_average_is_in_printed_range(
     .holds(truth.weighted(courses).sum(), ten_thousandth(courses, ticks) * truth.bottom)
 
   average.true_total_is_in_range(courses, truth)
-  span.outer_holds(
-    found.average.total.span(),
-    found.printed.span().times(ten_thousandth(courses, ticks)),
-    truth.weighted(courses).sum(),
-    truth.bottom,
-  )
 }
 
 pub proof fn precision_never_widens_printed_range(
