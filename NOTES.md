@@ -9,6 +9,8 @@ SPEC.md is a brief, so these were decided without the owner.
   so the transcript is refused until staff give the attempts the same credits.
 - **Is an average rounded before it meets a cutoff?** No. It qualifies if it's at least the cutoff,
   exactly.
+- **Should a name in `repeats_by_course` that matches no course be refused?** It isn't, since a
+  policy may cover courses that nobody took. So a course that's misspelled there gets the usual rule.
 
 ## Rules that must always hold
 1. Nobody is ruled ineligible while any marks consistent with their transcript would qualify.

@@ -52,21 +52,40 @@ They're CSV in UTF-8, with a header. Either kind may also have a `note` column, 
   was repeated. Each is combined with what was known, and refused if it contradicts that.
 
 ## What's proved, and what's only tested
-These are proved, for true marks with any number of digits, once the input has been read:
+These are proved, for true marks with any number of digits, and for calls that return.
 
-- A rounded or truncated mark stands for exactly the true marks that could have produced it.
+**Marks and tables**
+- A reported number or band stands for exactly the true marks on its table that could lie behind it.
+- An accepted table gives every mark from its lowest to its highest exactly one value, on the line
+  that its row describes.
+- A more precise mark keeps just the true marks that fit both reports. No sheet of them widens any
+  file's range, even as it's printed.
+
+**Each file**
 - Nobody is ruled ineligible while consistent marks would qualify, or eligible while any would fall
   short. That covers conversion, credits and all four repeat rules.
+- A file is only unresolved if some consistent marks qualify and others don't. Consistent marks
+  reach each end of the exact range, or come as close as you like to one that's left out.
 - A repeated course adds only the credits and points that its rule directs.
-- Adding a more precise mark never widens the range, and keeps every true mark that fits both
-  reports.
-- No course has a larger share of the range's width than the one that's chosen to ask about.
+- Exact marks for the named course narrow the exact range by the amount that's printed, to the
+  nearest 0.0001. No marks for any other one course could narrow it more.
+- The attempts that are named are enough to settle what their course adds, and each of them could
+  change it.
 
-These are only tested, mostly against a plain model that tries every combination of marks that
-matters in small transcripts:
+**The report**
+- For a scholarship, there's one row for each file. A row's verdict, range, course and attempts all
+  belong to the file that it names, in the tables and in the CSV.
+- The printed range is the exact one, rounded outward by less than 0.0001.
+- No report is written unless every sheet was read to its end, with no row refused.
 
-- The range is no wider than it has to be, so an unresolved file really could go either way.
-- Exact marks for the named course narrow the range by the amount that's printed.
-- Reading the policy and the sheets, which includes matching rows to files, courses, bands and
-  rules, and refusing bad input.
-- Printing the verdicts and ranges.
+The proofs start from rows that are already matched to their files, courses, scales and rules, and
+end at the cells of the report's rows. These are only tested, mostly against a plain model that
+tries every combination of marks that matters, for a few small files with drawn tables and rules:
+
+- Reading the policy, the sheets and the numbers in them. That includes the matching, deciding that
+  a row is bad, accepting every sound table, and counting all tables' points in the same unit.
+- That each step is given what the one before it made, from the sheets to standard output.
+- Headings and their counts, the order of the rows, and writing each row out as a line of text.
+
+Two things are checked on every run, which stops with no report if one fails: that the common unit
+for points suits every row's slope, and that no number to be printed is negative.
