@@ -209,3 +209,19 @@ test "a report that was lost doesn't count as a success" with scenarios {
     expect tool.wait_for_exit(5s) == 3
   })
 }
+
+test "a repeat counts as one, whichever keyboard its name was typed on" with scenarios {
+  (first, second) = each(
+    ("MATH 101", "MATH101"),
+    ("Women's Studies", "Women\u{2019}s Studies"),
+    ("Art - I", "Art \u{2013} I"),
+    ("Art", "Art\u{7f}"),
+    ("数学1", "数学１"),
+    ("FİZİK", "Fizik"),
+  )
+
+  with_tool(() => {
+    write_file("t", "{header}A,{first},1,1,plain,50,\nA,{second},2,1,plain,95,\n")
+    expect run_command("p t").stdout.contains("\neligible  A     95.0000  <96.0000")
+  })
+}
