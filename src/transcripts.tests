@@ -1,5 +1,7 @@
 import csv
+import json
 import ./helpers { policy_text, range_of }
+import ./typing { Name, as_cell }
 
 const header = "file,course,attempt,credits,scale,mark,reported\n"
 
@@ -115,4 +117,23 @@ test "a more precise mark may have a note, and needs no attempt if there was onl
   var files = parse(header + "A,Art,7,1,plain,70,\n", policy.parse(policy_text))
   refine(edit files, "file,course,mark,reported,note\nA,Art,70.5,exact,by phone\n")
   expect files.values()[0].courses.values()[0].attempts[0].mark.points == range_of("[70.5, 70.5]")
+}
+
+test "a course's rows, rule and precise marks find it, however each is typed" (name: Name) {
+  retyped = name.retyped(may_change_case: true)
+  rules = policy.parse(policy_text.replace(`"Band"`, json.encode(retyped)))
+  rows = "A,{as_cell(name.plain())},1,1,plain,50,\nA,{as_cell(retyped)},2,1,plain,95,\n"
+  var files = parse(header + rows, rules)
+  expect files.values()[0].courses.map((_, known) => (known.rule, known.attempts.size))
+    == [(:all, 2)]
+  expect refine(
+    edit files,
+    "file,course,attempt,mark,reported\nA,{as_cell(retyped)},1,50.5,exact\n",
+  ) succeeds
+}
+
+test "courses that read differently are never taken for a repeat" (one: Name, other: Name) {
+  if one.plain() == other.plain() { return }
+  rows = [one, other].map(name => "A,{as_cell(name.retyped(may_change_case: true))},,1,plain,50,\n")
+  expect parse(header + rows.join(""), policy.parse(policy_text)).values()[0].courses.size == 2
 }
