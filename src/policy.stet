@@ -2,12 +2,12 @@
 import big { Integer }
 import format
 import json { Json }
-import unicode
 import ./conversion { Flaw, Row, Table }
 import ./course { RepeatRule }
 import ./number { Number }
 import ./range { End, Range }
 import ./scale { Scale }
+import ./spelling
 
 pub type Policy {
   pub readonly cutoffs: Map<Text, Number>,
@@ -49,7 +49,7 @@ pub fn parse(source: [u8]) -> Policy {
 
   var repeats_by_course = Map<Text, RepeatRule>()
   for name, rule in written.repeats_by_course {
-    key = course_key(name)
+    key = spelling.course_key(name)
     if repeats_by_course.has(key) { fail invalid("repeats_by_course", "names {name} twice") }
     repeats_by_course[key] = rule
   }
@@ -57,21 +57,8 @@ pub fn parse(source: [u8]) -> Policy {
   Policy { cutoffs: written.cutoffs, scales, ticks, repeats: written.repeats, repeats_by_course }
 }
 
-// Names with the same key are the same course, so a slip in case or spacing can't hide a repeat.
-// Nor can a character that doesn't show, which text often picks up when it's pasted.
-pub fn course_key(name: Str) -> Text {
-  if is_plain(name) { return name.lower_ascii() }  // This runs for every row.
-  visible = unicode.split_where(name, c => unicode.is_default_ignorable(c)).join("")
-  unicode.name_key(unicode.words(visible).join(" "))
-}
-
-// Whether a name is just ASCII words, with one space between them.
-fn is_plain(name: Str) -> Bool {
-  name.bytes.all(byte => byte is ' '..='~') and name.trim() == name and not name.contains("  ")
-}
-
 pub fn Policy.rule_for(self, course_name: Str) -> RepeatRule {
-  @repeats_by_course.get(course_key(course_name)) else @repeats
+  @repeats_by_course.get(spelling.course_key(course_name)) else @repeats
 }
 
 fn WrittenScale.rows(self, name: Str) -> List<Row> {

@@ -66,10 +66,6 @@ test "other mistakes are refused, and say where they are" {
   expect complaint(`"Dean": 3.5`, `"Dean": 3.5, "Dean": 3`).contains("Dean")
 }
 
-test "a plain name gets the same key as it would with an invisible character" (name: Text) {
-  expect course_key(name) == course_key("\u{200b}{name}")
-}
-
 test "a band has to start inside its table, and a table needs a row" {
   expect complaint(`{"from": 0, "to": 80, "points": 2},`, "")
     == `"scales.north.bands.B": reaches outside the table`

@@ -7,6 +7,7 @@ import ./number
 import ./policy { Policy }
 import ./scale { Misfit, Reporting }
 import ./sheet { BadRow, Cells, Columns }
+import ./spelling
 
 // One applicant's courses, by their keys, and the line that the first is on.
 pub data Transcript { line: Size, courses: Map<Text, Course> }
@@ -53,7 +54,7 @@ fn refine_row(edit files: Map<Text, Transcript>, cells: Cells) {
   id = read_file_id(cells)
   name = cells.required("course")
   edit transcript = files.get(id) else fail bad_row("there's no file {id} in the transcripts")
-  edit known = transcript.courses.get(policy.course_key(name))
+  edit known = transcript.courses.get(spelling.course_key(name))
     else fail bad_row("the file {id} has no course {name}")
   refine_course(edit known, cells)
 }
@@ -78,7 +79,7 @@ fn refine_course(edit known: Course, cells: Cells) {
 }
 
 fn Transcript.add(edit self, name: Str, take attempt: Attempt, rules: Policy) {
-  key = policy.course_key(name)
+  key = spelling.course_key(name)
   edit known = @courses.get(key) else {
     @courses[key] = Course(name, rules.rule_for(name), attempt)
     return

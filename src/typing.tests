@@ -15,8 +15,18 @@ table Glyph  | forms: Str {
 }
 
 const spaces: List<Text> = ["", " ", "  ", "\t", "\n", "\u{a0}", "\u{202f}", "\u{3000}"]
-const unseen: List<Text> =
-  ["", "\u{200b}", "\u{ad}", "\u{feff}", "\u{0}", "\u{1a}", "\u{7f}", "\u{9d}", "\u{2800}"]
+
+const unseen: List<Text> = [
+  "",
+  "\u{200b}",
+  "\u{ad}",
+  "\u{feff}",
+  "\u{0}",
+  "\u{1a}",
+  "\u{7f}",
+  "\u{9d}",
+  "\u{2800}",
+]
 
 // One glyph, the form that it's typed in, and what slipped in before it.
 data Stroke { glyph: Glyph, form: u8, space: u8, unseen: u8, is_capital: Bool }
@@ -25,9 +35,7 @@ type Strokes = List<Stroke> where it.size <= 6
 // Every name starts with an x, so that it has a letter.
 pub data Name { strokes: Strokes }
 
-pub fn Name.plain(self) -> Text {
-  "x" + @strokes.map(stroke => stroke.glyph.typed(0)).join("")
-}
+pub fn Name.plain(self) -> Text { "x" + @strokes.map(stroke => stroke.glyph.typed(0)).join("") }
 
 // The same name to a reader. A space between digits would make another number, so none goes there.
 pub fn Name.retyped(self, may_change_case: Bool) -> Text {

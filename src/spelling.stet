@@ -1,0 +1,57 @@
+// Which names are the same to a person who reads them, however they were typed or pasted.
+import unicode
+
+// Names with the same key are the same course, so a slip in typing one can't hide a repeat.
+pub fn course_key(name: Str) -> Text {
+  seen = look(name)
+  if seen.is_ascii() { return seen.lower_ascii() }
+
+  // Turkish pairs İ with i and I with ı, so all four have to be one letter.
+  unicode.name_key(seen).replace("i\u{307}", "i").replace("ı", "i")
+}
+
+// The name's visible characters, each in its plainest form.
+fn look(name: Str) -> Text {
+  // This runs for every row, and most names are plain already.
+  if name.bytes.all(byte => byte is ' '..='~' and byte != '`') { return without_spaces(name) }
+
+  var visible = ""
+  for c in name.chars {
+    if not is_invisible(c) { visible.push_char(plain_punctuation(c)) }
+  }
+
+  without_spaces(unicode.nfkc(visible))
+}
+
+// U+2800 is the blank in Braille, which Unicode counts as a symbol.
+fn is_invisible(c: Char) -> Bool {
+  unicode.is_default_ignorable(c)
+    or c == '\u{2800}'
+    or (unicode.category(c) is :control and not c.is_space())
+}
+
+// Word processors and phones swap these in as people type.
+fn plain_punctuation(c: Char) -> Char {
+  match c {
+    '‘' | '’' | 'ʼ' | '´' | '`' | '′' => '\''
+    '“' | '”' | '„' | '\u{2033}' => '"'
+    '−' => '-'
+    else => if unicode.category(c) is :dash_punctuation { '-' } else { c }
+  }
+}
+
+// One space stays between digits, since "Algebra 1 2" isn't "Algebra 12".
+fn without_spaces(name: Str) -> Text {
+  var joined = "", follows_digit = false, follows_space = false
+  for c in name.chars {
+    if not c.is_space() {
+      if follows_digit and follows_space and c.is_digit() { joined.push(' ') }
+      joined.push_char(c)
+      follows_digit = c.is_digit()
+    }
+
+    follows_space = c.is_space()
+  }
+
+  joined
+}
