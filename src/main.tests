@@ -225,3 +225,14 @@ test "a repeat counts as one, whichever keyboard its name was typed on" with sce
     expect run_command("p t").stdout.contains("\neligible  A     95.0000  <96.0000")
   })
 }
+
+test "an id that only looks like another doesn't get a verdict of its own" with scenarios {
+  (first, second) =
+    each(("A 1", "A\u{a0}1"), ("A-1", "A\u{2011}1"), ("É1", "E\u{301}1"), ("A1", "A1\u{7f}"))
+
+  with_tool(() => {
+    write_file("t", "{header}{first},Art,,1,plain,50,\n{second},Math,,9,plain,95,\n")
+    printed = run_command("p t")
+    expect printed.stdout == "" and printed.exit_code == 1 and printed.stderr.contains("t:3: ")
+  })
+}
