@@ -137,3 +137,22 @@ test "courses that read differently are never taken for a repeat" (one: Name, ot
   rows = [one, other].map(name => "A,{as_cell(name.retyped(may_change_case: true))},,1,plain,50,\n")
   expect parse(header + rows.join(""), policy.parse(policy_text)).values()[0].courses.size == 2
 }
+
+test "however an id is retyped, its transcript is kept whole or refused" (name: Name) {
+  ids = [name.plain(), name.retyped(may_change_case: false)]
+  rows = "{as_cell(ids[0])},Art,,1,plain,70,\n{as_cell(ids[1])},Math,,1,plain,70,\n"
+  rules = policy.parse(policy_text)
+  files = parse(header + rows, rules) catch refused {
+    expect ids[0] != ids[1] and refused.problems.map(problem => problem.line) == [3]
+    return
+  }
+
+  expect files.size == 1
+}
+
+test "ids that read differently are different files" (one: Name, other: Name) {
+  if one.plain() == other.plain() { return }
+  rows = [one, other].map(name => "{as_cell(name.plain())},Art,,1,plain,70,\n")
+  expect parse(header + rows.join(""), policy.parse(policy_text)).keys()
+    == [one.plain(), other.plain()]
+}
