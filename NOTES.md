@@ -25,7 +25,8 @@ SPEC.md is a brief, so these were decided without the owner.
 - Course names match whatever their case, spacing, invisible characters, style of dash or quote,
   and form of a letter or digit, such as a full-width one. But a space between two digits counts.
 - File ids, scale names and band labels have to match exactly, apart from spaces around a cell. A
-  file id with an invisible character is refused.
+  file id is refused if it has an invisible character, or if it differs from another only in the
+  ways that course names may, other than case.
 - The digits that are written never set a mark's precision: 89.00 and 89 are the same report.
 - A mark that isn't a multiple of its step is refused, as is an unknown column or policy field.
 - Numbers are 0 or more and below about 9 billion, with at most 9 decimal places, or 8 for a step.

@@ -11,9 +11,8 @@ pub fn course_key(name: Str) -> Text {
 }
 
 // The name's visible characters, each in its plainest form.
-fn look(name: Str) -> Text {
-  // This runs for every row, and most names are plain already.
-  if name.bytes.all(byte => byte is ' '..='~' and byte != '`') { return without_spaces(name) }
+pub fn look(name: Str) -> Text {
+  if is_plain(name) { return without_spaces(name) }
 
   var visible = ""
   for c in name.chars {
@@ -22,6 +21,13 @@ fn look(name: Str) -> Text {
 
   without_spaces(unicode.nfkc(visible))
 }
+
+pub fn has_invisible(name: Str) -> Bool {
+  not is_plain(name) and name.chars.any(c => is_invisible(c))
+}
+
+// Most names are plain, which saves looking up each character on every row.
+fn is_plain(name: Str) -> Bool { name.bytes.all(byte => byte is ' '..='~' and byte != '`') }
 
 // U+2800 is the blank in Braille, which Unicode counts as a symbol.
 fn is_invisible(c: Char) -> Bool {

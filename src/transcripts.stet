@@ -1,6 +1,5 @@
 // Reads the applicants' transcripts, which have a row for each attempt at a course, and the more
 // precise marks that schools send later.
-import unicode
 import ./average
 import ./course { Attempt, Clash, Course }
 import ./number
@@ -25,9 +24,10 @@ const refinement_columns = Columns {
 
 // Returns each transcript by its file's id, in the order that the files first appear.
 pub fn parse(text: Str, rules: Policy) -> Map<Text, Transcript> {
-  var files = Map<Text, Transcript>()
+  var files = Map<Text, Transcript>(), ids_by_look = Map<Text, Text>()
   sheet.each_row(text, transcript_columns, cells => {
     id = read_file_id(cells)
+    if not files.has(id) { check_new_id(id, edit ids_by_look) }
     name = cells.required("course")
     attempt = read_attempt(cells, rules)
     files.get_or_insert(id, Transcript { line: cells.line(), courses: Map() })
@@ -95,15 +95,18 @@ fn Transcript.add(edit self, name: Str, take attempt: Attempt, rules: Policy) {
   }
 }
 
-// An id that only looked like another would split a transcript, and each half would be judged.
 fn read_file_id(cells: Cells) -> Str {
   id = cells.required("file")
-  if id.is_ascii() { return id }
-  for c in id.chars {
-    if unicode.is_default_ignorable(c) { fail bad_row("file has an invisible character in it") }
-  }
-
+  if spelling.has_invisible(id) { fail bad_row("file has an invisible character in it") }
   id
+}
+
+// An id that only looked like another would split a transcript, and each half would be judged.
+fn check_new_id(id: Str, edit ids_by_look: Map<Text, Text>) {
+  first = ids_by_look.get_or_insert(spelling.look(id), id)
+  if first != id {
+    fail bad_row("the file \"{id}\" looks like \"{first}\" above, but is typed differently")
+  }
 }
 
 fn read_attempt(cells: Cells, rules: Policy) -> Attempt {

@@ -156,3 +156,9 @@ test "ids that read differently are different files" (one: Name, other: Name) {
   expect parse(header + rows.join(""), policy.parse(policy_text)).keys()
     == [one.plain(), other.plain()]
 }
+
+test "an id that looks like another is refused on each of its rows" {
+  rows = "A 1,Art,,1,plain,70,\nA1,Math,,1,plain,70,\nA 1,Band,,1,plain,70,\nA1,Law,,1,plain,70,\n"
+  message = `the file "A1" looks like "A 1" above, but is typed differently`
+  expect problems_in(header + rows) == ["3: {message}", "5: {message}"]
+}
