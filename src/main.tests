@@ -236,3 +236,20 @@ test "an id that only looks like another doesn't get a verdict of its own" with 
     expect printed.stdout == "" and printed.exit_code == 1 and printed.stderr.contains("t:3: ")
   })
 }
+
+test "ditto marks can't take a row out of its transcript" with scenarios {
+  rows = each(
+    // A spreadsheet saves a cell that holds one quote as four.
+    "A,Art,,1,plain,50,\n\"\"\"\",Math,,9,plain,95,\n",
+    "A,Art,1,1,plain,50,\nA,\"\"\"\",2,1,plain,95,\n",
+    // These were typed by hand, and one of them has no cell for the attempt.
+    "A,Art,,1,plain,50,\"\nA,Math,9,plain,95,\"\n",
+    "A,Art,,1,plain,50,\"\rA,Math,,9,plain,95,\"\n",
+  )
+
+  with_tool(() => {
+    write_file("t", header + rows)
+    printed = run_command("p t")
+    expect printed.stdout == "" and printed.exit_code == 1
+  })
+}
