@@ -162,3 +162,49 @@ test "an id that looks like another is refused on each of its rows" {
   message = `the file "A1" looks like "A 1" above, but is typed differently`
   expect problems_in(header + rows) == ["3: {message}", "5: {message}"]
 }
+
+// As it stands in the CSV, whether it was typed there or saved by a spreadsheet.
+table Ditto | written: Str {
+  bare      | "\""
+  escaped   | "\"\"\"\""
+  curly     | "\u{201d}"
+  doubled   | "''"
+  japanese  | "\u{3003}"
+  dashes    | "--"
+}
+
+type Column = Int where 0 <= it <= 7
+
+// A row of a sheet that was typed by hand, which may leave out its blank cells.
+data TypedRow { ditto: (Column, Ditto)?, is_short: Bool, ends_in_cr: Bool }
+
+fn expect_whole_or_refused(typed_rows: [TypedRow]) {
+  var clean = "file,course,attempt,credits,scale,mark,reported,note\n", typed = copy clean
+  for at, row in typed_rows {
+    var cells: List<Text> = ["A", "Art {at}", "", "1", "plain", "7{at}", "", "late"]
+    clean.add("{cells.join(",")}\n")
+    if row.ditto is some((column, ditto)) { cells[column] = ditto.written }
+    if row.is_short { cells.retain(cell => not cell.is_empty()) }
+    typed.add(cells.join(",") + if row.ends_in_cr { "\r" } else { "\n" })
+  }
+
+  rules = policy.parse(policy_text)
+  files = parse(typed, rules) catch _ { return }
+  expect files == parse(clean, rules)
+}
+
+test "wherever ditto marks are, the sheet is read whole or refused" (rows: [TypedRow; 3]) {
+  expect_whole_or_refused(rows)
+}
+
+// Drawn rows seldom have a pair that closes.
+test "wherever two stray quotes are, the sheet is read whole or refused" {
+  expect_whole_or_refused([
+    TypedRow {
+      ditto: (each(0..8), :bare),
+      is_short: each(false, true),
+      ends_in_cr: each(false, true),
+    },
+    TypedRow { ditto: (each(0..8), :bare), is_short: each(false, true), ends_in_cr: false },
+  ])
+}
