@@ -30,8 +30,9 @@ SPEC.md is a brief, so these were decided without the owner.
 - The digits that are written never set a mark's precision: 89.00 and 89 are the same report.
 - A mark that isn't a multiple of its step is refused, as is an unknown column or policy field.
 - Numbers are 0 or more and below about 9 billion, with at most 9 decimal places, or 8 for a step.
-- A cell with a line break and as many commas as a whole row is refused, even in `note`, since two
-  stray quotes may have swallowed the rows between them.
+- A file id or a course name needs a letter or a digit, so a ditto mark is refused.
+- A cell with a line break and four commas, or three in a sheet of marks, is refused, even in `note`,
+  since two stray quotes may have swallowed the rows between them.
 - A blank `attempt` in a transcript is attempt 1. The same attempt can't be listed twice.
 - A course with 0 credits counts for nothing, and a file with no credits that count is refused.
 - Under `first` and `latest`, the attempt that counts brings its own credits.

@@ -37,7 +37,7 @@ pub fn each_row(text: Str, columns: Columns, handle: fn(Cells) fails BadRow) {
       invariant if problems.is_empty() { handle_row never failed }
 
       if reader.row.all(cell => cell.is_blank()) { continue }
-      handle_row(Cells { reader }, handle) catch bad {
+      handle_row(Cells { reader }, columns, handle) catch bad {
         problems.push(Problem { line: reader.line, message: bad.message })
       }
     }
@@ -48,8 +48,8 @@ pub fn each_row(text: Str, columns: Columns, handle: fn(Cells) fails BadRow) {
   if not problems.is_empty() { fail Refused { problems } }
 }
 
-fn handle_row(cells: Cells, handle: fn(Cells) fails BadRow) {
-  if cells.may_hide_a_row() {
+fn handle_row(cells: Cells, columns: Columns, handle: fn(Cells) fails BadRow) {
+  if cells.may_hide_a_row(columns) {
     fail BadRow {
       message: "a quote runs over what may be another row; remove it, or the cell's line breaks",
     }
@@ -59,9 +59,12 @@ fn handle_row(cells: Cells, handle: fn(Cells) fails BadRow) {
 }
 
 // Two stray quotes in one column, such as ditto marks, make one cell of all that's between them.
-// That's valid CSV, but it loses rows. Such a cell has a line break and a whole row's commas.
-fn Cells.may_hide_a_row(self) -> Bool {
-  @reader.row.any(cell => cell.has('\n') and cell.count(",") >= @reader.names.size - 1)
+// That's valid CSV, but it loses rows. Such a cell has a line break, and the commas of at least a
+// row's required cells.
+fn Cells.may_hide_a_row(self, columns: Columns) -> Bool {
+  @reader.row.any(cell => {
+    (cell.has('\n') or cell.has('\r')) and cell.count(",") >= columns.required.size - 1
+  })
 }
 
 // An unknown column is refused, since a misspelled "reported" would change marks without a word.

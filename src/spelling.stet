@@ -22,6 +22,14 @@ pub fn look(name: Str) -> Text {
   without_spaces(unicode.nfkc(visible))
 }
 
+pub fn has_letter_or_digit(name: Str) -> Bool {
+  if is_plain(name) {
+    return name.bytes.any(byte => byte.is_letter() or byte.is_digit())
+  }
+
+  look(name).chars.any(c => unicode.is_letter(c) or unicode.is_digit(c))
+}
+
 pub fn has_invisible(name: Str) -> Bool {
   not is_plain(name) and name.chars.any(c => is_invisible(c))
 }

@@ -28,7 +28,7 @@ pub fn parse(text: Str, rules: Policy) -> Map<Text, Transcript> {
   sheet.each_row(text, transcript_columns, cells => {
     id = read_file_id(cells)
     if not files.has(id) { check_new_id(id, edit ids_by_look) }
-    name = cells.required("course")
+    name = read_name(cells, "course")
     attempt = read_attempt(cells, rules)
     files.get_or_insert(id, Transcript { line: cells.line(), courses: Map() })
       .add(name, attempt, rules)
@@ -52,7 +52,7 @@ fn refine_row(edit files: Map<Text, Transcript>, cells: Cells) {
   claim are_as_precise(files, old files)
 
   id = read_file_id(cells)
-  name = cells.required("course")
+  name = read_name(cells, "course")
   edit transcript = files.get(id) else fail bad_row("there's no file {id} in the transcripts")
   edit known = transcript.courses.get(spelling.course_key(name))
     else fail bad_row("the file {id} has no course {name}")
@@ -95,8 +95,18 @@ fn Transcript.add(edit self, name: Str, take attempt: Attempt, rules: Policy) {
   }
 }
 
+// A ditto mark or a dash would be taken for a file or a course of its own.
+fn read_name(cells: Cells, column: Str) -> Str {
+  name = cells.required(column)
+  if not spelling.has_letter_or_digit(name) {
+    fail bad_row("{column} has no letter or digit; write it out in full")
+  }
+
+  name
+}
+
 fn read_file_id(cells: Cells) -> Str {
-  id = cells.required("file")
+  id = read_name(cells, "file")
   if spelling.has_invisible(id) { fail bad_row("file has an invisible character in it") }
   id
 }

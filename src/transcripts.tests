@@ -208,3 +208,11 @@ test "wherever two stray quotes are, the sheet is read whole or refused" {
     TypedRow { ditto: (each(0..8), :bare), is_short: each(false, true), ends_in_cr: false },
   ])
 }
+
+test "a name needs a letter or a digit, in any script" {
+  expect problems_in(header + "7,数学,,1,plain,70,\n٧,Ⅱ,,1,plain,70,\n") == []
+  expect problems_in(header + "-,Art,,1,plain,70,\nA,\u{200b},,1,plain,70,\n") == [
+    "2: file has no letter or digit; write it out in full",
+    "3: course has no letter or digit; write it out in full",
+  ]
+}
