@@ -8,7 +8,8 @@ export LC_ALL=C TIMEFORMAT=%U
 policy() {
   awk -v rows="$1" 'BEGIN {
     printf "{\"cutoffs\": {\"Merit\": 3}, \"repeats\": \"best\", \"scales\": {\"rank\": {"
-    printf "\"reported\": \"rounded to 0.05\", \"table\": ["
+    printf "\"reported\": \"rounded to 0.05\", \"bands\": {"
+    printf "\"low\": {\"from\": 0, \"below\": 75}, \"high\": {\"from\": 75, \"to\": 100}}, \"table\": ["
     for (row = 0; row < rows; row++)
       printf "{\"from\": %.2f, \"below\": %.2f, \"points\": %.3f, \"points_to\": %.3f},\n",
         100 * row / rows, 100 * (row + 1) / rows, 4 * row / rows, 4 * (row + 1) / rows
@@ -28,10 +29,24 @@ compare() {
   awk -v short="$short" -v long="$long" 'BEGIN { exit !(long < 4 * short + 1) }'
 }
 
-awk 'BEGIN {
-  print "file,course,credits,scale,mark"
-  for (row = 0; row < 300000; row++)
-    printf "F%d,Course %d,3,rank,%.2f\n", row / 30, row % 30, 50 + row % 1000 / 20
-}' > fine.csv
+# Prints 10,000 files of 30 marks. The second argument gives each `row` its mark, in awk.
+transcripts() {
+  awk -v reported="$1" 'BEGIN {
+    print "file,course,credits,scale,mark,reported"
+    for (row = 0; row < 300000; row++)
+      printf "F%d,Course %d,3,rank,%s,%s\n", row / 30, row % 30, '"$2"', reported
+  }'
+}
+
+# A mark may touch a few rows or hundreds, and be shared by many files or by none.
+transcripts "" '50 + row % 1000 / 20' > fine.csv
+transcripts "truncated to 10" '10 * (row % 10)' > coarse.csv
+transcripts "band" 'row % 7 ? "high" : "low"' > bands.csv
+transcripts "exact" 'sprintf("%.4f", (row % 7 ? 75 : 50) + row / 12500)' > exact.csv
+cut -d , -f 1,2,5,6 exact.csv > marks.csv
 
 compare fine.csv
+compare coarse.csv
+compare bands.csv
+compare exact.csv
+compare bands.csv --marks marks.csv
