@@ -101,19 +101,31 @@ pub fn Table.convert(self, marks: Range) -> Range? {
   claim (result is none) == (@image(marks.span()) is none)
   claim if result is some(points) { @image(marks.span()) == some(points.span()) }
 
+  touched = @lines_touching(marks)
   var found: Range? = none
-  for at, line in @lines {
-    invariant (found is none) == (image_of(@lines[..at], marks.span()) is none)
+  for at, line in touched {
+    invariant (found is none) == (image_of(touched[..at], marks.span()) is none)
     invariant if found is some(points) {
-      image_of(@lines[..at], marks.span()) == some(points.span())
+      image_of(touched[..at], marks.span()) == some(points.span())
     }
 
-    shared = marks.overlap(line.marks) else continue
+    shared = marks.overlap(line.marks) else panic("the line has some of the marks")
     points = shared.times(line.slope).plus(range.point(line.offset))
     found = if found is some(earlier) { earlier.hull(points) } else { points }
   }
 
   found
+}
+
+// A table may have thousands of lines, so this searches by halves.
+fn Table.lines_touching(self, marks: Range) -> [Line] {
+  claim image_of(result, marks.span()) == @image(marks.span())
+
+  start = @lines.partition_point(line => line.marks.is_below(marks))
+  end = @lines.partition_point(line => not marks.is_below(line.marks))
+  proof lines_are_in_order(@lines)
+  proof other_lines_add_nothing(@lines, marks.span(), start, end)
+  @lines[start..end]
 }
 
 // A mark as it really was, and the `ticks / mark.bottom` ticks that it really earns.

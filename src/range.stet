@@ -57,6 +57,14 @@ pub fn Range.ends_after(self, other: Range) -> Bool {
   order > 0 or (order == 0 and not @high.is_open and other.high.is_open)
 }
 
+// Whether every number in this range is less than every number in the other.
+pub fn Range.is_below(self, other: Range) -> Bool {
+  claim result == (@span().high_rank() < other.span().low_rank())
+
+  order = @high.at.compare(other.low.at)
+  order < 0 or (order == 0 and (@high.is_open or other.low.is_open))
+}
+
 // The numbers that are in both ranges, if there are any.
 pub fn Range.overlap(self, other: Range) -> Range? {
   claim (result is none) == @span().overlap(other.span()).is_empty()

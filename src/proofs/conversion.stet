@@ -51,6 +51,20 @@ proof fn lines_narrow(lines: [Line], inner: Span, outer: Span) {
   }
 }
 
+proof fn other_lines_add_nothing(lines: [Line], marks: Span, start: Int, end: Int) {
+  require 0 <= start <= end <= lines.size
+  require every at, line in lines {
+    start <= at < end or marks.overlap(line.marks.span()).is_empty()
+  }
+
+  claim image_of(lines[start..end], marks) == image_of(lines, marks)
+
+  last = lines.size - 1
+  if last >= 0 {
+    other_lines_add_nothing(lines[..last], marks, min(start, last), min(end, last))
+  }
+}
+
 // No mark falls in a gap, where it would count as impossible and could rule someone out.
 pub proof fn every_mark_has_a_value(table: Table, mark: Fraction) {
   require mark.bottom > 0, table.spans(mark)
