@@ -24,8 +24,9 @@ most. When schools answer, leave the transcripts alone, and add the answers:
 
 The exit code is 0 for a report, 1 for mistakes in the input (then nobody is judged), 2 for a wrong
 command line or a file that can't be read, and 3 if output was lost. With the example's policy,
-100,000 files of 30 marks each take about 5 seconds and 1.4 GB of memory. Thousands of tables with
-unrelated slopes can take five times that memory.
+100,000 files of 30 marks each take about 3 seconds and 0.8 GB of memory, or about twice that if no
+two marks are alike. Long tables add little, but many unrelated slopes do: 2,000 tables whose rows
+end at marks with four decimal places took 24 seconds and 4 GB.
 
 ## The policy
 It's JSON, as in [examples/policy.json](examples/policy.json).
@@ -83,7 +84,8 @@ end at the cells of the report's rows. These are only tested, mostly against a p
 tries every combination of marks that matters, for a few small files with drawn tables and rules:
 
 - Reading the policy, the sheets and the numbers in them. That includes the matching, deciding that
-  a row is bad, accepting every sound table, and counting all tables' points in the same unit.
+  a row is blank or bad, accepting every sound table, counting all tables' points in the same unit,
+  and reusing a mark's conversion for later rows with the same mark.
 - That each step is given what the one before it made, from the sheets to standard output.
 - Headings and their counts, the order of the rows, and writing each row out as a line of text.
 

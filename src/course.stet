@@ -15,7 +15,7 @@ pub type RepeatRule =
   | best  // The attempt with the most points counts, though we may not know which that is.
 
 // A later attempt has a higher number.
-pub data Attempt { number: Int, credits: Number, mark: Mark }
+pub data Attempt { number: Int, credits: Number, mark: Frozen<Mark> }
 
 pub type Course {
   pub readonly name: Text,
@@ -59,13 +59,13 @@ pub fn Course.refine(edit self, at: Size, marks: Range) -> Bool {
   require at < @attempts.size
   claim @is_as_precise_as(old self)
   claim match (old @attempts)[at].mark.refined(marks) {
-    some(mark) => result and @attempts[at].mark == mark
+    some(mark) => result and @attempts[at].mark.value == mark
     none => not result and @attempts[at] == (old @attempts)[at]
   }
 
   claim @attempts.without(at) == (old @attempts).without(at)
 
-  @attempts[at].mark = @attempts[at].mark.refined(marks) else return false
+  @attempts[at].mark = Frozen.of(@attempts[at].mark.refined(marks) else return false)
   true
 }
 

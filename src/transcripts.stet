@@ -2,6 +2,7 @@
 // precise marks that schools send later.
 import ./average
 import ./course { Attempt, Clash, Course }
+import ./mark { Mark }
 import ./number
 import ./policy { Policy }
 import ./scale { Misfit, Reporting }
@@ -10,6 +11,12 @@ import ./spelling
 
 // One applicant's courses, by their keys, and the line that the first is on.
 pub data Transcript { line: Size, courses: Map<Text, Course> }
+
+// All that a mark's points depend on.
+data WrittenMark { scale_name: Text, reporting: Reporting, written: Text }
+
+// A band may touch hundreds of a table's rows, so each mark is converted once, and then shared.
+type Conversions = Map<WrittenMark, Frozen<Mark>>
 
 const transcript_columns = Columns {
   required: ["file", "course", "credits", "scale", "mark"],
@@ -25,11 +32,12 @@ const refinement_columns = Columns {
 // Returns each transcript by its file's id, in the order that the files first appear.
 pub fn parse(text: Str, rules: Policy) -> Map<Text, Transcript> {
   var files = Map<Text, Transcript>(), ids_by_look = Map<Text, Text>()
+  var conversions: Conversions = Map()
   sheet.each_row(text, transcript_columns, cells => {
     id = read_file_id(cells)
     if not files.has(id) { check_new_id(id, edit ids_by_look) }
     name = read_name(cells, "course")
-    attempt = read_attempt(cells, rules)
+    attempt = read_attempt(cells, rules, edit conversions)
     files.get_or_insert(id, Transcript { line: cells.line(), courses: Map() })
       .add(name, attempt, rules)
   })
@@ -119,7 +127,7 @@ fn check_new_id(id: Str, edit ids_by_look: Map<Text, Text>) {
   }
 }
 
-fn read_attempt(cells: Cells, rules: Policy) -> Attempt {
+fn read_attempt(cells: Cells, rules: Policy, edit conversions: Conversions) -> Attempt {
   scale_name = cells.required("scale")
   school =
     rules.scales.get(scale_name) else fail bad_row("the policy has no scale \"{scale_name}\"")
@@ -127,7 +135,12 @@ fn read_attempt(cells: Cells, rules: Policy) -> Attempt {
     else fail bad_row("credits {Misfit.not_a_number.message}")
   written = cells.required("mark")
   reporting = read_reporting(cells) else school.reporting
-  mark = school.read_mark(written, reporting) catch misfit { fail bad_mark(written, misfit) }
+  mark = conversions.get_or_insert_by(WrittenMark { scale_name, reporting, written }, () => {
+    Frozen.of(school.read_mark(written, reporting))
+  }) catch misfit {
+    fail bad_mark(written, misfit)
+  }
+
   Attempt { number: read_attempt_number(cells) else 1, credits, mark }
 }
 

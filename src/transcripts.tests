@@ -216,3 +216,19 @@ test "a name needs a letter or a digit, in any script" {
     "3: course has no letter or digit; write it out in full",
   ]
 }
+
+test "the same digits are another mark on another scale or step, and in another file" {
+  rows = """
+    A,Art,,1,plain,90,
+    A,Law,,1,steps,90,truncated to 1
+    A,Math,,1,plain,90,truncated to 10
+    B,Art,,1,plain,90,
+    """
+
+  rules = policy.parse(policy_text)
+  var files = parse(header + rows, rules)
+  refine(edit files, "file,course,mark,reported\nB,Art,90.5,exact\n")
+  courses = files.values().flat_map(transcript => transcript.courses.values())
+  expect courses.map(known => known.attempts[0].mark.points)
+    == ["[90, 91)", "[100, 100]", "[90, 100)", "[90.5, 90.5]"].map(text => range_of(text))
+}
