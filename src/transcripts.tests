@@ -232,3 +232,7 @@ test "the same digits are another mark on another scale or step, and in another 
   expect courses.map(known => known.attempts[0].mark.points)
     == ["[90, 91)", "[100, 100]", "[90, 100)", "[90.5, 90.5]"].map(text => range_of(text))
 }
+
+test "a bad header is reported on its own line, even below blank ones" {
+  expect problems_in("\n\nfile,course,credits,scale\n") == ["3: the column \"mark\" is missing"]
+}
