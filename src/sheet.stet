@@ -32,7 +32,7 @@ pub fn each_row(text: Str, columns: Columns, handle: fn(Cells) fails BadRow) {
   {
     var reader = csv.named_reader(text, ',')
     reader.rename_columns(name => name.trim().lower_ascii())
-    check_header(reader.names, columns)
+    check_header(reader.names, reader.line, columns)
     while reader.next() {
       invariant if problems.is_empty() { handle_row never failed }
 
@@ -68,7 +68,7 @@ fn Cells.may_hide_a_row(self, columns: Columns) -> Bool {
 }
 
 // An unknown column is refused, since a misspelled "reported" would change marks without a word.
-fn check_header(names: [Text], columns: Columns) {
+fn check_header(names: [Text], line: Size, columns: Columns) {
   var messages = List<Text>()
   for column in columns.required {
     if not names.any(name => name == column) { messages.push("the column \"{column}\" is missing") }
@@ -81,6 +81,6 @@ fn check_header(names: [Text], columns: Columns) {
   }
 
   if not messages.is_empty() {
-    fail Refused { problems: messages.map(message => Problem { line: 1, message }) }
+    fail Refused { problems: messages.map(message => Problem { line, message }) }
   }
 }
