@@ -10,7 +10,22 @@ SPEC.md is a brief, so these were decided without the owner.
 - **Is an average rounded before it meets a cutoff?** No. It qualifies if it's at least the cutoff,
   exactly.
 - **Should a name in `repeats_by_course` that matches no course be refused?** It isn't, since a
-  policy may cover courses that nobody took. So a course that's misspelled there gets the usual rule.
+  policy may cover courses that nobody took. So a course that's misspelled there gets the usual rule,
+  which can rule someone out with no warning. The command could list such names, or refuse them.
+- **Should a later attempt with no earlier one be refused?** It isn't, since attempts may be numbered
+  by year. So "Chemistry" and then "Chemsitry" are two courses, and the failed attempt still counts.
+  Requiring attempts to run 1, 2, 3 would catch that.
+- **Are `A-1` and `a-1`, or `007` and `7`, one file?** They're two, since anonymous ids may differ in
+  just that way. So are ids with look-alike letters from two alphabets. A slip of that kind splits a
+  transcript, and each part is judged. Such pairs could be refused.
+- **Can a true mark lie outside its table?** No. If a table starts at 90, a rounded 90 is never 89.5,
+  and the file may be called eligible. The policy could be made to state each scale's ends as well.
+- **Should a sheet have to end with a line break?** It needn't, since many programs write none. So a
+  sheet that was cut short is judged as it stands, even if its last mark, 95, was cut to 9. Requiring
+  one would catch a cut inside a row, and only a count of rows would catch the rest.
+- **Should `--csv` protect ids from a spreadsheet?** It writes them as they are, with no byte-order
+  mark, so Excel may show 007 as 7, round a long id or garble an accent. A `'` before such ids and
+  that mark would stop it, but other programs would have to remove them.
 
 ## Rules that must always hold
 1. Nobody is ruled ineligible while any marks consistent with their transcript would qualify.

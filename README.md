@@ -48,7 +48,8 @@ They're CSV in UTF-8, with a header. Either kind may also have a `note` column, 
 
 - **Transcripts** have a row for each attempt at a course, with `file`, `course`, `credits`
   (attempted, not earned), `scale` and `mark`. For repeats, add `attempt`, a whole number that's
-  higher for a later one. A `reported` cell overrides the scale's for that row.
+  higher for a later one. A `reported` cell overrides the scale's for that row. Write out the file
+  and the course on every row, and spell them the same way: a misspelled one counts as another.
 - **More precise marks** have `file`, `course`, `mark` and `reported`, and `attempt` if the course
   was repeated. Each is combined with what was known, and refused if it contradicts that.
 
@@ -87,7 +88,8 @@ tries every combination of marks that matters, for a few small files with drawn 
   a row is blank or bad, accepting every sound table, counting all tables' points in the same unit,
   and reusing a mark's conversion for later rows with the same mark.
 - That each step is given what the one before it made, from the sheets to standard output.
-- Headings and their counts, the order of the rows, and writing each row out as a line of text.
+- That every scholarship gets its table, the headings and their counts, the order of the rows, and
+  writing each row out as a line of text.
 
 Two things are checked on every run, which stops with no report if one fails: that the common unit
 for points suits every row's slope, and that no number to be printed is negative.
