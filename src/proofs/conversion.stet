@@ -178,8 +178,10 @@ proof fn line_is_near(line: Line, marks: Span, side: Side, bottom: Int) {
 
   shared = marks.overlap(line.marks.span())
 
-  // A falling line takes its least from the high end, so either end may be the one.
+  // A rising line takes its least from the low end.
   span.outermost_holds(shared, :low, bottom)
+
+  // A falling line takes it from the high end.
   span.outermost_holds(shared, :high, bottom)
 }
 
