@@ -177,6 +177,11 @@ fn Taken.candidates(self) -> List<Int> {
   marks.filter(mark => @could_be(mark))
 }
 
+// Each subject's attempts are numbered from 1.
+fn File.attempt_number(self, at: Int) -> Int {
+  1 + @attempts[..at].count(taken => taken.subject == @attempts[at].subject)
+}
+
 // Under `best`, each attempt has the first one's credits, as the command requires.
 fn File.credits(self, at: Int) -> Int {
   subject = @attempts[at].subject
@@ -282,7 +287,8 @@ fn File.expected(self) -> List<(Text, Text)> {
     gain = width - @width(taken.subject)
     if gain > most {
       most = gain
-      attempts = @attempts_that_matter(taken.subject).map(at => "{at}").join(" and ")
+      attempts =
+        @attempts_that_matter(taken.subject).map(at => "{@attempt_number(at)}").join(" and ")
       question = "{four_places((gain + place / 2) / place)},{taken.subject.name},{attempts}"
     }
   }
@@ -412,8 +418,8 @@ pub fn Case.transcripts_csv(self) -> Text {
   for at in reverse 0..4 {
     for file in files {
       taken = file.attempts.get(at) else continue
-      text.add("{file.id},{taken.subject.name},{at},{F64(file.credits(at)) / 2.0},")
-      text.add("{taken.school.name},{taken.cells(taken.method)}\n")
+      text.add("{file.id},{taken.subject.name},{file.attempt_number(at)},")
+      text.add("{F64(file.credits(at)) / 2.0},{taken.school.name},{taken.cells(taken.method)}\n")
     }
   }
 
@@ -433,7 +439,7 @@ fn Case.sheet_of(self, cells_for: fn(Taken) -> Text?) -> Text {
   for file in @listed_files() {
     for at, taken in file.attempts {
       cells = cells_for(taken) else continue
-      text.add("{file.id},{taken.subject.name.upper_ascii()},{at},{cells}\n")
+      text.add("{file.id},{taken.subject.name.upper_ascii()},{file.attempt_number(at)},{cells}\n")
     }
   }
 

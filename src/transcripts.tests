@@ -114,7 +114,7 @@ test "ids ignore any spaces around them, but not their case" {
 }
 
 test "a more precise mark may have a note, and needs no attempt if there was only one" {
-  var files = parse(header + "A,Art,7,1,plain,70,\n", policy.parse(policy_text))
+  var files = parse(header + "A,Art,1,1,plain,70,\n", policy.parse(policy_text))
   refine(edit files, "file,course,mark,reported,note\nA,Art,70.5,exact,by phone\n")
   expect files.values()[0].courses.values()[0].attempts[0].mark.points == range_of("[70.5, 70.5]")
 }
