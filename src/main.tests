@@ -21,6 +21,24 @@ fn with_tool(scene: fn()) {
   scenarios.run(main, autostart: false, files: [("p", policy_text), ("t", applicants)], scene)
 }
 
+// A mark is rounded to 0.1 and worth that many points. `repeats` is the JSON for the repeat rules.
+fn run_out_of_four(repeats: Str, rows: Str) -> CommandResult {
+  scales = `
+    "scales": {"g": {
+      "reported": "rounded to 0.1", "table": [{"from": 0, "to": 4, "points": 0, "points_to": 4}]
+    }}
+    `
+
+  write_file("p", "\{\"cutoffs\": \{\"S\": 3}, {repeats}, {scales}}")
+  write_file("t", "file,course,attempt,credits,scale,mark\n{rows}")
+  run_command("p t --csv")
+}
+
+fn csv_report(rows: Str) -> Text {
+  "scholarship,verdict,file,lowest,lowest_included,highest,highest_included,narrows_by,ask_about,"
+    + "attempts\n{rows}"
+}
+
 fn refusal(message: Str) -> CommandResult {
   CommandResult { exit_code: 1, stderr: "cutoff-bounds: {message}\n" }
 }
@@ -251,5 +269,43 @@ test "ditto marks can't take a row out of its transcript" with scenarios {
     write_file("t", header + rows)
     printed = run_command("p t")
     expect printed.stdout == "" and printed.exit_code == 1
+  })
+}
+
+test "a course whose attempts aren't numbered 1, 2, 3 stops every verdict" with scenarios {
+  rule = each("all", "first", "latest", "best")
+  (rows, message) = each(
+    (
+      "A,Chemistry,1,1,g,1.0\nA,Chemsitry,2,1,g,3.5\n",
+      "t:3: the file A has attempt 2 at Chemsitry, but no attempt 1",
+    ),
+    (
+      "A,Physics,1,1,g,1.0\nB,Physics,1,1,g,3.0\nB,Physics,2,1,g,3.0\nA,Physics,3,1,g,2.5\n",
+      "t:5: the file A has attempt 3 at Physics, but no attempt 2",
+    ),
+    (
+      "A,Biology,2025,1,g,1.0\nA,Biology,2026,1,g,3.5\n",
+      "t:2: the file A has attempt 2025 at Biology, but no attempt 1",
+    ),
+    ("A,Drama,0,1,g,1.0\nA,Drama,2,1,g,3.5\n", "t:2: the file A has attempt 0 at Drama"),
+  )
+
+  with_tool(() => {
+    expect run_out_of_four("\"repeats\": \"{rule}\"", rows)
+      == refusal("{message}; number each course's attempts 1, 2, 3 and so on, under one spelling")
+  })
+}
+
+test "attempts may come in any order, and a blank one is the first" with scenarios {
+  repeats = `"repeats": "all", "repeats_by_course": {"CHEM 101": "best"}`
+  rows = "A,Chem101,3,1,g,3.5\nB,Chem 101,,1,g,2.0\nA,Chem 101,,1,g,1.0\nA,chem 101,2,1,g,2.0\n"
+  expected = """
+    S,eligible,A,3.4500,yes,3.5500,yes,0.1000,Chem101,3
+    S,ineligible,B,1.9500,yes,2.0500,yes,0.1000,Chem 101,
+
+    """
+
+  with_tool(() => {
+    expect run_out_of_four(repeats, rows) == CommandResult { stdout: csv_report(expected) }
   })
 }
