@@ -153,6 +153,10 @@ spec fn Course.is_in_doubt(self, at: Int) -> Bool {
   }
 }
 
+pub spec fn Course.has_every_attempt(self) -> Bool {
+  every at, attempt in @attempts { attempt.number == at + 1 }
+}
+
 pub spec fn Course.counted_credits(self) -> Int {
   match @rule {
     :all => @attempts.sum(attempt => attempt.credits.units)

@@ -33,6 +33,7 @@ fn judge(options: Options) -> Text {
       and ticks == rules.ticks
   }
 
+  claim before finding.assess(files, _) { transcripts.have_every_attempt(files) }
   claim before report.as_text(findings, cutoffs) { are_as_found(findings, cutoffs) }
   claim before report.as_csv(findings, cutoffs) { are_as_found(findings, cutoffs) }
 

@@ -170,3 +170,10 @@ spec fn are_as_precise(precise: Map<Text, Transcript>, rough: Map<Text, Transcri
     average.are_as_precise(transcript.courses.values(), rough.values()[at].courses.values())
   }
 }
+
+// Whether the attempts at each course in each file are numbered 1, 2, 3 and so on.
+pub spec fn have_every_attempt(files: Map<Text, Transcript>) -> Bool {
+  every _, transcript in files {
+    every _, known in transcript.courses { known.has_every_attempt() }
+  }
+}

@@ -236,3 +236,44 @@ test "the same digits are another mark on another scale or step, and in another 
 test "a bad header is reported on its own line, even below blank ones" {
   expect problems_in("\n\nfile,course,credits,scale\n") == ["3: the column \"mark\" is missing"]
 }
+
+type Applicant = ann | bob
+type Subject = art | band
+type Order = Int where 0 <= it <= 4
+
+// `order` is none for a blank cell.
+data NumberedRow { applicant: Applicant, subject: Subject, order: Order? }
+
+fn NumberedRow.place(self) -> (Applicant, Subject) { (@applicant, @subject) }
+
+fn NumberedRow.number(self) -> Int { @order else 1 }
+
+fn NumberedRow.written(self) -> Text {
+  cell = @order.map(order => "{order}") else ""
+  "{@applicant.name},{@subject.name},{cell},1,plain,70,\n"
+}
+
+test "just the courses that aren't numbered 1, 2, 3 are refused, once each" (
+  drawn: List<NumberedRow>,
+) {
+  // An attempt that's listed twice is another mistake.
+  rows = Map.of(drawn, row => ((row.place(), row.number()), row)).values()
+  var misnumbered = Set<(Applicant, Subject)>()
+  for row in rows {
+    numbers = rows.filter(other => other.place() == row.place()).map(other => other.number())
+    if numbers.sorted() != List.filled_by(numbers.size, at => at + 1) {
+      misnumbered.add(row.place())
+    }
+  }
+
+  var blamed = List<(Applicant, Subject)>()
+  for problem in problems_in(header + rows.map(row => row.written()).join("")) {
+    line = problem.cut(':').0.to_int() else panic("a problem starts with its line")
+    row = rows[line - 2]
+    expect problem.contains("file {row.applicant.name} ")
+    expect problem.contains(" at {row.subject.name}")
+    blamed.push(row.place())
+  }
+
+  expect blamed.size == misnumbered.size and Set.of(blamed) == misnumbered
+}
