@@ -12,9 +12,6 @@ SPEC.md is a brief, so these were decided without the owner.
 - **Should a name in `repeats_by_course` that matches no course be refused?** It isn't, since a
   policy may cover courses that nobody took. So a course that's misspelled there gets the usual rule,
   which can rule someone out with no warning. The command could list such names, or refuse them.
-- **Should a later attempt with no earlier one be refused?** It isn't, since attempts may be numbered
-  by year. So "Chemistry" and then "Chemsitry" are two courses, and the failed attempt still counts.
-  Requiring attempts to run 1, 2, 3 would catch that.
 - **Are `A-1` and `a-1`, or `007` and `7`, one file?** They're two, since anonymous ids may differ in
   just that way. So are ids with look-alike letters from two alphabets. A slip of that kind splits a
   transcript, and each part is judged. Such pairs could be refused.
@@ -35,6 +32,7 @@ SPEC.md is a brief, so these were decided without the owner.
 5. Supplying a more precise mark never widens the computed range.
 6. The course that's named is the one whose exact mark would narrow the range most.
 7. Nobody is judged on a transcript that was only partly understood.
+8. Nobody is judged while a course's attempts have a number missing.
 
 ## Other rules
 - Course names match whatever their case, spacing, invisible characters, style of dash or quote,
@@ -49,6 +47,7 @@ SPEC.md is a brief, so these were decided without the owner.
 - A cell with a line break and four commas, or three in a sheet of marks, is refused, even in `note`,
   since two stray quotes may have swallowed the rows between them.
 - A blank `attempt` in a transcript is attempt 1. The same attempt can't be listed twice.
+- A course whose attempts aren't numbered 1, 2, 3 gets one message, about its first wrong number.
 - A course with 0 credits counts for nothing, and a file with no credits that count is refused.
 - Under `first` and `latest`, the attempt that counts brings its own credits.
 - A more precise mark is a number, and never a band.

@@ -47,9 +47,10 @@ It's JSON, as in [examples/policy.json](examples/policy.json).
 They're CSV in UTF-8, with a header. Either kind may also have a `note` column, which is ignored.
 
 - **Transcripts** have a row for each attempt at a course, with `file`, `course`, `credits`
-  (attempted, not earned), `scale` and `mark`. For repeats, add `attempt`, a whole number that's
-  higher for a later one. A `reported` cell overrides the scale's for that row. Write out the file
-  and the course on every row, and spell them the same way: a misspelled one counts as another.
+  (attempted, not earned), `scale` and `mark`. For repeats, add `attempt`. Whatever a course's
+  rule, its attempts in a file have to be numbered 1, 2, 3 and so on, with none missing, though the
+  rows may come in any order. A `reported` cell overrides the scale's for that row. Write out the
+  file and the course on every row, and spell them the same way: a misspelled one counts as another.
 - **More precise marks** have `file`, `course`, `mark` and `reported`, and `attempt` if the course
   was repeated. Each is combined with what was known, and refused if it contradicts that.
 
@@ -79,6 +80,7 @@ These are proved, for true marks with any number of digits, and for calls that r
   belong to the file that it names, in the tables and in the CSV.
 - The printed range is the exact one, rounded outward by less than 0.0001.
 - No report is written unless every sheet was read to its end, with no row refused.
+- Nobody is judged unless the attempts at every course are numbered 1, 2, 3 and so on.
 
 The proofs start from rows that are already matched to their files, courses, scales and rules, and
 end at the cells of the report's rows. These are only tested, mostly against a plain model that

@@ -3,7 +3,12 @@ import ./helpers { mark_of }
 
 fn courses_of(rows: [(Number, Str)]) -> List<Course> {
   rows.map(((credits, marks)) => {
-    Course("a course", :all, Attempt { number: 1, credits, mark: Frozen.of(mark_of(marks)) })
+    Course("a course", :all, Attempt {
+      number: 1,
+      line: 2,
+      credits,
+      mark: Frozen.of(mark_of(marks)),
+    })
   })
 }
 

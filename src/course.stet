@@ -14,8 +14,8 @@ pub type RepeatRule =
   | latest
   | best  // The attempt with the most points counts, though we may not know which that is.
 
-// A later attempt has a higher number.
-pub data Attempt { number: Int, credits: Number, mark: Frozen<Mark> }
+// A later attempt has a higher number. `line` is where its row is in the transcripts.
+pub data Attempt { number: Int, line: Size, credits: Number, mark: Frozen<Mark> }
 
 pub type Course {
   pub readonly name: Text,
@@ -191,7 +191,8 @@ spec fn Course.earned(self, truths: [Truth]) -> [Int] {
 // Whether this is the same course, with each mark known at least as precisely.
 pub spec fn Course.is_as_precise_as(self, other: Course) -> Bool {
   @rule == other.rule and @attempts.size == other.attempts.size and every at, attempt in @attempts {
-    attempt.credits == other.attempts[at].credits
+    attempt.number == other.attempts[at].number
+      and attempt.credits == other.attempts[at].credits
       and attempt.mark.is_as_precise_as(other.attempts[at].mark)
   }
 }

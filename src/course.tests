@@ -1,7 +1,7 @@
 import ./helpers { mark_of, range_of }
 
 fn attempt(order: Int, credits: Number, marks: Str) -> Attempt {
-  Attempt { number: order, credits, mark: Frozen.of(mark_of(marks)) }
+  Attempt { number: order, line: 2, credits, mark: Frozen.of(mark_of(marks)) }
 }
 
 // The attempts come out of order, and the best of them may be either of the first two.

@@ -44,6 +44,7 @@ fn judge(options: Options) -> Text {
   var files = read_sheet(options.transcripts, text => transcripts.parse(text, rules))
   for at, file in options.marks {
     invariant transcripts.refine.calls.size == at and sheet.each_row never failed
+    invariant transcripts.have_every_attempt(files)
 
     read_sheet(file, text => transcripts.refine(edit files, text))
   }

@@ -4,9 +4,10 @@ import ./average
 import ./course { Attempt, Clash, Course }
 import ./mark { Mark }
 import ./number
+import ./numbering
 import ./policy { Policy }
 import ./scale { Misfit, Reporting }
-import ./sheet { BadRow, Cells, Columns }
+import ./sheet { BadRow, Cells, Columns, Problem, Refused }
 import ./spelling
 
 // One applicant's courses, by their keys, and the line that the first is on.
@@ -31,6 +32,8 @@ const refinement_columns = Columns {
 
 // Returns each transcript by its file's id, in the order that the files first appear.
 pub fn parse(text: Str, rules: Policy) -> Map<Text, Transcript> {
+  claim if succeeds { have_every_attempt(result) }
+
   var files = Map<Text, Transcript>(), ids_by_look = Map<Text, Text>()
   var conversions: Conversions = Map()
   sheet.each_row(text, transcript_columns, cells => {
@@ -42,12 +45,31 @@ pub fn parse(text: Str, rules: Policy) -> Map<Text, Transcript> {
       .add(name, attempt, rules)
   })
 
+  problems = numbering_problems(files)
+  if not problems.is_empty() {
+    fail Refused { problems: problems.sorted_by(problem => problem.line) }
+  }
+
   files
+}
+
+fn numbering_problems(files: Map<Text, Transcript>) -> List<Problem> {
+  claim result.is_empty() == have_every_attempt(files)
+
+  var problems = List<Problem>()
+  for id, transcript in files {
+    for _, known in transcript.courses {
+      if numbering.problem(id, known) is some(problem) { problems.push(problem) }
+    }
+  }
+
+  problems
 }
 
 // Narrows the transcripts' marks with a sheet of more precise ones.
 pub fn refine(edit files: Map<Text, Transcript>, text: Str) {
   claim are_as_precise(files, old files)
+  claim if have_every_attempt(old files) { have_every_attempt(files) }
 
   sheet.each_row(text, refinement_columns, cells => {
     invariant are_as_precise(files, old files)
@@ -141,7 +163,7 @@ fn read_attempt(cells: Cells, rules: Policy, edit conversions: Conversions) -> A
     fail bad_mark(written, misfit)
   }
 
-  Attempt { number: read_attempt_number(cells) else 1, credits, mark }
+  Attempt { number: read_attempt_number(cells) else 1, line: cells.line(), credits, mark }
 }
 
 // Returns none if the cell is blank.
