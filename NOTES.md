@@ -47,7 +47,8 @@ SPEC.md is a brief, so these were decided without the owner.
 - A cell with a line break and four commas, or three in a sheet of marks, is refused, even in `note`,
   since two stray quotes may have swallowed the rows between them.
 - A blank `attempt` in a transcript is attempt 1. The same attempt can't be listed twice.
-- A course whose attempts aren't numbered 1, 2, 3 gets one message, about its first wrong number.
+- A course whose attempts aren't numbered 1, 2, 3 gets one message, about its first wrong number. It
+  comes with those for other bad rows, unless one of them may be the missing attempt.
 - A course with 0 credits counts for nothing, and a file with no credits that count is refused.
 - Under `first` and `latest`, the attempt that counts brings its own credits.
 - A more precise mark is a number, and never a band.

@@ -2,17 +2,51 @@
 // whose name was misspelled, either of which could rule someone out.
 import ./course { Attempt, Course }
 import ./sheet { Problem }
+import ./spelling
 
-// Returns the first thing that's wrong with the numbering of this course in the file `id`.
-pub fn problem(id: Str, known: Course) -> Problem? {
-  claim (result is none) == known.has_every_attempt()
+// Which attempt a row is. A part that's none couldn't be read, so it may be anything.
+pub data RowKey { file: Text?, course: Text?, number: Int? }
 
-  for at, attempt in known.attempts {
+pub fn RowKey.new(id: Str?, name: Str?, number: Int?) -> RowKey {
+  RowKey {
+    file: id.map(typed => spelling.look(typed)),
+    course: name.map(typed => spelling.course_key(typed)),
+    number,
+  }
+}
+
+// Returns the first thing that's wrong with the numbering of this course in the file `id`. An
+// attempt isn't missing if it may be on a row that was refused.
+pub fn problem(id: Str, known: Course, refused: Set<RowKey>) -> Problem? {
+  claim if refused.is_empty() { (result is none) == known.has_every_attempt() }
+
+  var previous = 0
+  for attempt in known.attempts {
     if attempt.number < 1 { return misnumbered(id, known, attempt, none) }
-    if attempt.number != at + 1 { return misnumbered(id, known, attempt, at + 1) }
+    for order in previous + 1..attempt.number {
+      if not may_be_among(RowKey(id, known.name, order), refused) {
+        if has_unnumbered_row(id, known, refused) { return none }
+        return misnumbered(id, known, attempt, order)
+      }
+    }
+
+    previous = attempt.number
   }
 
   none
+}
+
+// A row whose number can't be read, or is already taken, could fill any gap.
+fn has_unnumbered_row(id: Str, known: Course, refused: Set<RowKey>) -> Bool {
+  may_be_among(RowKey(id, known.name, none), refused)
+    or known.attempts.any(attempt => refused.has(RowKey(id, known.name, attempt.number)))
+}
+
+fn may_be_among(row: RowKey, refused: Set<RowKey>) -> Bool {
+  refused.has(row)
+    or refused.has(RowKey { ..row, file: none })
+    or refused.has(RowKey { ..row, course: none })
+    or refused.has(RowKey { ..row, file: none, course: none })
 }
 
 fn misnumbered(id: Str, known: Course, attempt: Attempt, missing: Int?) -> Problem {

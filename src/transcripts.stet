@@ -4,7 +4,7 @@ import ./average
 import ./course { Attempt, Clash, Course }
 import ./mark { Mark }
 import ./number
-import ./numbering
+import ./numbering { RowKey }
 import ./policy { Policy }
 import ./scale { Misfit, Reporting }
 import ./sheet { BadRow, Cells, Columns, Problem, Refused }
@@ -35,35 +35,45 @@ pub fn parse(text: Str, rules: Policy) -> Map<Text, Transcript> {
   claim if succeeds { have_every_attempt(result) }
 
   var files = Map<Text, Transcript>(), ids_by_look = Map<Text, Text>()
-  var conversions: Conversions = Map()
+  var conversions: Conversions = Map(), refused_rows = List<RowKey>()
   sheet.each_row(text, transcript_columns, cells => {
-    id = read_file_id(cells)
-    if not files.has(id) { check_new_id(id, edit ids_by_look) }
-    name = read_name(cells, "course")
-    attempt = read_attempt(cells, rules, edit conversions)
-    files.get_or_insert(id, Transcript { line: cells.line(), courses: Map() })
-      .add(name, attempt, rules)
-  })
-
-  problems = numbering_problems(files)
-  if not problems.is_empty() {
-    fail Refused { problems: problems.sorted_by(problem => problem.line) }
+    {
+      id = read_file_id(cells)
+      if not files.has(id) { check_new_id(id, edit ids_by_look) }
+      name = read_name(cells, "course")
+      attempt = read_attempt(cells, rules, edit conversions)
+      files.get_or_insert(id, Transcript { line: cells.line(), courses: Map() })
+        .add(name, attempt, rules)
+    } catch bad {
+      refused_rows.push(read_row_key(cells))
+      fail bad
+    }
+  }) catch refused {
+    // If some rows couldn't even be split into cells, any attempt may be among them.
+    if refused.problems.size > refused_rows.size { fail refused }
+    fail by_line(refused.problems + numbering_problems(files, Set.of(refused_rows)))
   }
 
+  problems = numbering_problems(files, Set())
+  if not problems.is_empty() { fail by_line(problems) }
   files
 }
 
-fn numbering_problems(files: Map<Text, Transcript>) -> List<Problem> {
-  claim result.is_empty() == have_every_attempt(files)
+fn numbering_problems(files: Map<Text, Transcript>, refused: Set<RowKey>) -> List<Problem> {
+  claim if refused.is_empty() { result.is_empty() == have_every_attempt(files) }
 
   var problems = List<Problem>()
   for id, transcript in files {
     for _, known in transcript.courses {
-      if numbering.problem(id, known) is some(problem) { problems.push(problem) }
+      if numbering.problem(id, known, refused) is some(problem) { problems.push(problem) }
     }
   }
 
   problems
+}
+
+fn by_line(problems: [Problem]) -> Refused {
+  Refused { problems: problems.sorted_by(problem => problem.line) }
 }
 
 // Narrows the transcripts' marks with a sheet of more precise ones.
@@ -123,6 +133,14 @@ fn Transcript.add(edit self, name: Str, take attempt: Attempt, rules: Policy) {
       :credits_differ => "the attempts at {name} need the same credits for the best one to count"
     })
   }
+}
+
+// Reads what it can of a row that was refused.
+fn read_row_key(cells: Cells) -> RowKey {
+  id: Str? = read_name(cells, "file") catch _ { none }
+  name: Str? = read_name(cells, "course") catch _ { none }
+  order: Int? = (read_attempt_number(cells) else 1) catch _ { none }
+  RowKey(id, name, order)
 }
 
 // A ditto mark or a dash would be taken for a file or a course of its own.

@@ -277,3 +277,49 @@ test "just the courses that aren't numbered 1, 2, 3 are refused, once each" (
 
   expect blamed.size == misnumbered.size and Set.of(blamed) == misnumbered
 }
+
+fn lines_refused_in(rows: Str) -> List<Int> {
+  problems_in(header + rows).filter_map(problem => problem.cut(':').0.to_int())
+}
+
+test "a row that's refused for another reason isn't also reported as missing" {
+  second = each(
+    "A,Art,2,1,plain,7O,",
+    "A,ART,2,1,moon,70,",
+    "A,Art,2,2,plain,70,",
+    "A,Art,two,1,plain,70,",
+    "A,Art,,1,plain,70,",
+    ",Art,2,1,plain,70,",
+    "A,--,2,1,plain,70,",
+    ",,?,1,plain,70,",
+    "A\u{200b},Art,2,1,plain,70,",
+    "Ａ,Art,2,1,plain,70,",
+    "A,Art,2",
+    "A,Law,1,1,plain,70,\"\nA,Art,2,1,plain,70,\"",
+  )
+
+  expect lines_refused_in("A,Art,1,1,plain,70,\nA,Art,3,1,plain,70,\n{second}\n") == [4]
+  expect lines_refused_in("A,Art,2,1,plain,70,\nA,Art,,1,plain,7O,\n") == [3]
+}
+
+test "a refused row doesn't hide a missing attempt that it can't be" {
+  other = each(
+    "B,Art,2,1,plain,7O,",
+    "A,Law,2,1,plain,7O,",
+    "A,Art,4,1,plain,7O,",
+    "A,Law,two,1,plain,70,",
+    ",Art,1,1,plain,70,",
+    ",Law,2,1,plain,70,",
+    "B,,2,1,plain,70,",
+  )
+
+  expect lines_refused_in("A,Art,1,1,plain,70,\nA,Art,3,1,plain,70,\n{other}\n") == [3, 4]
+  expect problems_in(header + "A,Art,1,1,plain,7O,\nA,Art,3,1,plain,70,\n")[1]
+    .starts_with("3: the file A has attempt 3 at Art, but no attempt 2;")
+}
+
+test "the highest number that an attempt can have is refused at once" {
+  last = "A,Art,{Int.max_value()},1,plain,70,\n"
+  expect lines_refused_in(last) == [2]
+  expect lines_refused_in(last + "A,Art,one,1,plain,70,\n") == [3]
+}
