@@ -39,6 +39,10 @@ fn csv_report(rows: Str) -> Text {
     + "attempts\n{rows}"
 }
 
+fn unused_rule(name: Str) -> Text {
+  "cutoff-bounds: p: warning: no file has the course \"{name}\", so its repeat rule wasn't used\n"
+}
+
 fn refusal(message: Str) -> CommandResult {
   CommandResult { exit_code: 1, stderr: "cutoff-bounds: {message}\n" }
 }
@@ -307,5 +311,16 @@ test "attempts may come in any order, and a blank one is the first" with scenari
 
   with_tool(() => {
     expect run_out_of_four(repeats, rows) == CommandResult { stdout: csv_report(expected) }
+  })
+}
+
+test "a course that's misspelled in the policy gets a warning, and the same report" with scenarios {
+  repeats = `"repeats": "all", "repeats_by_course": {"Chemsitry": "best"}`
+  with_tool(() => {
+    expect run_out_of_four(repeats, "A,Chemistry,1,1,g,1.0\nA,Chemistry,2,1,g,3.5\n")
+      == CommandResult {
+        stdout: csv_report("S,ineligible,A,2.2000,yes,2.3000,yes,0.1000,Chemistry,1 and 2\n"),
+        stderr: unused_rule("Chemsitry"),
+      }
   })
 }
