@@ -1,4 +1,5 @@
 // These tests run the real main on a simulated machine.
+import json
 import server/scenarios { CommandResult, run_command, start_command, write_file }
 import ./helpers { policy_text }
 import ./model
@@ -152,16 +153,35 @@ fn expect_as_modeled(drawn: model.Case) {
   case = drawn.without_refused_files()
   write_inputs(case)
   printed = run_command("{command} --csv")
-  expect printed.stderr == "" and printed.exit_code == 0
+  warnings = case.unused_rules().map(name => unused_rule(name)).join("")
+  expect printed.stderr == warnings and printed.exit_code == 0
   rows = case.expected_rows()
   expect printed.stdout.lines()[1..].map(row => Text(row)) == rows
-  expect run_command(command).stdout.lines().map(line => line.words().list().join(" "))
-    == model.as_tables(rows)
+  tables = run_command(command)
+  expect tables.stderr == warnings and tables.exit_code == 0
+  expect tables.stdout.lines().map(line => line.words().list().join(" ")) == model.as_tables(rows)
 }
 
 test "verdicts, ranges and questions match a model that tries every mark" (case: model.Case)
     with scenarios {
   with_tool(() => expect_as_modeled(case))
+}
+
+data NamedRules { repeats_by_course: Map<Text, Text> }
+
+NamedRules is json.Json
+
+// Damage may misspell "Band" in the policy, or cut the transcripts off above that course's rows.
+fn warnings_for_damaged(is_policy: Bool, input: [u8]) -> Text {
+  if not is_policy {
+    return if input.contains("Band") { "" } else { unused_rule("Band") }
+  }
+
+  json.decode<NamedRules>(input).repeats_by_course
+    .keys()
+    .filter(name => name.lower_ascii() != "band")
+    .map(name => unused_rule(system.unquoted_line(name).unquoted()))
+    .join("")
 }
 
 // Changes one byte of an input, or cuts it off there.
@@ -177,7 +197,8 @@ test "damaged input is judged or refused, and never crashes" (
     write_file(if is_policy { "p" } else { "t" }, input)
     printed = run_command("p t")
     if printed.exit_code == 0 {
-      expect printed.stdout.contains("verdict") and printed.stderr == ""
+      expect printed.stdout.contains("verdict")
+      expect printed.stderr == warnings_for_damaged(is_policy, input)
     } else {
       expect printed.exit_code == 1 and printed.stdout == ""
     }
@@ -322,5 +343,14 @@ test "a course that's misspelled in the policy gets a warning, and the same repo
         stdout: csv_report("S,ineligible,A,2.2000,yes,2.3000,yes,0.1000,Chemistry,1 and 2\n"),
         stderr: unused_rule("Chemsitry"),
       }
+  })
+}
+
+test "each unused rule gets one line, as the policy spells it and in its order" with scenarios {
+  rules = `{"Zoo  II": "all", "b AND": "all", "Law\nand \u001border": "first", "ÉTÉ": "best"}`
+  with_tool(() => {
+    write_file("p", policy_text.replace(`{"Band": "all"}`, rules))
+    expect run_command(each("p t", "p t --csv")).stderr
+      == unused_rule("Zoo  II") + unused_rule(`Law\nand \x1border`) + unused_rule("ÉTÉ")
   })
 }

@@ -370,6 +370,14 @@ pub fn Case.expected_refusals(self) -> Text {
     .join("")
 }
 
+// The names in `repeats_by_course` of the subjects that nobody took.
+pub fn Case.unused_rules(self) -> List<Text> {
+  Subject.all
+    .filter(subject => @rules.by_subject[Int(subject)] is not none)
+    .filter(subject => @files.all(attempts => attempts.all(taken => taken.subject != subject)))
+    .map(subject => subject.name.upper_ascii())
+}
+
 pub fn Case.without_refused_files(self) -> Case {
   Case {
     ..self,
