@@ -9,9 +9,6 @@ SPEC.md is a brief, so these were decided without the owner.
   so the transcript is refused until staff give the attempts the same credits.
 - **Is an average rounded before it meets a cutoff?** No. It qualifies if it's at least the cutoff,
   exactly.
-- **Should a name in `repeats_by_course` that matches no course be refused?** It isn't, since a
-  policy may cover courses that nobody took. So a course that's misspelled there gets the usual rule,
-  which can rule someone out with no warning. The command could list such names, or refuse them.
 - **Are `A-1` and `a-1`, or `007` and `7`, one file?** They're two, since anonymous ids may differ in
   just that way. So are ids with look-alike letters from two alphabets. A slip of that kind splits a
   transcript, and each part is judged. Such pairs could be refused.
@@ -33,6 +30,7 @@ SPEC.md is a brief, so these were decided without the owner.
 6. The course that's named is the one whose exact mark would narrow the range most.
 7. Nobody is judged on a transcript that was only partly understood.
 8. Nobody is judged while a course's attempts have a number missing.
+9. No course's rule in the policy goes unused without a warning.
 
 ## Other rules
 - Course names match whatever their case, spacing, invisible characters, style of dash or quote,
@@ -49,6 +47,7 @@ SPEC.md is a brief, so these were decided without the owner.
 - A blank `attempt` in a transcript is attempt 1. The same attempt can't be listed twice.
 - A course whose attempts aren't numbered 1, 2, 3 gets one message, about its first wrong number. It
   comes with those for other bad rows, unless one of them may be the missing attempt.
+- Warnings come before the report, and there are none if the input is refused.
 - A course with 0 credits counts for nothing, and a file with no credits that count is refused.
 - Under `first` and `latest`, the attempt that counts brings its own credits.
 - A more precise mark is a number, and never a band.

@@ -33,7 +33,9 @@ It's JSON, as in [examples/policy.json](examples/policy.json).
 
 - `cutoffs` gives the average that each scholarship needs.
 - `repeats` says which attempts at a course count: `all`, `first`, `latest` or `best` (the most
-  points). `repeats_by_course` may give some courses another rule.
+  points). `repeats_by_course` may give some courses another rule. Each name there that matches no
+  course in any file gets a warning on standard error, which doesn't change the report or the exit
+  code. Check its spelling, since the course that was meant got the usual rule.
 - Each of the `scales` has:
   - `reported`: `exact`, `band`, `rounded to STEP`, `rounded half up to STEP` or `truncated to STEP`.
   - `table`: rows of marks. A row starts `from` a mark or just `above` it, and runs `to` a mark or
@@ -81,6 +83,7 @@ These are proved, for true marks with any number of digits, and for calls that r
 - The printed range is the exact one, rounded outward by less than 0.0001.
 - No report is written unless every sheet was read to its end, with no row refused.
 - Nobody is judged unless the attempts at every course are numbered 1, 2, 3 and so on.
+- No report is written before a warning for each name in `repeats_by_course` that matched no course.
 
 The proofs start from rows that are already matched to their files, courses, scales and rules, and
 end at the cells of the report's rows. These are only tested, mostly against a plain model that
@@ -90,6 +93,7 @@ tries every combination of marks that matters, for a few small files with drawn 
   a row is blank or bad, accepting every sound table, counting all tables' points in the same unit,
   and reusing a mark's conversion for later rows with the same mark.
 - That each step is given what the one before it made, from the sheets to standard output.
+- The words of each warning and refusal, and printing them.
 - That every scholarship gets its table, the headings and their counts, the order of the rows, and
   writing each row out as a line of text.
 

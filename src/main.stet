@@ -3,10 +3,10 @@ import io
 import system
 import ./finding { Finding }
 import ./number { Number }
-import ./policy
+import ./policy { Policy }
 import ./report
 import ./sheet
-import ./transcripts
+import ./transcripts { Transcript }
 
 // Turns rounded marks into a guaranteed range for each average, and sorts the files into eligible,
 // ineligible and unresolved.
@@ -24,7 +24,10 @@ Options is cli.Cli {
 // Mistakes in what staff supplied, each with its file's name.
 data BadInput { messages: List<Text> }
 
-fn judge(options: Options) -> Text {
+// `unused_rules` has the names in `repeats_by_course` that match no course.
+data Outcome { report: Text, unused_rules: List<Text> }
+
+fn judge(options: Options) -> Outcome {
   // Nobody is judged until every sheet has been accepted, or in ticks that the tables don't use.
   claim before finding.assess(_, ticks) {
     sheet.each_row never failed
@@ -36,9 +39,40 @@ fn judge(options: Options) -> Text {
   claim before finding.assess(files, _) { transcripts.have_every_attempt(files) }
   claim before report.as_text(findings, cutoffs) { are_as_found(findings, cutoffs) }
   claim before report.as_csv(findings, cutoffs) { are_as_found(findings, cutoffs) }
+  claim if succeeds {
+    last transcripts.unused_rules returned names and result.unused_rules == names
+  }
 
   rules = policy.parse(io.read(options.policy.path())) catch policy.Invalid(invalid) {
     fail BadInput { messages: ["{options.policy.text()}: {invalid.message}"] }
+  }
+
+  files = read_sheets(options, rules)
+  findings = finding.assess(files, rules.ticks) catch refused {
+    fail bad_rows(options.transcripts, refused)
+  }
+
+  Outcome {
+    report: if options.csv {
+      report.as_csv(findings, rules.cutoffs)
+    } else {
+      report.as_text(findings, rules.cutoffs)
+    },
+    unused_rules: transcripts.unused_rules(files, rules),
+  }
+}
+
+spec fn are_as_found(findings: [Finding], cutoffs: Map<Text, Number>) -> Bool {
+  (last finding.assess returned found and findings == found)
+    and last policy.parse returned rules
+    and identical(cutoffs, rules.cutoffs)
+}
+
+fn read_sheets(options: Options, rules: Policy) -> Map<Text, Transcript> {
+  claim if succeeds {
+    sheet.each_row never failed
+      and transcripts.refine.calls.size == options.marks.size
+      and transcripts.have_every_attempt(result)
   }
 
   var files = read_sheet(options.transcripts, text => transcripts.parse(text, rules))
@@ -49,18 +83,7 @@ fn judge(options: Options) -> Text {
     read_sheet(file, text => transcripts.refine(edit files, text))
   }
 
-  findings = finding.assess(files, rules.ticks) catch refused {
-    fail bad_rows(options.transcripts, refused)
-  }
-
-  if options.csv { return report.as_csv(findings, rules.cutoffs) }
-  report.as_text(findings, rules.cutoffs)
-}
-
-spec fn are_as_found(findings: [Finding], cutoffs: Map<Text, Number>) -> Bool {
-  (last finding.assess returned found and findings == found)
-    and last policy.parse returned rules
-    and identical(cutoffs, rules.cutoffs)
+  files
 }
 
 fn read_sheet<T: Owned>(file: cli.File, parse: fn(Str) -> T fails sheet.Refused) -> T {
@@ -75,21 +98,38 @@ fn bad_rows(file: cli.File, refused: sheet.Refused) -> BadInput {
   }
 }
 
+// A policy may cover courses that nobody took, so this isn't a mistake in the input.
+fn warn_of_unused_rule(policy_file: cli.File, name: Str) {
+  say(
+    "{policy_file.text()}: warning: no file has the course \"{name}\", so its repeat rule wasn't used"
+  )
+}
+
+fn say(message: Str) { Log.line("cutoff-bounds: {system.unquoted_line(message)}") }
+
 fn main() -> u8 {
-  claim before io.write_stdout(text) { last judge returned output and text == output }
+  // The warnings come first, so that a report that's only read in part still has them.
+  claim before io.write_stdout(text) {
+    last judge returned outcome
+      and text == outcome.report
+      and every name in outcome.unused_rules { warn_of_unused_rule(_, name) returned _ }
+  }
 
   options = cli.read<Options>("cutoff-bounds") catch e { return cli.report(e) }
-  output = judge(options) catch failure {
+  outcome = judge(options) catch failure {
     match failure {
       BadInput(bad) => {
-        for message in bad.messages { Log.line("cutoff-bounds: {system.unquoted_line(message)}") }
+        for message in bad.messages { say(message) }
         return 1
       }
       io.Error(e) => return io.report(2, "cutoff-bounds: {e}")
     }
   }
 
-  io.write_stdout(output) catch e { return io.report(3, "cutoff-bounds: output was lost: {e}") }
+  for name in outcome.unused_rules { warn_of_unused_rule(options.policy, name) }
+  io.write_stdout(outcome.report) catch e {
+    return io.report(3, "cutoff-bounds: output was lost: {e}")
+  }
 
   0
 }

@@ -351,6 +351,6 @@ test "each unused rule gets one line, as the policy spells it and in its order" 
   with_tool(() => {
     write_file("p", policy_text.replace(`{"Band": "all"}`, rules))
     expect run_command(each("p t", "p t --csv")).stderr
-      == unused_rule("Zoo  II") + unused_rule(`Law\nand \x1border`) + unused_rule("ÉTÉ")
+      == unused_rule("Zoo  II") + unused_rule(`Law\x0aand \x1border`) + unused_rule("ÉTÉ")
   })
 }

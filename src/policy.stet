@@ -14,8 +14,11 @@ pub type Policy {
   pub readonly scales: Map<Text, Scale>,
   pub readonly ticks: Integer,  // How many ticks every table counts to a billionth of a point.
   repeats: RepeatRule,
-  repeats_by_course: Map<Text, RepeatRule>,
+  pub readonly repeats_by_course: Map<Text, CourseRule>,  // By the courses' keys.
 }
+
+// `name` is as the policy spells it.
+pub data CourseRule { name: Text, rule: RepeatRule }
 
 pub data Invalid { message: Text }
 
@@ -47,18 +50,18 @@ pub fn parse(source: [u8]) -> Policy {
   var scales = Map<Text, Scale>()
   for name, written_scale in written.scales { scales[name] = written_scale.scale(name, ticks) }
 
-  var repeats_by_course = Map<Text, RepeatRule>()
+  var repeats_by_course = Map<Text, CourseRule>()
   for name, rule in written.repeats_by_course {
     key = spelling.course_key(name)
     if repeats_by_course.has(key) { fail invalid("repeats_by_course", "names {name} twice") }
-    repeats_by_course[key] = rule
+    repeats_by_course[key] = CourseRule { name, rule }
   }
 
   Policy { cutoffs: written.cutoffs, scales, ticks, repeats: written.repeats, repeats_by_course }
 }
 
 pub fn Policy.rule_for(self, course_name: Str) -> RepeatRule {
-  @repeats_by_course.get(spelling.course_key(course_name)) else @repeats
+  @repeats_by_course.get(spelling.course_key(course_name))?.rule else @repeats
 }
 
 fn WrittenScale.rows(self, name: Str) -> List<Row> {

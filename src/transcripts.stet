@@ -76,6 +76,34 @@ fn by_line(problems: [Problem]) -> Refused {
   Refused { problems: problems.sorted_by(problem => problem.line) }
 }
 
+// Returns the names in `repeats_by_course` that match no course in any file, in the policy's order.
+pub fn unused_rules(files: Map<Text, Transcript>, rules: Policy) -> List<Text> {
+  claim result
+    == rules.repeats_by_course.entry_list()
+      .filter(entry => not is_taken(entry.key, files))
+      .map(entry => entry.value.name)
+
+  taken = course_keys(files)
+  rules.repeats_by_course.entry_list()
+    .filter(entry => not taken.has(entry.key))
+    .map(entry => entry.value.name)
+}
+
+fn course_keys(files: Map<Text, Transcript>) -> Set<Text> {
+  claim every key: Text { result.has(key) == is_taken(key, files) }
+
+  var keys = Set<Text>()
+  for _, transcript in files {
+    for key, _ in transcript.courses { keys.add(key) }
+  }
+
+  keys
+}
+
+spec fn is_taken(course_key: Text, files: Map<Text, Transcript>) -> Bool {
+  any _, transcript in files { transcript.courses.has(course_key) }
+}
+
 // Narrows the transcripts' marks with a sheet of more precise ones.
 pub fn refine(edit files: Map<Text, Transcript>, text: Str) {
   claim are_as_precise(files, old files)
