@@ -354,3 +354,36 @@ test "each unused rule gets one line, as the policy spells it and in its order" 
       == unused_rule("Zoo  II") + unused_rule(`Law\x0aand \x1border`) + unused_rule("ÉTÉ")
   })
 }
+
+test "an id that lost its leading zeros doesn't get a verdict of its own" with scenarios {
+  with_tool(() => {
+    expect run_out_of_four(`"repeats": "best"`, "007,Art,,1,g,2.8\n7,Music,,1,g,3.5\n")
+      == refusal(`t:3: the file "7" looks like "007" above, but is typed differently`)
+  })
+}
+
+test "ids that differ in other zeros, or in case, are different files" with scenarios {
+  rows = """
+    007,Art,,1,g,2.8
+    70,Art,,1,g,3.0
+    007,Music,,1,g,3.5
+    A07,Art,,1,g,2.0
+    A7,Art,,1,g,3.5
+    a7,Art,,1,g,1.0
+
+    """
+
+  expected = """
+    S,eligible,007,3.1000,yes,3.2000,yes,0.0500,Art,
+    S,eligible,A7,3.4500,yes,3.5500,yes,0.1000,Art,
+    S,ineligible,A07,1.9500,yes,2.0500,yes,0.1000,Art,
+    S,ineligible,a7,0.9500,yes,1.0500,yes,0.1000,Art,
+    S,unresolved,70,2.9500,yes,3.0500,yes,0.1000,Art,
+
+    """
+
+  with_tool(() => {
+    expect run_out_of_four(`"repeats": "best"`, rows)
+      == CommandResult { stdout: csv_report(expected) }
+  })
+}
