@@ -323,3 +323,57 @@ test "the highest number that an attempt can have is refused at once" {
   expect lines_refused_in(last) == [2]
   expect lines_refused_in(last + "A,Art,one,1,plain,70,\n") == [3]
 }
+
+// The digits 0 and 7. Full-width ones look like the plain ones, and Arabic ones don't.
+table Digits | zero: Str | seven: Str {
+  plain      | "0"       | "7"
+  wide       | "０"      | "７"
+  arabic     | "\u{660}" | "\u{667}"
+}
+
+table Stem | written: Str                | is_number: Bool {
+  zero     | "0"                         | true
+  seven    | "7"                         | true
+  seventy  | "70"                        | true
+  long     | "7000000000000000000000007" | true
+  lettered | "7A"                        | false
+  dashed   | "0-7"                       | false
+  spaced   | "7 7"                       | false
+}
+
+type Zeros = Int where 0 <= it <= 2
+
+data PaddedId { zeros: Zeros, stem: Stem, digits: Digits }
+
+fn PaddedId.written(self) -> Text {
+  ("0".repeat(@zeros) + @stem.written).replace("0", @digits.zero).replace("7", @digits.seven)
+}
+
+fn PaddedId.may_be_taken_for(self, other: PaddedId) -> Bool {
+  @stem == other.stem
+    and (@digits is :arabic) == (other.digits is :arabic)
+    and (@stem.is_number or @zeros == other.zeros)
+}
+
+test "a number is refused if it's an earlier id with other leading zeros" (ids: List<PaddedId>) {
+  var rows = "", kept = List<PaddedId>(), refused = List<Int>()
+  for at, id in ids {
+    rows.add("{id.written()},Art {at},,1,plain,70,\n")
+    if kept.any(earlier => earlier != id and id.may_be_taken_for(earlier)) {
+      refused.push(at + 2)
+    } else {
+      kept.push_unique(id)
+    }
+  }
+
+  expect lines_refused_in(rows) == refused
+  if refused.is_empty() {
+    expect parse(header + rows, policy.parse(policy_text)).keys() == kept.map(id => id.written())
+  }
+}
+
+test "leading zeros don't merge a more precise mark into a file, or make an attempt missing" {
+  var files = parse(header + "007,Art,,1,plain,70,\n", policy.parse(policy_text))
+  expect refine(edit files, "file,course,mark,reported\n7,Art,70.5,exact\n") fails Refused { .. }
+  expect lines_refused_in("007,Art,2,1,plain,70,\n7,Art,1,1,plain,70,\n") == [3]
+}
