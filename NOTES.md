@@ -9,7 +9,7 @@ SPEC.md is a brief, so these were decided without the owner.
   so the transcript is refused until staff give the attempts the same credits.
 - **Is an average rounded before it meets a cutoff?** No. It qualifies if it's at least the cutoff,
   exactly.
-- **Are `A-1` and `a-1`, or `007` and `7`, one file?** They're two, since anonymous ids may differ in
+- **Are `A-1` and `a-1` one file?** They're two, since anonymous ids may differ in
   just that way. So are ids with look-alike letters from two alphabets. A slip of that kind splits a
   transcript, and each part is judged. Such pairs could be refused.
 - **Can a true mark lie outside its table?** No. If a table starts at 90, a rounded 90 is never 89.5,
@@ -37,7 +37,8 @@ SPEC.md is a brief, so these were decided without the owner.
   and form of a letter or digit, such as a full-width one. But a space between two digits counts.
 - File ids, scale names and band labels have to match exactly, apart from spaces around a cell. A
   file id is refused if it has an invisible character, or if it differs from another only in the
-  ways that course names may, other than case.
+  ways that course names may, other than case. Where two ids are made only of digits, in any script,
+  and differ only in leading zeros, the later one is refused too. Ids are never merged.
 - The digits that are written never set a mark's precision: 89.00 and 89 are the same report.
 - A mark that isn't a multiple of its step is refused, as is an unknown column or policy field.
 - Numbers are 0 or more and below about 9 billion, with at most 9 decimal places, or 8 for a step.

@@ -9,10 +9,16 @@ pub data RowKey { file: Text?, course: Text?, number: Int? }
 
 pub fn RowKey.new(id: Str?, name: Str?, number: Int?) -> RowKey {
   RowKey {
-    file: id.map(typed => spelling.look(typed)),
+    file: id.map(typed => file_key(typed)),
     course: name.map(typed => spelling.course_key(typed)),
     number,
   }
+}
+
+// A row that's refused for its look-alike id may belong to the file that it resembles.
+fn file_key(id: Str) -> Text {
+  seen = spelling.look(id)
+  spelling.as_number(seen) else seen
 }
 
 // Returns the first thing that's wrong with the numbering of this course in the file `id`. An

@@ -19,6 +19,9 @@ data WrittenMark { scale_name: Text, reporting: Reporting, written: Text }
 // A band may touch hundreds of a table's rows, so each mark is converted once, and then shared.
 type Conversions = Map<WrittenMark, Frozen<Mark>>
 
+// The first file id that had each look, and the first that was each number.
+data FirstIds { by_look: Map<Text, Text> = Map(), by_number: Map<Text, Text> = Map() }
+
 const transcript_columns = Columns {
   required: ["file", "course", "credits", "scale", "mark"],
   optional: ["attempt", "reported", "note"],
@@ -34,12 +37,12 @@ const refinement_columns = Columns {
 pub fn parse(text: Str, rules: Policy) -> Map<Text, Transcript> {
   claim if succeeds { have_every_attempt(result) }
 
-  var files = Map<Text, Transcript>(), ids_by_look = Map<Text, Text>()
+  var files = Map<Text, Transcript>(), first_ids = FirstIds {}
   var conversions: Conversions = Map(), refused_rows = List<RowKey>()
   sheet.each_row(text, transcript_columns, cells => {
     {
       id = read_file_id(cells)
-      if not files.has(id) { check_new_id(id, edit ids_by_look) }
+      if not files.has(id) { check_new_id(id, edit first_ids) }
       name = read_name(cells, "course")
       attempt = read_attempt(cells, rules, edit conversions)
       files.get_or_insert(id, Transcript { line: cells.line(), courses: Map() })
@@ -188,8 +191,14 @@ fn read_file_id(cells: Cells) -> Str {
 }
 
 // An id that only looked like another would split a transcript, and each half would be judged.
-fn check_new_id(id: Str, edit ids_by_look: Map<Text, Text>) {
-  first = ids_by_look.get_or_insert(spelling.look(id), id)
+fn check_new_id(id: Str, edit first_ids: FirstIds) {
+  check_is_first(id, first_ids.by_look.get_or_insert(spelling.look(id), id))
+  if spelling.as_number(id) is some(digits) {
+    check_is_first(id, first_ids.by_number.get_or_insert(digits, id))
+  }
+}
+
+fn check_is_first(id: Str, first: Str) {
   if first != id {
     fail bad_row("the file \"{id}\" looks like \"{first}\" above, but is typed differently")
   }

@@ -377,3 +377,7 @@ test "leading zeros don't merge a more precise mark into a file, or make an atte
   expect refine(edit files, "file,course,mark,reported\n7,Art,70.5,exact\n") fails Refused { .. }
   expect lines_refused_in("007,Art,2,1,plain,70,\n7,Art,1,1,plain,70,\n") == [3]
 }
+
+test "an id with a space in it isn't a number, in any script" {
+  expect lines_refused_in("٠٧ ٧,Art,,1,plain,70,\n٧ ٧,Art,,1,plain,70,\n") == []
+}
