@@ -10,5 +10,17 @@ awk 'BEGIN {
       printf "F%d,Course %d,%d,3,percent,%d\n", file, row % 28, 1 + int(row / 28), 89 + file % 3
 }' > transcripts.csv
 
-"$PROGRAM" "$(dirname "$0")/../examples/policy.json" transcripts.csv > out
+policy=$(dirname "$0")/../examples/policy.json
+"$PROGRAM" "$policy" transcripts.csv > out 2> errors
 grep -qx 'Regents, cutoff 3.75: 33333 eligible, 33334 ineligible, 33333 unresolved' out
+[ "$(wc -l < errors)" -eq 1 ]
+grep -q 'warning: no file has the course "Orchestra"' errors
+
+# One lost row among them all stops every verdict.
+status=0
+sed 2d transcripts.csv > lost.csv
+"$PROGRAM" "$policy" lost.csv > out 2> errors || status=$?
+[ "$status" -eq 1 ]
+[ ! -s out ]
+[ "$(wc -l < errors)" -eq 1 ]
+grep -q 'lost.csv:2800001: the file F0 has attempt 2 at Course 0, but no attempt 1' errors
