@@ -1,25 +1,7 @@
 # Notes
 
 ## Open questions
-SPEC.md is a brief, so these were decided without the owner.
-
-- **Which way does a school round a tie?** Unless the policy says `half-up`, both ways are allowed
-  for: 89 rounded to 1 may be 88.5 or 89.5. That can leave a file unresolved, but never rules it out.
-- **Which credits count when `best` meets attempts with different credits?** The rule doesn't say,
-  so the transcript is refused until staff give the attempts the same credits.
-- **Is an average rounded before it meets a cutoff?** No. It qualifies if it's at least the cutoff,
-  exactly.
-- **Are `A-1` and `a-1` one file?** They're two, since anonymous ids may differ in
-  just that way. So are ids with look-alike letters from two alphabets. A slip of that kind splits a
-  transcript, and each part is judged. Such pairs could be refused.
-- **Can a true mark lie outside its table?** No. If a table starts at 90, a rounded 90 is never 89.5,
-  and the file may be called eligible. The policy could be made to state each scale's ends as well.
-- **Should a sheet have to end with a line break?** It needn't, since many programs write none. So a
-  sheet that was cut short is judged as it stands, even if its last mark, 95, was cut to 9. Requiring
-  one would catch a cut inside a row, and only a count of rows would catch the rest.
-- **Should `--csv` protect ids from a spreadsheet?** It writes them as they are, with no byte-order
-  mark, so Excel may show 007 as 7, round a long id or garble an accent. A `'` before such ids and
-  that mark would stop it, but other programs would have to remove them.
+None.
 
 ## Rules that must always hold
 1. Nobody is ruled ineligible while any marks consistent with their transcript would qualify.
@@ -39,21 +21,28 @@ SPEC.md is a brief, so these were decided without the owner.
   file id is refused if it has an invisible character, or if it differs from another only in the
   ways that course names may, other than case. Where two ids are made only of digits, in any script,
   and differ only in leading zeros, the later one is refused too. Ids are never merged.
+- Ids that differ in case or in alphabet, such as `A-1` and `a-1`, are different files.
+- Plain `rounded` lets a tie go either way: 89 rounded to 1 may be 88.5 or 89.5.
+- True marks lie inside their table. If it starts at 90, a rounded 90 is never 89.5.
+- An average isn't rounded before it meets a cutoff. It qualifies if it's at least the cutoff.
 - The digits that are written never set a mark's precision: 89.00 and 89 are the same report.
 - A mark that isn't a multiple of its step is refused, as is an unknown column or policy field.
 - Numbers are 0 or more and below about 9 billion, with at most 9 decimal places, or 8 for a step.
 - A file id or a course name needs a letter or a digit, so a ditto mark is refused.
 - A cell with a line break and four commas, or three in a sheet of marks, is refused, even in `note`,
   since two stray quotes may have swallowed the rows between them.
+- A sheet needn't end with a line break.
 - A blank `attempt` in a transcript is attempt 1. The same attempt can't be listed twice.
 - A course whose attempts aren't numbered 1, 2, 3 gets one message, about its first wrong number. It
   comes with those for other bad rows, unless one of them may be the missing attempt.
 - Warnings come before the report, and there are none if the input is refused.
 - A course with 0 credits counts for nothing, and a file with no credits that count is refused.
+- `best` refuses attempts with different credits.
 - Under `first` and `latest`, the attempt that counts brings its own credits.
 - A more precise mark is a number, and never a band.
 - A repeated course is asked about as a whole, with the attempts that could still matter.
 - If two courses would narrow the range equally, the one that's listed first is named. None is named
   if the average is already exact.
 - Files with the same verdict stay in the order of the transcripts.
-- In CSV output, a name that a spreadsheet would run as a formula gets a `'` before it.
+- In CSV output, a name that a spreadsheet would run as a formula gets a `'` before it. But `--csv`
+  adds nothing to protect an id such as 007.

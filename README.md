@@ -52,9 +52,21 @@ They're CSV in UTF-8, with a header. Either kind may also have a `note` column, 
   (attempted, not earned), `scale` and `mark`. For repeats, add `attempt`. Whatever a course's
   rule, its attempts in a file have to be numbered 1, 2, 3 and so on, with none missing, though the
   rows may come in any order. A `reported` cell overrides the scale's for that row. Write out the
-  file and the course on every row, and spell them the same way: a misspelled one counts as another.
+  file and the course on every row, and spell them the same way.
 - **More precise marks** have `file`, `course`, `mark` and `reported`, and `attempt` if the course
   was repeated. Each is combined with what was known, and refused if it contradicts that.
+
+## What staff still have to check
+The command can't catch these slips. Each can change a verdict, and the report will look normal.
+
+- **A misspelled repeat that's also numbered 1,** or left blank, counts as another course.
+- **A lost last attempt** leaves no gap in the numbers, so the course is judged without it.
+- **A sheet that was cut short** is judged as it stands, even if its last mark, 95, was cut to 9.
+- **An id typed in another case,** such as `a-1` for `A-1`, is another file, and each part of the
+  transcript gets its own verdict. So is an id that's misspelled.
+
+When you open the output of `--csv` in a spreadsheet, import it as UTF-8, and import the ids in the
+column `file` as text. Otherwise it may show 007 as 7, or round a long id.
 
 ## What's proved, and what's only tested
 These are proved, for true marks with any number of digits, and for calls that return.
@@ -83,7 +95,8 @@ These are proved, for true marks with any number of digits, and for calls that r
 - The printed range is the exact one, rounded outward by less than 0.0001.
 - No report is written unless every sheet was read to its end, with no row refused.
 - Nobody is judged unless the attempts at every course are numbered 1, 2, 3 and so on.
-- No report is written before a warning for each name in `repeats_by_course` that matched no course.
+- Just the names in `repeats_by_course` that matched no course in any file are picked out for a
+  warning, in the policy's order, and no report is written until each has been sent to be printed.
 
 The proofs start from rows that are already matched to their files, courses, scales and rules, and
 end at the cells of the report's rows. These are only tested, mostly against a plain model that
@@ -93,7 +106,8 @@ tries every combination of marks that matters, for a few small files with drawn 
   a row is blank or bad, accepting every sound table, counting all tables' points in the same unit,
   and reusing a mark's conversion for later rows with the same mark.
 - That each step is given what the one before it made, from the sheets to standard output.
-- The words of each warning and refusal, and printing them.
+- Refusing look-alike ids, which problems a refused sheet lists, and wording and printing each
+  warning and refusal.
 - That every scholarship gets its table, the headings and their counts, the order of the rows, and
   writing each row out as a line of text.
 
