@@ -100,9 +100,8 @@ fn bad_rows(file: cli.File, refused: sheet.Refused) -> BadInput {
 
 // A policy may cover courses that nobody took, so this isn't a mistake in the input.
 fn warn_of_unused_rule(policy_file: cli.File, name: Str) {
-  say(
-    "{policy_file.text()}: warning: no file has the course \"{name}\", so its repeat rule wasn't used"
-  )
+  warning = "no file has the course \"{name}\", so its repeat rule wasn't used"
+  say("{policy_file.text()}: warning: {warning}")
 }
 
 fn say(message: Str) { Log.line("cutoff-bounds: {system.unquoted_line(message)}") }
