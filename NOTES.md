@@ -1,7 +1,9 @@
 # Notes
 
 ## Open questions
-None.
+- Should a file be warned of as soon as a mark that matters is `unavailable`? Exact marks for its
+  other rows may then still leave it unresolved. The ticket only warns of a file that has no row, so
+  today the warning comes in the run that's given those marks. Rule 10 is read that way.
 
 ## Rules that must always hold
 1. Nobody is ruled ineligible while any marks consistent with their transcript would qualify.
@@ -13,6 +15,9 @@ None.
 7. Nobody is judged on a transcript that was only partly understood.
 8. Nobody is judged while a course's attempts have a number missing.
 9. No course's rule in the policy goes unused without a warning.
+10. If every row of the request list is answered with an exact mark, no file is left unresolved,
+    except those that `--requests` then warns of.
+11. A blank or `unavailable` answer never changes a range or a verdict.
 
 ## Other rules
 - Course names match whatever their case, spacing, invisible characters, style of dash or quote,
@@ -29,20 +34,26 @@ None.
 - A mark that isn't a multiple of its step is refused, as is an unknown column or policy field.
 - Numbers are 0 or more and below about 9 billion, with at most 9 decimal places, or 8 for a step.
 - A file id or a course name needs a letter or a digit, so a ditto mark is refused.
-- A cell with a line break and four commas, or three in a sheet of marks, is refused, even in `note`,
-  since two stray quotes may have swallowed the rows between them.
+- A cell with a line break and four commas, or three in a sheet of marks with no column `known`, is
+  refused, even in `note`, since two stray quotes may have swallowed the rows between them.
 - A sheet needn't end with a line break.
 - A blank `attempt` in a transcript is attempt 1. The same attempt can't be listed twice.
 - A course whose attempts aren't numbered 1, 2, 3 gets one message, about its first wrong number. It
   comes with those for other bad rows, unless one of them may be the missing attempt.
-- Warnings come before the report, and there are none if the input is refused.
+- Warnings come before the report or the list, and there are none if the input or `--school` is
+  refused.
 - A course with 0 credits counts for nothing, and a file with no credits that count is refused.
 - `best` refuses attempts with different credits.
 - Under `first` and `latest`, the attempt that counts brings its own credits.
-- A more precise mark is a number, and never a band.
+- A more precise mark is a number, and never a band. `reported` can't be `band` in a sheet of marks,
+  even beside a blank or `unavailable` mark.
 - A repeated course is asked about as a whole, with the attempts that could still matter.
 - If two courses would narrow the range equally, the one that's listed first is named. None is named
   if the average is already exact.
 - Files with the same verdict stay in the order of the transcripts.
 - In CSV output, a name that a spreadsheet would run as a formula gets a `'` before it. But `--csv`
   adds nothing to protect an id such as 007.
+- A sheet of marks may have that `'` only where the command prints one, so `'007` isn't the file 007.
+- A course's place on the request list goes by all of its attempts, even those that are
+  `unavailable` or at another school.
+- A school that's in the transcripts, but has nothing to answer, gets a list with just the header.
