@@ -95,6 +95,13 @@ pub fn Table.covers(self, marks: Range) -> Bool {
     and @lines.any(line => not marks.ends_after(line.marks))
 }
 
+// Those of these marks that are on the scale, if any are.
+pub fn Table.on_scale(self, marks: Range) -> Range? {
+  lowest = try @lines.first()
+  highest = try @lines.last()
+  marks.overlap(lowest.marks.hull(highest.marks))
+}
+
 // The smallest range that holds the ticks for all these marks, or none if they're all off the
 // scale. The table may jump or fall, so converting the two ends wouldn't do.
 pub fn Table.convert(self, marks: Range) -> Range? {

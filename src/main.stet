@@ -5,6 +5,7 @@ import ./finding { Finding }
 import ./number { Number }
 import ./policy { Policy }
 import ./report
+import ./requests
 import ./sheet
 import ./transcripts { Transcript }
 
@@ -15,6 +16,7 @@ data Options {
   transcripts: cli.File,  // CSV with a row for each attempt at a course
   marks: List<cli.File>,  // CSV with more precise marks
   csv: Bool,              // print CSV in place of tables
+  requests: Bool,         // print CSV for schools to fill in, in place of the report
 }
 
 Options is cli.Cli {
@@ -53,7 +55,9 @@ fn judge(options: Options) -> Outcome {
   }
 
   Outcome {
-    report: if options.csv {
+    report: if options.requests {
+      requests.as_csv(requests.gather(files, findings, rules.cutoffs))
+    } else if options.csv {
       report.as_csv(findings, rules.cutoffs)
     } else {
       report.as_text(findings, rules.cutoffs)

@@ -387,3 +387,91 @@ test "ids that differ in other zeros, or in case, are different files" with scen
       == CommandResult { stdout: csv_report(expected) }
   })
 }
+
+// The scale p jumps at 60, 80 and 90. On g, a mark is worth that many points.
+fn write_policy(cutoffs: Str, repeats: Str = `"repeats": "best"`) {
+  scales = `
+    "scales": {
+      "p": {"reported": "rounded half up to 1", "table": [
+        {"from": 0, "below": 60, "points": 0}, {"from": 60, "below": 80, "points": 2},
+        {"from": 80, "below": 90, "points": 3}, {"from": 90, "to": 100, "points": 4}
+      ]},
+      "g": {
+        "reported": "rounded to 0.1", "bands": {"B": {"above": 2.5, "to": 3.5}},
+        "table": [{"from": 0, "to": 4, "points": 0, "points_to": 4}]
+      }
+    }
+    `
+
+  write_file("p", "\{\"cutoffs\": \{{cutoffs}}, {repeats}, {scales}}")
+}
+
+const list_header = "school,file,course,attempt,known,mark,reported\n"
+
+test "the list has each mark in doubt in each unresolved file, widest first" with scenarios {
+  rows = """
+    file,course,credits,scale,mark,reported
+    A,Art,1,g,4.0,
+    A,History,1,p,85,
+    A,Calculus,1,p,90,
+    A,"Physics, Lab",2,g,3.5,
+    B,Art,1,g,3.2,
+    C,Music,1,g,B,band
+    C,Gym,0,g,3.0,
+    D,Music,1,g,3.0,
+    D,Art,1,g,3.0,truncated to 0.1
+
+    """
+
+  expected = """
+    ,A,Calculus,1,from 89.5 below 90.5,,
+    ,A,"Physics, Lab",1,from 3.45 to 3.55,,
+    ,A,Art,1,from 3.95 to 4,,
+    ,C,Music,1,above 2.5 to 3.5,,
+    ,D,Music,1,from 2.95 to 3.05,,
+    ,D,Art,1,from 3 below 3.1,,
+
+    """
+
+  with_tool(() => {
+    write_policy(`"High": 3.5, "Low": 3`)
+    write_file("t", rows)
+    expect run_command("p t --requests") == CommandResult { stdout: list_header + expected }
+
+    write_policy(`"Any": 1`)
+    expect run_command("p t --requests") == CommandResult { stdout: list_header }
+  })
+}
+
+test "the list has just the attempts that each repeat rule may count" with scenarios {
+  by_course = `"repeats_by_course": {"Band": "all", "Drama": "first", "Latin": "latest"}`
+  rows = """
+    file,course,attempt,credits,scale,mark
+    A,Drama,1,1,g,3.0
+    A,Drama,2,1,g,3.8
+    A,Latin,1,1,g,2.0
+    A,Latin,2,1,g,3.0
+    A,Chemistry,3,1,g,3.0
+    A,Chemistry,2,1,g,2.9
+    A,chemistry,1,1,g,3.0
+    A,Band,1,1,g,2.5
+    A,Band,2,1,g,3.5
+
+    """
+
+  expected = """
+    ,A,Band,1,from 2.45 to 2.55,,
+    ,A,Band,2,from 3.45 to 3.55,,
+    ,A,Drama,1,from 2.95 to 3.05,,
+    ,A,Latin,2,from 2.95 to 3.05,,
+    ,A,Chemistry,1,from 2.95 to 3.05,,
+    ,A,Chemistry,3,from 2.95 to 3.05,,
+
+    """
+
+  with_tool(() => {
+    write_policy(`"S": 3`, "\"repeats\": \"best\", {by_course}")
+    write_file("t", rows)
+    expect run_command("p t --requests --csv") == CommandResult { stdout: list_header + expected }
+  })
+}

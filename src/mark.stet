@@ -34,6 +34,11 @@ pub fn Mark.refined(self, marks: Range) -> Mark? {
   convert(@table, try @marks.overlap(marks))
 }
 
+// The true marks that are still possible. A rounded mark may reach past the end of its table.
+pub fn Mark.possible(self) -> Range {
+  @table.on_scale(@marks) else panic("a mark that earns points is on its scale")
+}
+
 pub spec fn Mark.allows(self, truth: Truth) -> Bool { truth.fits(@table.value, @marks) }
 
 pub spec fn Mark.is_exact(self) -> Bool { @marks.span().width() == 0 }

@@ -113,6 +113,13 @@ fn either_end(closed: Number?, open: Number?) -> End? {
   }
 }
 
+// Writes a range of marks as the policy gives a row's ends, such as "from 89.5 below 90.5".
+pub fn in_words(marks: Range) -> Text {
+  start = if marks.low.is_open { "above" } else { "from" }
+  end = if marks.high.is_open { "below" } else { "to" }
+  "{start} {number.show(marks.low.at)} {end} {number.show(marks.high.at)}"
+}
+
 fn describe(flaw: Flaw) -> Text {
   match flaw {
     :gap_after(at) => "has a gap at or just above {number.show(at)}"

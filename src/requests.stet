@@ -1,0 +1,60 @@
+// The list of marks to ask schools for, which they fill in and send back as a sheet of marks.
+import csv
+import ./course { Attempt, Course }
+import ./finding { Finding }
+import ./number { Number }
+import ./policy
+import ./transcripts { Transcript }
+
+pub data Request { file: Text, course: Text, attempt: Attempt }
+
+// `findings` has one for each file, in the same order.
+pub fn gather(
+  files: Map<Text, Transcript>,
+  findings: [Finding],
+  cutoffs: Map<Text, Number>,
+) -> List<Request> {
+  require findings.size == files.size
+
+  var rows = List<Request>()
+  for at, found in findings {
+    if cutoffs.any((_, cutoff) => found.average.verdict(cutoff) is :unresolved) {
+      rows.append(for_file(found.file, files.value_at(at).courses.values()))
+    }
+  }
+
+  rows
+}
+
+fn for_file(file: Str, courses: [Course]) -> List<Request> {
+  widest_first(courses).flat_map(at => for_course(file, courses[at]))
+}
+
+// The courses' positions, by how much each would narrow the range. Ties stay in their order.
+fn widest_first(courses: [Course]) -> List<Int> {
+  widths = courses.map(known => known.weighted().width())
+  var order = List.filled_by(courses.size, at => at)
+  order.sort_with((a, b) => widths[a].compare(widths[b]) > 0)
+  order
+}
+
+fn for_course(file: Str, known: Course) -> List<Request> {
+  in_doubt = Set.of(known.attempts_in_doubt())
+  known.attempts
+    .filter(attempt => in_doubt.has(attempt.number))
+    .map(attempt => Request { file, course: known.name, attempt })
+}
+
+const header: List<Text> = ["school", "file", "course", "attempt", "known", "mark", "reported"]
+
+pub fn as_csv(rows: [Request]) -> Text {
+  var out = csv.Writer.for_people(',', line_ending: :lf)
+  out.write_row(header)
+  for row in rows { out.write_row(row.cells()) }
+
+  out.take_text()
+}
+
+fn Request.cells(self) -> List<Text> {
+  ["", @file, @course, "{@attempt.number}", policy.in_words(@attempt.mark.possible()), "", ""]
+}
