@@ -6,6 +6,7 @@ import ./conversion { Truth }
 import ./mark { Mark }
 import ./number { Number }
 import ./range { Range }
+import ./school { School }
 import ./span { Side, Span }
 
 pub type RepeatRule =
@@ -15,7 +16,13 @@ pub type RepeatRule =
   | best  // The attempt with the most points counts, though we may not know which that is.
 
 // A later attempt has a higher number. `line` is where its row is in the transcripts.
-pub data Attempt { number: Int, line: Size, credits: Number, mark: Frozen<Mark> }
+pub data Attempt {
+  number: Int,
+  line: Size,
+  credits: Number,
+  mark: Frozen<Mark>,
+  school: Frozen<School>? = none,
+}
 
 pub type Course {
   pub readonly name: Text,

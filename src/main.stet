@@ -1,6 +1,7 @@
 import cli
 import io
 import system
+import unicode
 import ./finding { Finding }
 import ./number { Number }
 import ./policy { Policy }
@@ -8,6 +9,8 @@ import ./report
 import ./requests
 import ./sheet
 import ./transcripts { Transcript }
+
+type SchoolName = Text where not unicode.trim(it).is_empty(), "can't be blank"
 
 // Turns rounded marks into a guaranteed range for each average, and sorts the files into eligible,
 // ineligible and unresolved.
@@ -17,10 +20,14 @@ data Options {
   marks: List<cli.File>,  // CSV with more precise marks
   csv: Bool,              // print CSV in place of tables
   requests: Bool,         // print CSV for schools to fill in, in place of the report
-}
+  school: SchoolName?,    // keep only this school's requests
+} where requests or school is none, "--school needs --requests"
 
 Options is cli.Cli {
-  policy as "POLICY", transcripts as "TRANSCRIPTS", marks as "--marks FILE"
+  policy as "POLICY",
+  transcripts as "TRANSCRIPTS",
+  marks as "--marks FILE",
+  school as "--school NAME"
 }
 
 // Mistakes in what staff supplied, each with its file's name.
@@ -56,7 +63,7 @@ fn judge(options: Options) -> Outcome {
 
   Outcome {
     report: if options.requests {
-      requests.as_csv(requests.gather(files, findings, rules.cutoffs))
+      request_list(options, files, findings, rules.cutoffs)
     } else if options.csv {
       report.as_csv(findings, rules.cutoffs)
     } else {
@@ -64,6 +71,24 @@ fn judge(options: Options) -> Outcome {
     },
     unused_rules: transcripts.unused_rules(files, rules),
   }
+}
+
+fn request_list(
+  options: Options,
+  files: Map<Text, Transcript>,
+  findings: [Finding],
+  cutoffs: Map<Text, Number>,
+) -> Text {
+  var rows = requests.gather(files, findings, cutoffs)
+  if options.school is some(name) {
+    if not requests.has_school(files, name) {
+      fail BadInput { messages: ["{options.transcripts.text()}: no row has the school \"{name}\""] }
+    }
+
+    requests.keep_school(edit rows, name)
+  }
+
+  requests.as_csv(rows)
 }
 
 spec fn are_as_found(findings: [Finding], cutoffs: Map<Text, Number>) -> Bool {

@@ -475,3 +475,65 @@ test "the list has just the attempts that each repeat rule may count" with scena
     expect run_command("p t --requests --csv") == CommandResult { stdout: list_header + expected }
   })
 }
+
+const at_schools = """
+  file,course,attempt,credits,scale,mark,school
+  A,Art,,1,g,3.0,
+  Z,Art,,1,g,3.9,West High
+  B,Art,,1,g,3.0,East High
+  B,Latin,1,1,g,2.5,east high
+  B,Latin,2,1,g,3.5,WEST HIGH
+  A,Music,,1,g,3.0,westhigh
+
+  """
+
+fn with_schools(scene: fn()) {
+  with_tool(() => {
+    write_policy(`"S": 3`, `"repeats": "all"`)
+    write_file("t", at_schools)
+    scene()
+  })
+}
+
+test "the list goes by school, as each was first spelled, with blank last" with scenarios {
+  expected = """
+    West High,A,Music,1,from 2.95 to 3.05,,
+    West High,B,Latin,2,from 3.45 to 3.55,,
+    East High,B,Latin,1,from 2.45 to 2.55,,
+    East High,B,Art,1,from 2.95 to 3.05,,
+    ,A,Art,1,from 2.95 to 3.05,,
+
+    """
+
+  with_schools(() => {
+    expect run_command("p t --requests") == CommandResult { stdout: list_header + expected }
+  })
+}
+
+test "a school is sent only its own rows, if it has any" with scenarios {
+  expected = "East High,B,Latin,1,from 2.45 to 2.55,,\nEast High,B,Art,1,from 2.95 to 3.05,,\n"
+  with_schools(() => {
+    expect run_command("p t --requests --school 'EAST high'")
+      == CommandResult { stdout: list_header + expected }
+
+    write_file("t", at_schools + "Z,Law,,1,g,3.9,South\n")
+    expect run_command("p t --requests --school South") == CommandResult { stdout: list_header }
+  })
+}
+
+test "an unknown school is a mistake in the input, and a blank one in the command" with scenarios {
+  with_schools(() => {
+    expect run_command("p t --requests --school 'North High'")
+      == refusal(`t: no row has the school "North High"`)
+
+    (options, reason) = each(
+      ("--requests --school ''", "blank"),
+      ("--requests --school ' \u{a0}'", "blank"),
+      ("--school 'East High'", "--school needs --requests"),
+      ("--csv --school 'North High'", "--school needs --requests"),
+    )
+
+    printed = run_command("p t {options}")
+    expect printed.exit_code == 2 and printed.stdout == "" and printed.stderr.contains(reason)
+  })
+}

@@ -4,6 +4,7 @@ import ./course { Attempt, Course }
 import ./finding { Finding }
 import ./number { Number }
 import ./policy
+import ./school
 import ./transcripts { Transcript }
 
 pub data Request { file: Text, course: Text, attempt: Attempt }
@@ -23,6 +24,7 @@ pub fn gather(
     }
   }
 
+  rows.sort_by_int(row => row.attempt.school?.place else Int.max_value())
   rows
 }
 
@@ -45,6 +47,23 @@ fn for_course(file: Str, known: Course) -> List<Request> {
     .map(attempt => Request { file, course: known.name, attempt })
 }
 
+// Whether any row of the transcripts is from this school, even one that needn't be asked about.
+pub fn has_school(files: Map<Text, Transcript>, name: Str) -> Bool {
+  key = school.key_of(name)
+  files.any((_, transcript) => {
+    transcript.courses.any((_, known) => known.attempts.any(attempt => is_from(attempt, key)))
+  })
+}
+
+pub fn keep_school(edit rows: List<Request>, name: Str) {
+  key = school.key_of(name)
+  rows.retain(row => is_from(row.attempt, key))
+}
+
+fn is_from(attempt: Attempt, school_key: Str) -> Bool {
+  attempt.school is some(own) and own.key == school_key
+}
+
 const header: List<Text> = ["school", "file", "course", "attempt", "known", "mark", "reported"]
 
 pub fn as_csv(rows: [Request]) -> Text {
@@ -56,5 +75,6 @@ pub fn as_csv(rows: [Request]) -> Text {
 }
 
 fn Request.cells(self) -> List<Text> {
-  ["", @file, @course, "{@attempt.number}", policy.in_words(@attempt.mark.possible()), "", ""]
+  known = policy.in_words(@attempt.mark.possible())
+  [@attempt.school?.name else "", @file, @course, "{@attempt.number}", known, "", ""]
 }

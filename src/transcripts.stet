@@ -7,6 +7,7 @@ import ./number
 import ./numbering { RowKey }
 import ./policy { Policy }
 import ./scale { Misfit, Reporting }
+import ./school { School, Schools }
 import ./sheet { BadRow, Cells, Columns, Problem, Refused }
 import ./spelling
 
@@ -24,7 +25,7 @@ data FirstIds { by_look: Map<Text, Text> = Map(), by_number: Map<Text, Text> = M
 
 const transcript_columns = Columns {
   required: ["file", "course", "credits", "scale", "mark"],
-  optional: ["attempt", "reported", "note"],
+  optional: ["attempt", "reported", "school", "note"],
 }
 
 // "reported" is required, since taking a mark for exact when it isn't could rule someone out.
@@ -38,13 +39,13 @@ pub fn parse(text: Str, rules: Policy) -> Map<Text, Transcript> {
   claim if succeeds { have_every_attempt(result) }
 
   var files = Map<Text, Transcript>(), first_ids = FirstIds {}
-  var conversions: Conversions = Map(), refused_rows = List<RowKey>()
+  var conversions: Conversions = Map(), schools = Schools(), refused_rows = List<RowKey>()
   sheet.each_row(text, transcript_columns, cells => {
     {
       id = read_file_id(cells)
       if not files.has(id) { check_new_id(id, edit first_ids) }
       name = read_name(cells, "course")
-      attempt = read_attempt(cells, rules, edit conversions)
+      attempt = read_attempt(cells, rules, edit conversions, edit schools)
       files.get_or_insert(id, Transcript { line: cells.line(), courses: Map() })
         .add(name, attempt, rules)
     } catch bad {
@@ -204,21 +205,38 @@ fn check_is_first(id: Str, first: Str) {
   }
 }
 
-fn read_attempt(cells: Cells, rules: Policy, edit conversions: Conversions) -> Attempt {
+fn read_attempt(
+  cells: Cells,
+  rules: Policy,
+  edit conversions: Conversions,
+  edit schools: Schools,
+) -> Attempt {
   scale_name = cells.required("scale")
-  school =
+  marking =
     rules.scales.get(scale_name) else fail bad_row("the policy has no scale \"{scale_name}\"")
   credits = number.parse(cells.required("credits"))
     else fail bad_row("credits {Misfit.not_a_number.message}")
   written = cells.required("mark")
-  reporting = read_reporting(cells) else school.reporting
+  reporting = read_reporting(cells) else marking.reporting
   mark = conversions.get_or_insert_by(WrittenMark { scale_name, reporting, written }, () => {
-    Frozen.of(school.read_mark(written, reporting))
+    Frozen.of(marking.read_mark(written, reporting))
   }) catch misfit {
     fail bad_mark(written, misfit)
   }
 
-  Attempt { number: read_attempt_number(cells) else 1, line: cells.line(), credits, mark }
+  Attempt {
+    number: read_attempt_number(cells) else 1,
+    line: cells.line(),
+    credits,
+    mark,
+    school: read_school(cells, edit schools),
+  }
+}
+
+// Returns none if the cell is blank.
+fn read_school(cells: Cells, edit schools: Schools) -> Frozen<School>? {
+  if cells.optional("school").is_empty() { return none }
+  schools.named(read_name(cells, "school"))
 }
 
 // Returns none if the cell is blank.

@@ -381,3 +381,20 @@ test "leading zeros don't merge a more precise mark into a file, or make an atte
 test "an id with a space in it isn't a number, in any script" {
   expect lines_refused_in("٠٧ ٧,Art,,1,plain,70,\n٧ ٧,Art,,1,plain,70,\n") == []
 }
+
+const school_header = "file,course,credits,scale,mark,school\n"
+
+test "a school may be blank, but not a ditto mark" {
+  expect problems_in(
+    school_header + "A,Art,1,plain,70, \nA,Law,1,plain,70,{each(Ditto.all[1..]).written}\n"
+  ) == ["3: school has no letter or digit; write it out in full"]
+}
+
+test "a school keeps its first spelling, however it's retyped" (name: Name) {
+  (first, retyped) = (as_cell(name.plain()), as_cell(name.retyped(may_change_case: true)))
+  rows = "A,Art,1,plain,70,{first}\nB,Art,1,plain,70,{retyped}\n"
+  for _, transcript in parse(school_header + rows, policy.parse(policy_text)) {
+    own = transcript.courses.values()[0].attempts[0].school else panic("each row has a school")
+    expect own.name == name.plain() and own.place == 0
+  }
+}

@@ -1,0 +1,18 @@
+// The schools that the transcripts name. Their names match as those of courses do.
+import ./spelling
+
+// `name` is as it was first spelled, and `place` counts the schools that appeared before it.
+pub data School { name: Text, key: Text, place: Size }
+
+pub type Schools { by_key: Map<Text, Frozen<School>> }
+
+pub fn Schools.new() -> Schools { Schools { by_key: Map() } }
+
+// Adds the school if it's new.
+pub fn Schools.named(edit self, name: Str) -> Frozen<School> {
+  key = key_of(name)
+  place = @by_key.size
+  @by_key.get_or_insert_by(key, () => Frozen.of(School { name, key, place }))
+}
+
+pub fn key_of(name: Str) -> Text { spelling.course_key(name) }
