@@ -22,6 +22,7 @@ pub data Attempt {
   credits: Number,
   mark: Frozen<Mark>,
   school: Frozen<School>? = none,
+  is_unavailable: Bool = false,  // Whether its school has said that it has no more digits.
 }
 
 pub type Course {
@@ -74,6 +75,12 @@ pub fn Course.refine(edit self, at: Size, marks: Range) -> Bool {
 
   @attempts[at].mark = Frozen.of(@attempts[at].mark.refined(marks) else return false)
   true
+}
+
+pub fn Course.set_unavailable(edit self, at: Size) {
+  require at < @attempts.size
+
+  @attempts[at].is_unavailable = true
 }
 
 // The credits that count, in billionths.

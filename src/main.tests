@@ -537,3 +537,51 @@ test "an unknown school is a mistake in the input, and a blank one in the comman
     expect printed.exit_code == 2 and printed.stdout == "" and printed.stderr.contains(reason)
   })
 }
+
+const asked = """
+  file,course,credits,scale,mark,school
+  A-1,Calculus,1,p,90,East
+  A-1,Art,1,g,3.5,East
+  B-2,Art,1,g,3.5,East
+  B-2,Music,1,g,3.5,East
+  B-2,Latin,1,g,3.5,East
+  C-3,Art,1,g,3.5,West
+
+  """
+
+// The answers are in the sheet m.
+fn with_answers(rows: Str, scene: fn()) {
+  with_tool(() => {
+    write_policy(`"S": 3.5`)
+    write_file("t", asked)
+    write_file("m", list_header + rows)
+    scene()
+  })
+}
+
+test "what's unanswered or still in doubt is asked again, unless it's unavailable" with scenarios {
+  answers = """
+    East,A-1,Calculus,1,from 89.5 below 90.5,90.2,exact
+    East,A-1,Art,1,from 3.45 to 3.55,,
+    East,B-2,Art,1,from 3.45 to 3.55,3.55,rounded to 0.01
+    East,B-2,Music,1,from 3.45 to 3.55,,exact
+    East,B-2,Latin,1,from 3.45 to 3.55,unavailable,
+    West,C-3,Art,1,from 3.45 to 3.55,Unavailable,
+
+    """
+
+  expected = "East,B-2,Music,1,from 3.45 to 3.55,,\nEast,B-2,Art,1,from 3.545 to 3.55,,\n"
+  with_answers(answers, () => {
+    write_file("n", "file,course,mark,reported\nC-3,Art,3.50,rounded to 0.01\n")
+    command = each("p t --marks m --marks n", "p t --marks n --marks m")
+    expect run_command("{command} --requests") == CommandResult { stdout: list_header + expected }
+    expect run_command("{command} --csv").stdout.contains("S,unresolved,C-3,3.4950,yes,3.5050,yes")
+  })
+}
+
+test "a row with no number still has to name a course" with scenarios {
+  with_answers("East,B-2,Lattin,1,from 3.45 to 3.55,unavailable,\n", () => {
+    expect run_command("p t --marks m --requests")
+      == refusal("m:2: the file B-2 has no course Lattin")
+  })
+}

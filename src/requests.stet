@@ -43,7 +43,7 @@ fn widest_first(courses: [Course]) -> List<Int> {
 fn for_course(file: Str, known: Course) -> List<Request> {
   in_doubt = Set.of(known.attempts_in_doubt())
   known.attempts
-    .filter(attempt => in_doubt.has(attempt.number))
+    .filter(attempt => in_doubt.has(attempt.number) and not attempt.is_unavailable)
     .map(attempt => Request { file, course: known.name, attempt })
 }
 

@@ -6,6 +6,7 @@ import ./mark { Mark }
 import ./number
 import ./numbering { RowKey }
 import ./policy { Policy }
+import ./range { Range }
 import ./scale { Misfit, Reporting }
 import ./school { School, Schools }
 import ./sheet { BadRow, Cells, Columns, Problem, Refused }
@@ -23,6 +24,9 @@ type Conversions = Map<WrittenMark, Frozen<Mark>>
 // The first file id that had each look, and the first that was each number.
 data FirstIds { by_look: Map<Text, Text> = Map(), by_number: Map<Text, Text> = Map() }
 
+// What a school says of one attempt. A number stands for the true marks that may lie behind it.
+type Answer = not_yet | unavailable | number(Range)
+
 const transcript_columns = Columns {
   required: ["file", "course", "credits", "scale", "mark"],
   optional: ["attempt", "reported", "school", "note"],
@@ -31,7 +35,7 @@ const transcript_columns = Columns {
 // "reported" is required, since taking a mark for exact when it isn't could rule someone out.
 const refinement_columns = Columns {
   required: ["file", "course", "mark", "reported"],
-  optional: ["attempt", "note"],
+  optional: ["attempt", "school", "known", "note"],
 }
 
 // Returns each transcript by its file's id, in the order that the files first appear.
@@ -141,13 +145,25 @@ fn refine_course(edit known: Course, cells: Cells) {
     none => fail bad_row("{known.name} was repeated, so attempt can't be blank")
   }
 
-  written = cells.required("mark")
-  some(:number(kept)) = read_reporting(cells)
-    else fail bad_row(`reported must say how precise the number is, as "exact" does`)
-  marks = scale.read_number(written, kept) catch misfit { fail bad_mark(written, misfit) }
-  if not known.refine(at, marks) {
-    fail bad_row("the mark \"{written}\" contradicts its scale or what was reported before")
+  written = cells.optional("mark")
+  match read_answer(written, read_reporting(cells)) {
+    :not_yet => {}
+    :unavailable => known.set_unavailable(at)
+    :number(marks) => if not known.refine(at, marks) {
+      fail bad_row("the mark \"{written}\" contradicts its scale or what was reported before")
+    }
   }
+}
+
+fn read_answer(written: Str, reporting: Reporting?) -> Answer {
+  if reporting is not some(:band) {
+    if written.is_empty() { return :not_yet }
+    if written.equals_no_case_ascii("unavailable") { return :unavailable }
+  }
+
+  some(:number(kept)) =
+    reporting else fail bad_row(`reported must say how precise the number is, as "exact" does`)
+  :number(scale.read_number(written, kept) catch misfit { fail bad_mark(written, misfit) })
 }
 
 fn Transcript.add(edit self, name: Str, take attempt: Attempt, rules: Policy) {

@@ -398,3 +398,39 @@ test "a school keeps its first spelling, however it's retyped" (name: Name) {
     expect own.name == name.plain() and own.place == 0
   }
 }
+
+fn problems_in_marks(edit files: Map<Text, Transcript>, text: Str) -> List<Text> {
+  refine(edit files, text) catch refused {
+    return refused.problems.map(problem => "{problem.line}: {problem.message}")
+  }
+
+  []
+}
+
+test "a row with no number is checked like any other, but needs no precision" {
+  rows = "A,Art,,1,plain,70,\nA,Band,1,1,plain,70,\nA,Band,2,1,plain,80,\n"
+  var files = parse(header + rows, policy.parse(policy_text))
+  answer = each("", " ", "unavailable", " UnAvailable ")
+  marks = """
+    file,course,attempt,mark,reported,school,known
+    B,Art,,{answer},,,
+    A,Math,,{answer},,,
+    A,Art,2,{answer},,,
+    A,Band,,{answer},,,
+    A,Art,,{answer},roughly,,
+    A,Art,,{answer},band,,
+    A,Art,,{answer},,--,from 1 to 2
+    A,Band,2,{answer},rounded to 7,Elsewhere,?
+    A,Art,,not available,exact,,
+    """
+
+  expect problems_in_marks(edit files, marks) == [
+    "2: there's no file B in the transcripts",
+    "3: the file A has no course Math",
+    "4: there's no attempt 2 at Art",
+    "5: Band was repeated, so attempt can't be blank",
+    "6: reported must be {scale.reporting_forms}",
+    `7: reported must say how precise the number is, as "exact" does`,
+    `10: the mark "not available" isn't a number of 0 or more, with at most 9 decimal places`,
+  ]
+}
