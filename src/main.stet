@@ -6,7 +6,7 @@ import ./finding { Finding }
 import ./number { Number }
 import ./policy { Policy }
 import ./report
-import ./requests
+import ./requests { RequestList }
 import ./sheet
 import ./transcripts { Transcript }
 
@@ -33,8 +33,9 @@ Options is cli.Cli {
 // Mistakes in what staff supplied, each with its file's name.
 data BadInput { messages: List<Text> }
 
-// `unused_rules` has the names in `repeats_by_course` that match no course.
-data Outcome { report: Text, unused_rules: List<Text> }
+// `unused_rules` has the names in `repeats_by_course` that match no course, and
+// `stuck_files` the ids of the unresolved files that no school can be asked about.
+data Outcome { report: Text, unused_rules: List<Text>, stuck_files: List<Text> = [] }
 
 fn judge(options: Options) -> Outcome {
   // Nobody is judged until every sheet has been accepted, or in ticks that the tables don't use.
@@ -61,15 +62,19 @@ fn judge(options: Options) -> Outcome {
     fail bad_rows(options.transcripts, refused)
   }
 
+  unused_rules = transcripts.unused_rules(files, rules)
+  if options.requests {
+    RequestList { rows, stuck_files } = request_list(options, files, findings, rules.cutoffs)
+    return Outcome { report: requests.as_csv(rows), unused_rules, stuck_files }
+  }
+
   Outcome {
-    report: if options.requests {
-      request_list(options, files, findings, rules.cutoffs)
-    } else if options.csv {
+    report: if options.csv {
       report.as_csv(findings, rules.cutoffs)
     } else {
       report.as_text(findings, rules.cutoffs)
     },
-    unused_rules: transcripts.unused_rules(files, rules),
+    unused_rules,
   }
 }
 
@@ -78,17 +83,17 @@ fn request_list(
   files: Map<Text, Transcript>,
   findings: [Finding],
   cutoffs: Map<Text, Number>,
-) -> Text {
-  var rows = requests.gather(files, findings, cutoffs)
+) -> RequestList {
+  var list = requests.gather(files, findings, cutoffs)
   if options.school is some(name) {
     if not requests.has_school(files, name) {
       fail BadInput { messages: ["{options.transcripts.text()}: no row has the school \"{name}\""] }
     }
 
-    requests.keep_school(edit rows, name)
+    requests.keep_school(edit list.rows, name)
   }
 
-  requests.as_csv(rows)
+  list
 }
 
 spec fn are_as_found(findings: [Finding], cutoffs: Map<Text, Number>) -> Bool {
@@ -133,6 +138,11 @@ fn warn_of_unused_rule(policy_file: cli.File, name: Str) {
   say("{policy_file.text()}: warning: {warning}")
 }
 
+fn warn_of_stuck_file(transcripts_file: cli.File, id: Str) {
+  warning = "the file {id} is unresolved with nothing left to ask, so decide it by hand"
+  say("{transcripts_file.text()}: warning: {warning}")
+}
+
 fn say(message: Str) { Log.line("cutoff-bounds: {system.unquoted_line(message)}") }
 
 fn main() -> u8 {
@@ -141,6 +151,7 @@ fn main() -> u8 {
     last judge returned outcome
       and text == outcome.report
       and every name in outcome.unused_rules { warn_of_unused_rule(_, name) returned _ }
+      and every id in outcome.stuck_files { warn_of_stuck_file(_, id) returned _ }
   }
 
   options = cli.read<Options>("cutoff-bounds") catch e { return cli.report(e) }
@@ -155,6 +166,7 @@ fn main() -> u8 {
   }
 
   for name in outcome.unused_rules { warn_of_unused_rule(options.policy, name) }
+  for id in outcome.stuck_files { warn_of_stuck_file(options.transcripts, id) }
   io.write_stdout(outcome.report) catch e {
     return io.report(3, "cutoff-bounds: output was lost: {e}")
   }

@@ -44,6 +44,11 @@ fn unused_rule(name: Str) -> Text {
   "cutoff-bounds: p: warning: no file has the course \"{name}\", so its repeat rule wasn't used\n"
 }
 
+fn stuck_file(id: Str) -> Text {
+  "cutoff-bounds: t: warning: the file {id} is unresolved with nothing left to ask, "
+    + "so decide it by hand\n"
+}
+
 fn refusal(message: Str) -> CommandResult {
   CommandResult { exit_code: 1, stderr: "cutoff-bounds: {message}\n" }
 }
@@ -574,7 +579,8 @@ test "what's unanswered or still in doubt is asked again, unless it's unavailabl
   with_answers(answers, () => {
     write_file("n", "file,course,mark,reported\nC-3,Art,3.50,rounded to 0.01\n")
     command = each("p t --marks m --marks n", "p t --marks n --marks m")
-    expect run_command("{command} --requests") == CommandResult { stdout: list_header + expected }
+    expect run_command("{command} --requests")
+      == CommandResult { stdout: list_header + expected, stderr: stuck_file("C-3") }
     expect run_command("{command} --csv").stdout.contains("S,unresolved,C-3,3.4950,yes,3.5050,yes")
   })
 }
@@ -583,5 +589,25 @@ test "a row with no number still has to name a course" with scenarios {
   with_answers("East,B-2,Lattin,1,from 3.45 to 3.55,unavailable,\n", () => {
     expect run_command("p t --marks m --requests")
       == refusal("m:2: the file B-2 has no course Lattin")
+  })
+}
+
+test "each file with nothing left to ask gets one warning, whichever school is kept"
+    with scenarios {
+  answers = """
+    West,C-3,Art,1,,unavailable,
+    East,A-1,Art,1,,unavailable,
+    East,A-1,Calculus,1,,unavailable,
+
+    """
+
+  warnings = unused_rule("Law") + stuck_file("A-1") + stuck_file("C-3")
+  with_answers(answers, () => {
+    write_policy(`"S": 3.5, "T": 3.51`, `"repeats": "best", "repeats_by_course": {"Law": "all"}`)
+    printed = run_command("p t --marks m --requests {each("", "--school East", "--school West")}")
+    expect printed.stderr == warnings and printed.exit_code == 0
+    expect run_command("p t --marks m") == run_command("p t")
+    expect run_command("p t --marks m --requests --school North")
+      == refusal(`t: no row has the school "North"`)
   })
 }

@@ -9,23 +9,28 @@ import ./transcripts { Transcript }
 
 pub data Request { file: Text, course: Text, attempt: Attempt }
 
+// `stuck_files` has the ids of the files that are unresolved, with nothing left to ask.
+pub data RequestList { rows: List<Request>, stuck_files: List<Text> }
+
 // `findings` has one for each file, in the same order.
 pub fn gather(
   files: Map<Text, Transcript>,
   findings: [Finding],
   cutoffs: Map<Text, Number>,
-) -> List<Request> {
+) -> RequestList {
   require findings.size == files.size
 
-  var rows = List<Request>()
+  var rows = List<Request>(), stuck_files = List<Text>()
   for at, found in findings {
     if cutoffs.any((_, cutoff) => found.average.verdict(cutoff) is :unresolved) {
-      rows.append(for_file(found.file, files.value_at(at).courses.values()))
+      own = for_file(found.file, files.value_at(at).courses.values())
+      if own.is_empty() { stuck_files.push(found.file) }
+      rows.append(own)
     }
   }
 
   rows.sort_by_int(row => row.attempt.school?.place else Int.max_value())
-  rows
+  RequestList { rows, stuck_files }
 }
 
 fn for_file(file: Str, courses: [Course]) -> List<Request> {
