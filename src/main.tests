@@ -611,3 +611,33 @@ test "each file with nothing left to ask gets one warning, whichever school is k
       == refusal(`t: no row has the school "North"`)
   })
 }
+
+test "a course that was printed with a protective ' is understood" with scenarios {
+  rows = """
+    file,course,credits,scale,mark,school
+    A,@Home Study,1,p,90,East
+    A,Art,1,g,3.5,East
+    B,Art,1,g,3.5,West
+
+    """
+
+  name = each("'@Home Study", "@Home Study", "\u{2019}@HOME study")
+  answers = """
+    East,A,{name},1,from 89.5 below 90.5,89.7,exact
+    East,A,Art,1,from 3.45 to 3.55,,
+    West,B,Art,1,from 3.45 to 3.55,UNAVAILABLE,exact
+
+    """
+
+  expected = """
+    S,ineligible,A,3.2250,yes,3.2750,yes,0.0500,Art,
+    S,unresolved,B,3.4500,yes,3.5500,yes,0.1000,Art,
+
+    """
+
+  with_answers(answers, () => {
+    write_file("t", rows)
+    expect run_command("p t --requests").stdout.contains("'@Home Study")
+    expect run_command("p t --marks m --csv") == CommandResult { stdout: csv_report(expected) }
+  })
+}

@@ -8,6 +8,7 @@ import unicode
 import ./average { Verdict }
 import ./finding { Finding, Question }
 import ./number { Number }
+import ./protection
 import ./range { End }
 
 // The verdict on the finding at some position.
@@ -67,7 +68,7 @@ pub fn as_csv(findings: [Finding], cutoffs: Map<Text, Number>) -> Text {
     csv.Writer.write_row.calls.size == 1 + cutoffs.size * findings.size
   }
 
-  var out = csv.Writer.for_people(',', line_ending: :lf)
+  var out = protection.writer()
   out.write_row(csv_header)
   for scholarship, cutoff in cutoffs {
     invariant csv.Writer.write_row.calls.size == 1 + (cutoffs.size - _rest.size()) * findings.size

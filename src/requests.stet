@@ -1,9 +1,9 @@
 // The list of marks to ask schools for, which they fill in and send back as a sheet of marks.
-import csv
 import ./course { Attempt, Course }
 import ./finding { Finding }
 import ./number { Number }
 import ./policy
+import ./protection
 import ./school
 import ./transcripts { Transcript }
 
@@ -72,7 +72,7 @@ fn is_from(attempt: Attempt, school_key: Str) -> Bool {
 const header: List<Text> = ["school", "file", "course", "attempt", "known", "mark", "reported"]
 
 pub fn as_csv(rows: [Request]) -> Text {
-  var out = csv.Writer.for_people(',', line_ending: :lf)
+  var out = protection.writer()
   out.write_row(header)
   for row in rows { out.write_row(row.cells()) }
 

@@ -6,6 +6,7 @@ import ./mark { Mark }
 import ./number
 import ./numbering { RowKey }
 import ./policy { Policy }
+import ./protection
 import ./range { Range }
 import ./scale { Misfit, Reporting }
 import ./school { School, Schools }
@@ -127,12 +128,35 @@ pub fn refine(edit files: Map<Text, Transcript>, text: Str) {
 fn refine_row(edit files: Map<Text, Transcript>, cells: Cells) {
   claim are_as_precise(files, old files)
 
-  id = read_file_id(cells)
+  id = id_meant(read_file_id(cells), files)
   name = read_name(cells, "course")
   edit transcript = files.get(id) else fail bad_row("there's no file {id} in the transcripts")
-  edit known = transcript.courses.get(spelling.course_key(name))
-    else fail bad_row("the file {id} has no course {name}")
+  key = course_meant(name, transcript.courses)
+  edit known = transcript.courses.get(key) else fail bad_row("the file {id} has no course {name}")
   refine_course(edit known, cells)
+}
+
+// A cell may have kept the protective ' that it was printed with.
+fn id_meant(cell: Str, files: Map<Text, Transcript>) -> Text {
+  other = protection.id_behind(cell) else return cell
+  if not files.has(other) { return cell }
+  if files.has(cell) { fail could_be_either("file", other, cell) }
+  other
+}
+
+// Returns the course's key.
+fn course_meant(cell: Str, courses: Map<Text, Course>) -> Text {
+  key = spelling.course_key(cell)
+  other = protection.course_behind(cell, key, courses) else return key
+  if courses.get(key) is some(known) {
+    fail could_be_either("course", courses[other].name, known.name)
+  }
+
+  other
+}
+
+fn could_be_either(column: Str, one: Str, other: Str) -> BadRow {
+  bad_row("the {column} could be \"{one}\" with a protective ', or \"{other}\" without one")
 }
 
 fn refine_course(edit known: Course, cells: Cells) {

@@ -434,3 +434,39 @@ test "a row with no number is checked like any other, but needs no precision" {
     `10: the mark "not available" isn't a number of 0 or more, with at most 9 decimal places`,
   ]
 }
+
+test "a ' is only dropped if it was printed, and can mean just one file or course" {
+  rows = """
+    =A,Art,,1,plain,70,
+    '=A,Art,,1,plain,80,
+    B,@Art,,1,plain,70,
+    B,'@ART,,1,plain,80,
+    007,Art,,1,plain,70,
+    '007,Art,,1,plain,80,
+    008,101,,1,plain,70,
+    """
+
+  var files = parse(header + rows, policy.parse(policy_text))
+  marks = """
+    file,course,mark,reported
+    '=A,Art,,
+    B,'@art,,
+    '008,101,,
+    008,'101,,
+    '=C,Art,,
+    =A,Art,70.5,exact
+    ''=A,Art,80.5,exact
+    B,@art,70.5,exact
+    B,''@art,80.5,exact
+    007,Art,70.5,exact
+    '007,Art,80.5,exact
+    """
+
+  expect problems_in_marks(edit files, marks) == [
+    `2: the file could be "=A" with a protective ', or "'=A" without one`,
+    `3: the course could be "@Art" with a protective ', or "'@ART" without one`,
+    "4: there's no file '008 in the transcripts",
+    "5: the file 008 has no course '101",
+    "6: there's no file '=C in the transcripts",
+  ]
+}

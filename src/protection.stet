@@ -1,0 +1,35 @@
+// CSV output puts a ' before anything that a spreadsheet would run as a formula. When the sheet is
+// sent back, that may be there or not, depending on the spreadsheet.
+import csv
+import ./course { Course }
+import ./spelling
+
+pub fn writer() -> csv.Writer { csv.Writer.for_people(',', line_ending: :lf) }
+
+// The id that's printed as this cell, if that's another one. '007 has none, since 007 gets no '.
+pub fn id_behind(cell: Str) -> Text? {
+  if not cell.has('\'') { return none }
+  id = csv.unescape_formula(cell)
+  if id != cell and as_printed(id) == cell { id } else { none }
+}
+
+// The key of the course that matches this cell only as it's printed, if there is one.
+pub fn course_behind(cell: Str, cell_key: Str, courses: Map<Text, Course>) -> Text? {
+  if not cell_key.has('\'') { return none }
+
+  // The cell has the spaces that decide where a ' goes, and its key has a curly ' made straight.
+  for typed in [cell, cell_key] {
+    key = spelling.course_key(csv.unescape_formula(typed))
+    known = courses.get(key) else continue
+    if key != cell_key and spelling.course_key(as_printed(known.name)) == cell_key { return key }
+  }
+
+  none
+}
+
+fn as_printed(name: Str) -> Text {
+  var out = writer()
+  out.write_cell(name)
+  rows = csv.rows(out.take_text(), ',') catch _ { panic("a writer's CSV is well formed") }
+  rows[0][0]
+}
