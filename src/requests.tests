@@ -45,3 +45,7 @@ test "any name that the transcripts accept comes back on the list, with or witho
   files = transcript_named(name.written()) catch _ { return }
   expect_taken_back(files, keeps_protection)
 }
+
+test "a name with a line break and three commas comes back on the list" {
+  expect_taken_back(transcript_named("East High,\n1 Main St, Salem, OR"), keeps_protection: true)
+}

@@ -8,7 +8,8 @@ pub data Refused { problems: List<Problem> }
 // What's wrong with the row that's being read.
 pub data BadRow { message: Text }
 
-pub data Columns { required: [Str], optional: [Str] }
+// `prefilled` has those of the optional columns that the command writes on every row.
+pub data Columns { required: [Str], optional: [Str], prefilled: [Str] = [] }
 
 pub type Cells { reader: read csv.Reader }
 
@@ -60,11 +61,15 @@ fn handle_row(cells: Cells, columns: Columns, handle: fn(Cells) fails BadRow) {
 
 // Two stray quotes in one column, such as ditto marks, make one cell of all that's between them.
 // That's valid CSV, but it loses rows. Such a cell has a line break, and the commas of at least a
-// row's required cells.
+// row's required and prefilled cells.
 fn Cells.may_hide_a_row(self, columns: Columns) -> Bool {
   @reader.row.any(cell => {
-    (cell.has('\n') or cell.has('\r')) and cell.count(",") >= columns.required.size - 1
+    (cell.has('\n') or cell.has('\r')) and cell.count(",") >= @filled_count(columns) - 1
   })
+}
+
+fn Cells.filled_count(self, columns: Columns) -> Int {
+  columns.required.size + columns.prefilled.count(column => @reader.get(column) is not none)
 }
 
 // An unknown column is refused, since a misspelled "reported" would change marks without a word.

@@ -37,6 +37,7 @@ const transcript_columns = Columns {
 const refinement_columns = Columns {
   required: ["file", "course", "mark", "reported"],
   optional: ["attempt", "school", "known", "note"],
+  prefilled: ["known"],
 }
 
 // Returns each transcript by its file's id, in the order that the files first appear.

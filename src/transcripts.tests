@@ -470,3 +470,15 @@ test "a ' is only dropped if it was printed, and can mean just one file or cours
     "6: there's no file '=C in the transcripts",
   ]
 }
+
+test "two stray quotes can't swallow an answer" {
+  var files = parse(header + "A,Art,,1,plain,70,\nA,Law,,1,plain,70,\n", policy.parse(policy_text))
+  marks = each(
+    "file,course,mark,reported,note\nA,Art,,,\"\nA,Law,unavailable,\"\n",
+    "school,file,course,attempt,known,mark,reported\n\",A,Art,1,?,70.5,exact\n\",A,Law,1,?,,\n",
+    "school,file,course,attempt,known,mark,reported\n\",A,Art,?,unavailable\n\",A,Law,1,?,,\n",
+  )
+
+  expect problems_in_marks(edit files, marks)
+    == ["2: a quote runs over what may be another row; remove it, or the cell's line breaks"]
+}
