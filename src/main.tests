@@ -140,29 +140,31 @@ test "a course's name can't run as a formula, or steer the terminal" with scenar
   })
 }
 
+const with_all_sheets = "p t --marks m --marks u --marks n"
+
 fn write_inputs(case: model.Case) {
   write_file("p", case.policy_json())
   write_file("t", case.transcripts_csv())
   write_file("m", case.marks_csv())
   write_file("n", case.second_marks_csv())
+  write_file("u", case.no_numbers_csv())
 }
 
 fn expect_as_modeled(drawn: model.Case) {
-  command = "p t --marks m --marks n"
   refusals = drawn.expected_refusals()
   if not refusals.is_empty() {
     write_inputs(drawn)
-    expect run_command(command) == CommandResult { exit_code: 1, stderr: refusals }
+    expect run_command(with_all_sheets) == CommandResult { exit_code: 1, stderr: refusals }
   }
 
   case = drawn.without_refused_files()
   write_inputs(case)
-  printed = run_command("{command} --csv")
+  printed = run_command("{with_all_sheets} --csv")
   warnings = case.unused_rules().map(name => unused_rule(name)).join("")
   expect printed.stderr == warnings and printed.exit_code == 0
   rows = case.expected_rows()
   expect printed.stdout.lines()[1..].map(row => Text(row)) == rows
-  tables = run_command(command)
+  tables = run_command(with_all_sheets)
   expect tables.stderr == warnings and tables.exit_code == 0
   expect tables.stdout.lines().map(line => line.words().list().join(" ")) == model.as_tables(rows)
 }
@@ -170,6 +172,51 @@ fn expect_as_modeled(drawn: model.Case) {
 test "verdicts, ranges and questions match a model that tries every mark" (case: model.Case)
     with scenarios {
   with_tool(() => expect_as_modeled(case))
+}
+
+test "the request list and its warnings match the model" (drawn: model.Case, only: model.Campus?)
+    with scenarios {
+  case = drawn.without_refused_files()
+  option = only.map(campus => " --school {campus.name}") else ""
+  warnings = case.unused_rules().map(name => unused_rule(name))
+    + case.stuck_files().map(id => stuck_file(id))
+  with_tool(() => {
+    write_inputs(case)
+    printed = run_command("{with_all_sheets} --requests{option}")
+    if only is some(campus) and not case.campuses().has(campus) {
+      expect printed == refusal("t: no row has the school \"{campus.name}\"")
+    } else {
+      expect printed == CommandResult {
+        stdout: list_header + case.expected_requests(only),
+        stderr: warnings.join(""),
+      }
+    }
+  })
+}
+
+test "one round of exact answers settles every file that isn't warned of" (drawn: model.Case)
+    with scenarios {
+  case = drawn.without_refused_files()
+  with_tool(() => {
+    write_inputs(case)
+    write_file("a", case.filled_in(run_command("{with_all_sheets} --requests").stdout))
+    next = run_command("{with_all_sheets} --marks a --requests")
+    expect next.stdout == list_header and next.exit_code == 0
+    for row in run_command("{with_all_sheets} --marks a --csv").stdout.lines() {
+      [_, "unresolved", id, ..] = row.split(',').list() else continue
+      expect next.stderr.contains(stuck_file(id)) and case.incomplete_files().has(id)
+    }
+  })
+}
+
+test "answers with no number change nothing in the report" (drawn: model.Case) with scenarios {
+  with_tool(() => {
+    write_inputs(drawn.without_refused_files())
+    list = run_command("p t --requests")
+    write_file("a", list.stdout)
+    expect run_command("p t --marks a --requests") == list
+    expect run_command("p t --marks a --marks u --csv") == run_command("p t --csv")
+  })
 }
 
 data NamedRules { repeats_by_course: Map<Text, Text> }

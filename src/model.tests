@@ -4,6 +4,8 @@
 // Marks count in billionths, and credits in halves. Points count in 840ths of a billionth, which
 // suits a slope over any run from 1 to 8.
 
+import arrays
+
 const one = 1_000_000_000
 const fine = 840
 
@@ -65,8 +67,16 @@ table Credits | halves: Int {
 
 type NumberMethod = Method where it is not :band
 
+// What the column "school" names.
+pub type Campus = east | west
+
+table NoNumber | cell: Str {
+  blank        | ""
+  unavailable  | "Unavailable"
+}
+
 // `is_refined` means that the school later sent the mark again, truncated to a half. It may also be
-// on a second sheet, reported as `resent_as` says.
+// on a second sheet, reported as `resent_as` says, and on a third with no number.
 data Taken {
   subject: Subject,
   school: School,
@@ -75,6 +85,8 @@ data Taken {
   credits: Credits,
   is_refined: Bool,
   resent_as: NumberMethod?,
+  no_number: NoNumber?,
+  campus: Campus?,
 }
 
 // The attempts are in the order that they were made.
@@ -246,9 +258,8 @@ fn File.extremes(self, known: Subject?) -> (Int, Int) {
   (low, high)
 }
 
-// The attempts at a repeated subject whose mark alone can ever change the total.
+// The attempts at a subject whose mark alone can ever change the total.
 fn File.attempts_that_matter(self, subject: Subject) -> List<Int> {
-  if @attempts.count(taken => taken.subject == subject) == 1 { return [] }
   choices = @attempts.map(taken => {
     if taken.subject == subject { taken.candidates() } else { List.filled(1, taken.truth()) }
   })
@@ -287,8 +298,9 @@ fn File.expected(self) -> List<(Text, Text)> {
     gain = width - @width(taken.subject)
     if gain > most {
       most = gain
-      attempts =
-        @attempts_that_matter(taken.subject).map(at => "{@attempt_number(at)}").join(" and ")
+      is_repeated = @attempts.count(other => other.subject == taken.subject) > 1
+      named: List<Int> = if is_repeated { @attempts_that_matter(taken.subject) } else { [] }
+      attempts = named.map(at => "{@attempt_number(at)}").join(" and ")
       question = "{four_places((gain + place / 2) / place)},{taken.subject.name},{attempts}"
     }
   }
@@ -328,6 +340,89 @@ pub fn Case.expected_rows(self) -> List<Text> {
   }
 
   rows
+}
+
+fn File.is_unresolved(self) -> Bool { @expected().any(((verdict, _)) => verdict == "unresolved") }
+
+// An end that's left out shows as a nudge.
+fn Taken.known(self) -> Text {
+  marks = @candidates()
+  (some(low), some(high)) = (marks.min(), marks.max()) else panic("the true mark is a candidate")
+  start = if low % 10 == 0 { "from" } else { "above" }
+  end = if high % 10 == 0 { "to" } else { "below" }
+  [from, to] = arrays.map([low, high], mark => F64((mark + 1) / 10 * 10) / F64(one))
+  "{start} {from} {end} {to}"
+}
+
+// Each of the file's rows on the request list: its campus, and the cells after that.
+fn File.requests(self) -> List<(Campus?, Text)> {
+  subjects = Set.of(@attempts.reversed().map(taken => taken.subject)).keys()
+  subjects
+    .sorted_by(subject => @width(subject))
+    .flat_map(subject => @attempts_that_matter(subject))
+    .filter(at => @attempts[at].no_number != :unavailable)
+    .map(at => {
+      taken = @attempts[at]
+      (taken.campus, "{@id},{taken.subject.name},{@attempt_number(at)},{taken.known()},,")
+    })
+}
+
+// Each campus's first spelling, in the order of the transcripts' rows.
+pub fn Case.campuses(self) -> Map<Campus, Text> {
+  var names = Map<Campus, Text>()
+  for row in @transcripts_csv().lines()[1..] {
+    (_, some(name)) = row.cut_last(',') else panic("a row has commas")
+    if Campus.from_name(name.lower_ascii()) is some(campus) and not names.has(campus) {
+      names[campus] = name
+    }
+  }
+
+  names
+}
+
+// The request list apart from its header, for one campus or for all.
+pub fn Case.expected_requests(self, only: Campus?) -> Text {
+  rows = @listed_files().filter(file => file.is_unresolved()).flat_map(file => file.requests())
+  var groups: List<(Campus?, Text)> = [], text = ""
+  for campus, name in @campuses() { groups.push((campus, name)) }
+  groups.push((none, ""))
+  for (campus, name) in groups {
+    for (own, rest) in rows {
+      if own == campus and (only is none or only == campus) { text.add("{name},{rest}\n") }
+    }
+  }
+
+  text
+}
+
+// The files that are unresolved, with nothing left to ask.
+pub fn Case.stuck_files(self) -> List<Text> {
+  @listed_files()
+    .filter(file => file.is_unresolved() and file.requests().is_empty())
+    .map(file => file.id)
+}
+
+// The files that have a mark which is unavailable.
+pub fn Case.incomplete_files(self) -> List<Text> {
+  @listed_files()
+    .filter(file => file.attempts.any(taken => taken.no_number == :unavailable))
+    .map(file => file.id)
+}
+
+// Answers each row of a request list with its exact true mark.
+pub fn Case.filled_in(self, list: Str) -> Text {
+  var text = "{list.lines()[0]}\n"
+  for row in list.lines()[1..] {
+    for file in @listed_files() {
+      for at, taken in file.attempts {
+        if row.contains(",{file.id},{taken.subject.name},{file.attempt_number(at)},") {
+          text.add("{row.trim_suffix(",")}{taken.cells(:exact)}\n")
+        }
+      }
+    }
+  }
+
+  text
 }
 
 // The same findings as tables, with one space between words.
@@ -421,13 +516,15 @@ pub fn Case.policy_json(self) -> Text {
 // The files' rows are mixed together. The latest attempt is listed first, so that the order of the
 // rows can't stand in for it.
 pub fn Case.transcripts_csv(self) -> Text {
-  var text = "file,course,attempt,credits,scale,mark,reported\n"
+  var text = "file,course,attempt,credits,scale,mark,reported,school\n"
   files = @listed_files()
   for at in reverse 0..4 {
     for file in files {
       taken = file.attempts.get(at) else continue
       text.add("{file.id},{taken.subject.name},{file.attempt_number(at)},")
-      text.add("{F64(file.credits(at)) / 2.0},{taken.school.name},{taken.cells(taken.method)}\n")
+      text.add("{F64(file.credits(at)) / 2.0},{taken.school.name},{taken.cells(taken.method)},")
+      campus = taken.campus?.name else ""
+      text.add("{if at % 2 == 0 { campus.upper_ascii() } else { Text(campus) }}\n")
     }
   }
 
@@ -441,6 +538,8 @@ pub fn Case.marks_csv(self) -> Text {
 }
 
 pub fn Case.second_marks_csv(self) -> Text { @sheet_of(taken => taken.cells(try taken.resent_as)) }
+
+pub fn Case.no_numbers_csv(self) -> Text { @sheet_of(taken => "{(try taken.no_number).cell},") }
 
 fn Case.sheet_of(self, cells_for: fn(Taken) -> Text?) -> Text {
   var text = "file,course,attempt,mark,reported\n"
