@@ -72,6 +72,7 @@ pub fn Course.refine(edit self, at: Size, marks: Range) -> Bool {
   }
 
   claim @attempts.without(at) == (old @attempts).without(at)
+  claim @attempts[at].is_unavailable == (old @attempts)[at].is_unavailable
 
   @attempts[at].mark = Frozen.of(@attempts[at].mark.refined(marks) else return false)
   true
@@ -79,6 +80,8 @@ pub fn Course.refine(edit self, at: Size, marks: Range) -> Bool {
 
 pub fn Course.set_unavailable(edit self, at: Size) {
   require at < @attempts.size
+  claim @is_as_precise_as(old self) and (old self).is_as_precise_as(self)
+  claim @attempts[at].is_unavailable and @attempts.without(at) == (old @attempts).without(at)
 
   @attempts[at].is_unavailable = true
 }

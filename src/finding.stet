@@ -4,6 +4,7 @@ part proofs/finding
 import big { Integer }
 import ./average { Average, TrueMarks }
 import ./course { Course }
+import ./number { Number }
 import ./range { Range }
 import ./sheet { Problem, Refused }
 import ./span

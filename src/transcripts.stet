@@ -128,6 +128,7 @@ pub fn refine(edit files: Map<Text, Transcript>, text: Str) {
 
 fn refine_row(edit files: Map<Text, Transcript>, cells: Cells) {
   claim are_as_precise(files, old files)
+  claim if is_no_number(cells.optional("mark")) { are_as_precise(old files, files) }
 
   id = id_meant(read_file_id(cells), files)
   name = read_name(cells, "course")
@@ -162,6 +163,7 @@ fn could_be_either(column: Str, one: Str, other: Str) -> BadRow {
 
 fn refine_course(edit known: Course, cells: Cells) {
   claim known.is_as_precise_as(old known)
+  claim if is_no_number(cells.optional("mark")) { (old known).is_as_precise_as(known) }
 
   at = match read_attempt_number(cells) {
     some(order) => known.attempts.find_where(attempt => attempt.number == order)
@@ -299,6 +301,10 @@ fn bad_mark(written: Str, misfit: Misfit) -> BadRow {
 }
 
 fn bad_row(take message: Text) -> BadRow { BadRow { message } }
+
+spec fn is_no_number(written: Str) -> Bool {
+  written == "" or written.equals_no_case_ascii("unavailable")
+}
 
 // Whether these are the same files and courses, with each mark known at least as precisely.
 spec fn are_as_precise(precise: Map<Text, Transcript>, rough: Map<Text, Transcript>) -> Bool {

@@ -34,3 +34,26 @@ pub proof fn precision_never_widens_printed_range(
     ten_thousandth(rough, ticks),
   )
 }
+
+// A blank or unavailable answer leaves each mark just as precise as it was.
+pub proof fn same_precision_changes_no_range_or_verdict(
+  later: Finding,
+  answered: [Course],
+  earlier: Finding,
+  asked: [Course],
+  ticks: Integer,
+  cutoff: Number,
+) {
+  require later.describes(later.file, answered, ticks),
+    earlier.describes(earlier.file, asked, ticks)
+  require average.are_as_precise(answered, asked), average.are_as_precise(asked, answered)
+  claim later.average.total.span() == earlier.average.total.span()
+  claim later.average.divisor.value() == earlier.average.divisor.value()
+  claim later.printed.span() == earlier.printed.span()
+  claim later.average.verdict(cutoff) == earlier.average.verdict(cutoff)
+
+  average.total_narrows(answered, asked, ticks)
+  average.total_narrows(asked, answered, ticks)
+  precision_never_widens_printed_range(later, answered, earlier, asked, ticks)
+  precision_never_widens_printed_range(earlier, asked, later, answered, ticks)
+}
