@@ -97,9 +97,23 @@ pub fn Table.covers(self, marks: Range) -> Bool {
 
 // Those of these marks that are on the scale, if any are.
 pub fn Table.on_scale(self, marks: Range) -> Range? {
+  claim every mark: Fraction {
+    if mark.bottom > 0 {
+      (marks.span().holds(mark.top, mark.bottom) and @spans(mark))
+        == (result is some(kept) and kept.span().holds(mark.top, mark.bottom))
+    }
+  }
+
   lowest = try @lines.first()
   highest = try @lines.last()
-  marks.overlap(lowest.marks.hull(highest.marks))
+  whole = lowest.marks.hull(highest.marks)
+  proof lines_are_in_order(@lines)
+  prove every line in @lines { line.marks.span().is_within(whole.span()) }
+  prove every mark: Fraction {
+    if mark.bottom > 0 { @spans(mark) == whole.span().holds(mark.top, mark.bottom) }
+  }
+
+  marks.overlap(whole)
 }
 
 // The smallest range that holds the ticks for all these marks, or none if they're all off the

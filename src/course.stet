@@ -170,6 +170,11 @@ spec fn Course.is_in_doubt(self, at: Int) -> Bool {
   }
 }
 
+// Whether this attempt belongs on the request list, if its file is unresolved.
+pub spec fn Course.is_to_ask(self, attempt: Attempt) -> Bool {
+  @numbers_in_doubt().has(attempt.number) and not attempt.is_unavailable
+}
+
 pub spec fn Course.has_every_attempt(self) -> Bool {
   every at, attempt in @attempts { attempt.number == at + 1 }
 }

@@ -7,6 +7,7 @@ import ./number { Number }
 import ./policy { Policy }
 import ./report
 import ./requests { RequestList }
+import ./school
 import ./sheet
 import ./transcripts { Transcript }
 
@@ -49,6 +50,7 @@ fn judge(options: Options) -> Outcome {
   claim before finding.assess(files, _) { transcripts.have_every_attempt(files) }
   claim before report.as_text(findings, cutoffs) { are_as_found(findings, cutoffs) }
   claim before report.as_csv(findings, cutoffs) { are_as_found(findings, cutoffs) }
+  claim before requests.gather(_, findings, cutoffs) { are_as_found(findings, cutoffs) }
   claim if succeeds {
     last transcripts.unused_rules returned names and result.unused_rules == names
   }
@@ -86,11 +88,12 @@ fn request_list(
 ) -> RequestList {
   var list = requests.gather(files, findings, cutoffs)
   if options.school is some(name) {
-    if not requests.has_school(files, name) {
+    key = school.key_of(name)
+    if not requests.has_school(files, key) {
       fail BadInput { messages: ["{options.transcripts.text()}: no row has the school \"{name}\""] }
     }
 
-    requests.keep_school(edit list.rows, name)
+    requests.keep_school(edit list.rows, key)
   }
 
   list

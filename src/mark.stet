@@ -1,7 +1,7 @@
 // What's known about one true mark, and the points that it may earn.
 import ./conversion { Table, Truth }
 import ./range { Range }
-import ./span { Side }
+import ./span { Fraction, Side }
 
 pub type Mark { table: Frozen<Table>, marks: Range, pub readonly points: Range }
   claim @table.value.image(@marks.span()) == some(@points.span())
@@ -36,10 +36,27 @@ pub fn Mark.refined(self, marks: Range) -> Mark? {
 
 // The true marks that are still possible. A rounded mark may reach past the end of its table.
 pub fn Mark.possible(self) -> Range {
+  claim every mark: Fraction {
+    if mark.bottom > 0 { result.span().holds(mark.top, mark.bottom) == @may_be(mark) }
+  }
+
+  prove every mark: Fraction {
+    if mark.bottom > 0 and @marks.span().holds(mark.top, mark.bottom) and @table.value.spans(mark) {
+      @may_be(mark)
+    }
+  } by {
+    conversion.every_mark_has_a_value(@table.value, mark)
+    prove @allows(@table.value.truth(mark))
+  }
+
   @table.on_scale(@marks) else panic("a mark that earns points is on its scale")
 }
 
 pub spec fn Mark.allows(self, truth: Truth) -> Bool { truth.fits(@table.value, @marks) }
+
+spec fn Mark.may_be(self, mark: Fraction) -> Bool {
+  any truth: Truth { truth.mark == mark and @allows(truth) }
+}
 
 pub spec fn Mark.is_exact(self) -> Bool { @marks.span().width() == 0 }
 

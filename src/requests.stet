@@ -1,10 +1,11 @@
 // The list of marks to ask schools for, which they fill in and send back as a sheet of marks.
+part proofs/requests
+
 import ./course { Attempt, Course }
 import ./finding { Finding }
 import ./number { Number }
 import ./policy
 import ./protection
-import ./school
 import ./transcripts { Transcript }
 
 pub data Request { file: Text, course: Text, attempt: Attempt }
@@ -19,9 +20,25 @@ pub fn gather(
   cutoffs: Map<Text, Number>,
 ) -> RequestList {
   require findings.size == files.size
+  claim result.is_for(files, findings, cutoffs)
+
+  var list = by_file(files, findings, cutoffs)
+  list.rows.sort_by_int(row => row.attempt.school?.place else Int.max_value())
+  list
+}
+
+fn by_file(
+  files: Map<Text, Transcript>,
+  findings: [Finding],
+  cutoffs: Map<Text, Number>,
+) -> RequestList {
+  require findings.size == files.size
+  claim result.is_for(files, findings, cutoffs)
 
   var rows = List<Request>(), stuck_files = List<Text>()
   for at, found in findings {
+    invariant RequestList { rows, stuck_files }.is_for(files, findings[..at], cutoffs)
+
     if cutoffs.any((_, cutoff) => found.average.verdict(cutoff) is :unresolved) {
       own = for_file(found.file, files.value_at(at).courses.values())
       if own.is_empty() { stuck_files.push(found.file) }
@@ -29,16 +46,21 @@ pub fn gather(
     }
   }
 
-  rows.sort_by_int(row => row.attempt.school?.place else Int.max_value())
   RequestList { rows, stuck_files }
 }
 
 fn for_file(file: Str, courses: [Course]) -> List<Request> {
+  claim asks_all(result, file, courses)
+  claim every row in result { row.is_needed(file, courses) }
+
   widest_first(courses).flat_map(at => for_course(file, courses[at]))
 }
 
 // The courses' positions, by how much each would narrow the range. Ties stay in their order.
 fn widest_first(courses: [Course]) -> List<Int> {
+  claim every at in 0..courses.size { result.has(at) }
+  claim every at in result { 0 <= at < courses.size }
+
   widths = courses.map(known => known.weighted().width())
   var order = List.filled_by(courses.size, at => at)
   order.sort_with((a, b) => widths[a].compare(widths[b]) > 0)
@@ -46,6 +68,18 @@ fn widest_first(courses: [Course]) -> List<Int> {
 }
 
 fn for_course(file: Str, known: Course) -> List<Request> {
+  claim every attempt in known.attempts {
+    if known.is_to_ask(attempt) {
+      any row in result { row.is_for(file, known, attempt) }
+    }
+  }
+
+  claim every row in result {
+    any attempt in known.attempts {
+      known.is_to_ask(attempt) and row.is_for(file, known, attempt)
+    }
+  }
+
   in_doubt = Set.of(known.attempts_in_doubt())
   known.attempts
     .filter(attempt => in_doubt.has(attempt.number) and not attempt.is_unavailable)
@@ -53,15 +87,16 @@ fn for_course(file: Str, known: Course) -> List<Request> {
 }
 
 // Whether any row of the transcripts is from this school, even one that needn't be asked about.
-pub fn has_school(files: Map<Text, Transcript>, name: Str) -> Bool {
-  key = school.key_of(name)
+pub fn has_school(files: Map<Text, Transcript>, key: Str) -> Bool {
   files.any((_, transcript) => {
     transcript.courses.any((_, known) => known.attempts.any(attempt => is_from(attempt, key)))
   })
 }
 
-pub fn keep_school(edit rows: List<Request>, name: Str) {
-  key = school.key_of(name)
+pub fn keep_school(edit rows: List<Request>, key: Str) {
+  // A school gets all of its own rows, and never sees any others.
+  claim rows == (old rows).filter(row => row.attempt.school is some(own) and own.key == key)
+
   rows.retain(row => is_from(row.attempt, key))
 }
 

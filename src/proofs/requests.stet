@@ -1,0 +1,66 @@
+// What belongs on the request list.
+part of requests
+
+// Whether the list has all that can be asked about the unresolved files, and nothing else.
+pub spec fn RequestList.is_for(
+  self,
+  files: Map<Text, Transcript>,
+  findings: [Finding],
+  cutoffs: Map<Text, Number>,
+) -> Bool {
+  is_complete = every at, found in findings {
+    if is_unresolved(found, cutoffs) { asks_all(@rows, found.file, courses_at(files, at)) }
+  }
+
+  has_no_extra_row = every row in @rows {
+    any at, found in findings {
+      is_unresolved(found, cutoffs) and row.is_needed(found.file, courses_at(files, at))
+    }
+  }
+
+  names_all_stuck = every at, found in findings {
+    if is_stuck(found, courses_at(files, at), cutoffs) { @stuck_files.has(found.file) }
+  }
+
+  names_only_stuck = every id in @stuck_files {
+    any at, found in findings {
+      found.file == id and is_stuck(found, courses_at(files, at), cutoffs)
+    }
+  }
+
+  is_complete and has_no_extra_row and names_all_stuck and names_only_stuck
+}
+
+spec fn courses_at(files: Map<Text, Transcript>, at: Int) -> [Course] {
+  if 0 <= at < files.size { files.values()[at].courses.values() } else { [] }
+}
+
+spec fn is_unresolved(found: Finding, cutoffs: Map<Text, Number>) -> Bool {
+  any _, cutoff in cutoffs { found.average.calls_for(:unresolved, cutoff) }
+}
+
+spec fn is_stuck(found: Finding, courses: [Course], cutoffs: Map<Text, Number>) -> Bool {
+  is_unresolved(found, cutoffs) and every known in courses {
+    every attempt in known.attempts { not known.is_to_ask(attempt) }
+  }
+}
+
+spec fn Request.is_for(self, file: Str, known: Course, attempt: Attempt) -> Bool {
+  @file == file and @course == known.name and identical(@attempt, attempt)
+}
+
+spec fn Request.is_needed(self, file: Str, courses: [Course]) -> Bool {
+  any known in courses {
+    any attempt in known.attempts { known.is_to_ask(attempt) and @is_for(file, known, attempt) }
+  }
+}
+
+spec fn asks_all(rows: [Request], file: Str, courses: [Course]) -> Bool {
+  every known in courses {
+    every attempt in known.attempts {
+      if known.is_to_ask(attempt) {
+        any row in rows { row.is_for(file, known, attempt) }
+      }
+    }
+  }
+}
