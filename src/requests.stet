@@ -1,6 +1,8 @@
 // The list of marks to ask schools for, which they fill in and send back as a sheet of marks.
 part proofs/requests
 
+import big { Integer }
+import ./average
 import ./course { Attempt, Course }
 import ./finding { Finding }
 import ./number { Number }

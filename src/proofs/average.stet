@@ -215,6 +215,23 @@ pub proof fn named_course_narrows_most(
   widths_add_up(courses.with_item_at(other, other_answered))
 }
 
+pub proof fn answers_settle_the_verdict(
+  average: Average,
+  answered: [Course],
+  asked: [Course],
+  ticks: Integer,
+) {
+  require average.is_of(answered, ticks), answered.size == asked.size
+  require every at in 0..asked.size { answered[at].answers(asked[at]) }
+  claim every cutoff: Number { not average.calls_for(:unresolved, cutoff) }
+
+  prove every at in 0..asked.size { answered[at].span().width() == 0 } by {
+    course.answers_leave_no_width(answered[at], asked[at])
+  }
+
+  widths_add_up(answered)
+}
+
 // This is why the widest course is the one to ask about.
 pub proof fn widths_add_up(courses: [Course]) {
   claim span_of(courses).width() == courses.sum(course => course.span().width())

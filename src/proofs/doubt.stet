@@ -90,6 +90,33 @@ pub proof fn answers_leave_no_width(answered: Course, asked: Course) {
   span.ends_of_sum_and_highest(answered.spans())
 }
 
+// Whether this is `asked` with an exact mark for each of its rows on the request list.
+pub spec fn Course.answers_list(self, asked: Course) -> Bool {
+  @is_as_precise_as(asked) and every at, attempt in asked.attempts {
+    @attempts[at].is_unavailable == attempt.is_unavailable
+      and if asked.is_to_ask(attempt) { @attempts[at].mark.is_exact() }
+  }
+}
+
+// In particular, no answer brings back an attempt that the list left out.
+pub proof fn answers_leave_nothing_to_ask(answered: Course, asked: Course) {
+  require answered.answers_list(asked)
+  claim every attempt in answered.attempts { not answered.is_to_ask(attempt) }
+
+  weighted_narrows(answered, asked)
+  prove every at in 0..asked.attempts.size {
+    if answered.is_in_doubt(at) {
+      asked.is_in_doubt(at) and not answered.attempts[at].mark.is_exact()
+    }
+  } by {
+    precise = answered.attempts[at]
+    rough = asked.attempts[at]
+    mark.points_narrow(precise.mark, rough.mark)
+    span.times_narrows(precise.mark.points.span(), rough.mark.points.span(), rough.credits.units)
+    if precise.mark.is_exact() { mark.exact_mark_earns_exact_points(precise.mark) }
+  }
+}
+
 pub proof fn width_is_never_negative(course: Course) {
   claim course.span().width() >= 0
 

@@ -1,4 +1,4 @@
-// What belongs on the request list.
+// What belongs on the request list, and why one list is enough.
 part of requests
 
 // Whether the list has all that can be asked about the unresolved files, and nothing else.
@@ -61,6 +61,49 @@ spec fn asks_all(rows: [Request], file: Str, courses: [Course]) -> Bool {
       if known.is_to_ask(attempt) {
         any row in rows { row.is_for(file, known, attempt) }
       }
+    }
+  }
+}
+
+// If each of a file's rows gets an exact mark, it's only left unresolved where a mark that matters
+// is unavailable, and then it's warned of. A file that was resolved has no rows to answer.
+pub proof fn one_round_is_enough(
+  later: Finding,
+  answered: [Course],
+  earlier: Finding,
+  asked: [Course],
+  ticks: Integer,
+  cutoffs: Map<Text, Number>,
+) {
+  require later.describes(later.file, answered, ticks),
+    earlier.describes(earlier.file, asked, ticks)
+  require average.are_as_precise(answered, asked)
+  require if is_unresolved(earlier, cutoffs) {
+    every at in 0..asked.size { answered[at].answers_list(asked[at]) }
+  }
+
+  claim if is_unresolved(later, cutoffs) {
+    is_stuck(later, answered, cutoffs) and lacks_a_mark(asked)
+  }
+
+  average.total_narrows(answered, asked, ticks)
+  if is_unresolved(earlier, cutoffs) {
+    prove every at in 0..asked.size {
+      every attempt in answered[at].attempts { not answered[at].is_to_ask(attempt) }
+    } by {
+      course.answers_leave_nothing_to_ask(answered[at], asked[at])
+    }
+
+    if not lacks_a_mark(asked) {
+      average.answers_settle_the_verdict(later.average, answered, asked, ticks)
+    }
+  }
+}
+
+spec fn lacks_a_mark(courses: [Course]) -> Bool {
+  any known in courses {
+    any attempt in known.attempts {
+      attempt.is_unavailable and known.numbers_in_doubt().has(attempt.number)
     }
   }
 }
