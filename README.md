@@ -22,11 +22,55 @@ most. When schools answer, leave the transcripts alone, and add the answers:
 
     tmp/cutoff-bounds examples/policy.json examples/transcripts.csv --marks examples/marks.csv
 
-The exit code is 0 for a report, 1 for mistakes in the input (then nobody is judged), 2 for a wrong
-command line or a file that can't be read, and 3 if output was lost. With the example's policy,
-100,000 files of 30 marks each take about 3 seconds and 0.8 GB of memory, or about twice that if no
-two marks are alike. Long tables add little, but many unrelated slopes do: 2,000 tables whose rows
-end at marks with four decimal places took 24 seconds and 4 GB.
+The exit code is 0 for a report or a list, 1 for mistakes in the input (then nobody is judged), 2
+for a wrong command line or a file that can't be read, and 3 if output was lost. With the example's
+policy, 100,000 files of 30 marks each take about 3 seconds and 0.8 GB of memory, or about twice
+that if no two marks are alike, or to list them all as requests. Long tables add little, but many
+unrelated slopes do: 2,000 tables whose rows end at marks with four decimal places took 24 seconds
+and 4 GB.
+
+## Asking the schools, in one round
+**1. Print the list.** With `--requests`, CSV takes the report's place. For each file that's
+unresolved for any scholarship, it has every attempt whose missing digits could change what its
+course adds. `known` gives the true marks that are still possible.
+
+    tmp/cutoff-bounds examples/policy.json examples/transcripts.csv --requests
+
+    school,file,course,attempt,known,mark,reported
+    East High,A-101,Calculus,1,from 89.5 below 90.5,,
+    East High,A-101,History,1,from 87.5 below 88.5,,
+    West High,A-102,Chemistry,2,from 80 below 90,,
+
+Rows go by school and then by file, as each first appears in the transcripts, with a blank school
+last. Within a file, the course that would narrow the range most comes first.
+
+**2. Send each school its own rows.** A name that's on no row of the transcripts gives exit code 1.
+
+    tmp/cutoff-bounds examples/policy.json examples/transcripts.csv --requests \
+      --school "East High" > east.csv
+
+**3. The school fills in `mark`,** as in [examples/east-answers.csv](examples/east-answers.csv) and
+[examples/west-answers.csv](examples/west-answers.csv):
+
+- A number also needs `reported`, such as `exact` or `rounded to 0.1`.
+- `unavailable`, in any case, means that there are no more digits. The attempt stays off the list,
+  though a number for it in any row or sheet still counts.
+- A blank means that there's no answer yet.
+
+**4. Add the sheets that came back.** Here A-101 becomes eligible for Regents. Nothing is remembered
+between runs, so give all of the sheets each time.
+
+    tmp/cutoff-bounds examples/policy.json examples/transcripts.csv \
+      --marks examples/east-answers.csv --marks examples/west-answers.csv
+
+**5. See what's left,** by adding `--requests` to that command. If a file is still unresolved, its
+rows that are unanswered or still in doubt are listed again. If it has none for any school, it gets
+a warning on standard error, with or without `--school`, and the exit code stays 0:
+
+    cutoff-bounds: examples/transcripts.csv: warning: the file A-102 is unresolved with nothing left to ask, so decide it by hand
+
+Don't skip this step. A file with an `unavailable` mark isn't warned of while it has other rows, and
+exact marks for those may not settle it.
 
 ## The policy
 It's JSON, as in [examples/policy.json](examples/policy.json).
@@ -52,9 +96,14 @@ They're CSV in UTF-8, with a header. Either kind may also have a `note` column, 
   (attempted, not earned), `scale` and `mark`. For repeats, add `attempt`. Whatever a course's
   rule, its attempts in a file have to be numbered 1, 2, 3 and so on, with none missing, though the
   rows may come in any order. A `reported` cell overrides the scale's for that row. Write out the
-  file and the course on every row, and spell them the same way.
+  file and the course on every row, and spell them the same way. A column `school` says whom to ask
+  about each row. It may be blank, and otherwise needs a letter or a digit. Schools' names match as
+  those of courses do, whatever their case and spacing, and are printed as first spelled.
 - **More precise marks** have `file`, `course`, `mark` and `reported`, and `attempt` if the course
-  was repeated. Each is combined with what was known, and refused if it contradicts that.
+  was repeated. Each is combined with what was known, and refused if it contradicts that. A request
+  list is such a sheet, and its columns `school` and `known` are ignored. A file or a course that
+  was printed with a protective `'`, such as `'@Home Study`, may come back with or without it. The
+  row is refused if that could mean two files, or two of a file's courses.
 
 ## What staff still have to check
 The command can't catch these slips. Each can change a verdict, and the report will look normal.
@@ -65,8 +114,9 @@ The command can't catch these slips. Each can change a verdict, and the report w
 - **An id typed in another case,** such as `a-1` for `A-1`, is another file, and each part of the
   transcript gets its own verdict. So is an id that's misspelled.
 
-When you open the output of `--csv` in a spreadsheet, import it as UTF-8, and import the ids in the
-column `file` as text. Otherwise it may show 007 as 7, or round a long id.
+When you open the output of `--csv` or `--requests` in a spreadsheet, import it as UTF-8, and import
+the ids in the column `file` as text. Otherwise it may show 007 as 7, or round a long id. Ask the
+schools to do the same.
 
 ## What's proved, and what's only tested
 These are proved, for true marks with any number of digits, and for calls that return.
@@ -98,9 +148,20 @@ These are proved, for true marks with any number of digits, and for calls that r
 - Just the names in `repeats_by_course` that matched no course in any file are picked out for a
   warning, in the policy's order, and no report is written until each has been sent to be printed.
 
-The proofs start from rows that are already matched to their files, courses, scales and rules, and
-end at the cells of the report's rows. These are only tested, mostly against a plain model that
-tries every combination of marks that matters, for a few small files with drawn tables and rules:
+**The request list**
+- For each unresolved file, it has every attempt that could change what its course adds and isn't
+  `unavailable`, and it has no others. `--school` keeps all of that school's rows, and no others.
+- Just the unresolved files with no such attempt are picked out for a warning, and no list is
+  written until each has been sent to be printed.
+- If every row gets an exact mark, a file only stays unresolved if one of its marks that matter is
+  `unavailable`, and it's then picked out for a warning.
+- A blank or `unavailable` answer changes no range and no verdict.
+- The range behind `known` has exactly the true marks that are still possible.
+
+The proofs start from rows that are already matched to their files, courses, schools, scales and
+rules, and end at the cells of the report's rows, or at the attempts that go on the list. These are
+only tested, mostly against a plain model that tries every combination of marks that matters, for a
+few small files with drawn tables and rules:
 
 - Reading the policy, the sheets and the numbers in them. That includes the matching, deciding that
   a row is blank or bad, accepting every sound table, counting all tables' points in the same unit,
@@ -110,6 +171,8 @@ tries every combination of marks that matters, for a few small files with drawn 
   warning and refusal.
 - That every scholarship gets its table, the headings and their counts, the order of the rows, and
   writing each row out as a line of text.
+- The request list's order and cells, that no row or warning comes twice, that the list is accepted
+  when it comes back, and that `unavailable` reaches its attempt and lasts through later sheets.
 
 Two things are checked on every run, which stops with no report if one fails: that the common unit
 for points suits every row's slope, and that no number to be printed is negative.

@@ -16,3 +16,27 @@ END
 
 "$PROGRAM" "$examples/policy.json" "$examples/transcripts.csv" --marks "$examples/marks.csv" > out
 grep -qx 'Regents, cutoff 3.75: 2 eligible, 2 ineligible, 0 unresolved' out
+
+run() { "$PROGRAM" "$examples/policy.json" "$examples/transcripts.csv" "$@"; }
+run_with_answers() {
+  run --marks "$examples/east-answers.csv" --marks "$examples/west-answers.csv" "$@"
+}
+
+run --requests > list
+diff - list <<'END'
+school,file,course,attempt,known,mark,reported
+East High,A-101,Calculus,1,from 89.5 below 90.5,,
+East High,A-101,History,1,from 87.5 below 88.5,,
+West High,A-102,Chemistry,2,from 80 below 90,,
+END
+
+run --requests --school "East High" > out
+head -n 3 list | diff - out
+
+run_with_answers > out
+grep -qx 'Regents, cutoff 3.75: 2 eligible, 1 ineligible, 1 unresolved' out
+
+run_with_answers --requests > out 2> errors
+head -n 1 list | diff - out
+[ "$(wc -l < errors)" -eq 1 ]
+grep -q 'warning: the file A-102 is unresolved with nothing left to ask' errors
