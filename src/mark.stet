@@ -46,7 +46,6 @@ pub fn Mark.possible(self) -> Range {
     }
   } by {
     conversion.every_mark_has_a_value(@table.value, mark)
-    prove @allows(@table.value.truth(mark))
   }
 
   @table.on_scale(@marks) else panic("a mark that earns points is on its scale")

@@ -83,10 +83,6 @@ pub proof fn no_mark_has_two_values(table: Table, mark: Fraction, ticks: Int, ot
   lines_are_in_order(table.lines)
 }
 
-pub spec fn Table.truth(self, mark: Fraction) -> Truth {
-  Truth { mark, ticks: ticks_for(@lines, mark) }
-}
-
 // What the last line that starts by this mark gives it.
 spec fn ticks_for(lines: [Line], mark: Fraction) -> Int {
   line = lines.last() else return 0
