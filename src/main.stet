@@ -55,6 +55,10 @@ fn judge(options: Options) -> Outcome {
     last transcripts.unused_rules returned names and result.unused_rules == names
   }
 
+  claim if succeeds and options.requests {
+    last requests.gather returned list and result.stuck_files == list.stuck_files
+  }
+
   rules = policy.parse(io.read(options.policy.path())) catch policy.Invalid(invalid) {
     fail BadInput { messages: ["{options.policy.text()}: {invalid.message}"] }
   }
