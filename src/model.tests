@@ -4,8 +4,6 @@
 // Marks count in billionths, and credits in halves. Points count in 840ths of a billionth, which
 // suits a slope over any run from 1 to 8.
 
-import arrays
-
 const one = 1_000_000_000
 const fine = 840
 
@@ -350,9 +348,10 @@ fn Taken.known(self) -> Text {
   (some(low), some(high)) = (marks.min(), marks.max()) else panic("the true mark is a candidate")
   start = if low % 10 == 0 { "from" } else { "above" }
   end = if high % 10 == 0 { "to" } else { "below" }
-  [from, to] = arrays.map([low, high], mark => F64((mark + 1) / 10 * 10) / F64(one))
-  "{start} {from} {end} {to}"
+  "{start} {without_nudge(low)} {end} {without_nudge(high)}"
 }
+
+fn without_nudge(mark: Int) -> F64 { F64((mark + 1) / 10 * 10) / F64(one) }
 
 // Each of the file's rows on the request list: its campus, and the cells after that.
 fn File.requests(self) -> List<(Campus?, Text)> {
