@@ -1,9 +1,8 @@
 # Notes
 
 ## Open questions
-- Should a file be warned of as soon as a mark that matters is `unavailable`? Exact marks for its
-  other rows may then still leave it unresolved. The ticket only warns of a file that has no row, so
-  today the warning comes in the run that's given those marks. Rule 10 is read that way.
+- Should a name in `repeats_by_course` be warned of if its course has only ungraded rows? It's
+  probably spelled right, but its rule goes unused, so today it's warned of, as rule 9 asks.
 
 ## Rules that must always hold
 1. Nobody is ruled ineligible while any marks consistent with their transcript would qualify.
@@ -18,6 +17,8 @@
 10. If every row of the request list is answered with an exact mark, no file is left unresolved,
     except those that `--requests` then warns of.
 11. A blank or `unavailable` answer never changes a range or a verdict.
+12. A pass or a withdrawal that the scale calls ungraded never changes a file's range or verdict.
+13. No school is asked for the digits of an ungraded mark.
 
 ## Other rules
 - Course names match whatever their case, spacing, invisible characters, style of dash or quote,
@@ -42,8 +43,9 @@
   comes with those for other bad rows, unless one of them may be the missing attempt.
 - Warnings come before the report or the list, and there are none if the input or `--school` is
   refused.
-- A course with 0 credits counts for nothing, and a file with no credits that count is refused.
-- `best` refuses attempts with different credits.
+- A course with 0 credits counts for nothing, and a file with no graded credits that count is
+  refused.
+- `best` refuses graded attempts with different credits.
 - Under `first` and `latest`, the attempt that counts brings its own credits.
 - A more precise mark is a number, and never a band. `reported` can't be `band` in a sheet of marks,
   even beside a blank or `unavailable` mark.
@@ -57,3 +59,12 @@
 - A course's place on the request list goes by all of its attempts, even those that are
   `unavailable` or at another school.
 - A school that's in the transcripts, but has nothing to answer, gets a list with just the header.
+- An unresolved file is only warned of once it has no row left on the request list, even if a mark
+  that matters is already `unavailable`.
+- An ungraded label is refused if, without the spaces around it, it's blank or a number that could be
+  a mark. So a code such as `-1` may be a label.
+- An ungraded row is checked like any other, apart from `credits` and `reported`. So it needs its own
+  attempt number, and counts in its course's 1, 2, 3.
+- In a sheet of marks, `attempt` may be blank only if attempt 1 is the course's only graded one.
+- A sheet of marks can't name an ungraded row even with a blank or `unavailable` mark.
+- If a scale calls `unavailable` ungraded, that exact spelling is refused as an answer for its rows.
