@@ -2,6 +2,7 @@
 import big { Integer }
 import format
 import json { Json }
+import unicode
 import ./conversion { Flaw, Row, Table }
 import ./course { RepeatRule }
 import ./number { Number }
@@ -29,7 +30,13 @@ data WrittenPolicy {
   scales: Map<Text, WrittenScale>,
 }
 
-data WrittenScale { reported: Text, table: List<WrittenRow>, bands: Map<Text, Ends> = Map() }
+data WrittenScale {
+  reported: Text,
+  table: List<WrittenRow>,
+  bands: Map<Text, Ends> = Map(),
+  ungraded: List<Text> = [],
+}
+
 data WrittenRow { ends: format.Flat<Ends>, points: Number, points_to: Number? }
 data Ends { from: Number?, above: Number?, to: Number?, below: Number? }
 
@@ -96,7 +103,19 @@ fn WrittenScale.scale(self, name: Str, ticks: Integer) -> Scale {
     bands[label] = marks
   }
 
-  Scale { table: Frozen.of(table), reporting, bands }
+  for label in @ungraded { @check_ungraded(label, "{path}.ungraded") }
+
+  Scale { table: Frozen.of(table), reporting, bands, ungraded: Frozen.of(@ungraded) }
+}
+
+// A label that could also be a graded mark, or a missing one, would drop rows that should count.
+fn WrittenScale.check_ungraded(self, label: Str, path: Str) {
+  cell = unicode.trim(label)
+  if cell.is_empty() { fail invalid(path, "has a blank label") }
+  if number.parse(cell) is not none { fail invalid(path, "\"{label}\" reads as a numeric mark") }
+  if @bands.has(label) {
+    fail invalid(path, "\"{label}\" is also one of the scale's bands")
+  }
 }
 
 fn Ends.range(self, path: Str) -> Range {

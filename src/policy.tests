@@ -72,3 +72,21 @@ test "a band has to start inside its table, and a table needs a row" {
   expect complaint(`"scales": {`, `"scales": {"south": {"reported": "exact", "table": []}, `)
     == `"scales.south.table": needs at least one row`
 }
+
+fn complaint_about_ungraded(label: Str) -> Text {
+  complaint(`"bands"`, "\"ungraded\": [\"W\", \"{label}\"], \"bands\"")
+}
+
+test "an ungraded label can't be blank, a number or a band" {
+  path = `"scales.north.ungraded": `
+  for blank in ["", " ", "\u{a0}"] {
+    expect complaint_about_ungraded(blank) == path + "has a blank label"
+  }
+
+  for digits in ["0", "89.5", ".5", "+7", "1e2", "999", " 90"] {
+    expect complaint_about_ungraded(digits) == path + "\"{digits}\" reads as a numeric mark"
+  }
+
+  expect complaint_about_ungraded("B") == path + `"B" is also one of the scale's bands`
+  expect complaint_about_ungraded(each("P", "b", "W", "--", "-1", "W2")) == "no complaint"
+}

@@ -8,7 +8,12 @@ import ./span { Fraction }
 
 pub type Reporting = number(Precision) | band
 
-pub data Scale { table: Frozen<Table>, reporting: Reporting, bands: Map<Text, Range> }
+pub data Scale {
+  table: Frozen<Table>,
+  reporting: Reporting,
+  bands: Map<Text, Range>,
+  ungraded: Frozen<List<Text>>,  // The labels, such as P and W, of marks that are left out.
+}
 
 // Each message finishes a sentence that starts with the mark.
 pub table Misfit | message: Str {
