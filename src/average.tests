@@ -3,12 +3,9 @@ import ./helpers { mark_of }
 
 fn courses_of(rows: [(Number, Str)]) -> List<Course> {
   rows.map(((credits, marks)) => {
-    Course("a course", :all, Attempt {
-      number: 1,
-      line: 2,
-      credits,
-      mark: Frozen.of(mark_of(marks)),
-    })
+    var taken = Course("a course", :all)
+    taken.add(Attempt { number: 1, line: 2, credits, mark: Frozen.of(mark_of(marks)) })
+    taken
   })
 }
 

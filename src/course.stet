@@ -25,12 +25,16 @@ pub data Attempt {
   is_unavailable: Bool = false,  // Whether its school has said that it has no more digits.
 }
 
+// Where the transcripts list an attempt. It's all that's kept of a pass or a withdrawal.
+pub data Listing { number: Int, line: Size, school: Frozen<School>? = none }
+
+// The rule only sees `attempts`, which are the graded ones. There may be none.
 pub type Course {
   pub readonly name: Text,
   pub readonly rule: RepeatRule,
   pub readonly attempts: List<Attempt>,
+  pub readonly ungraded: List<Listing>,
 }
-  claim @attempts.size > 0
   claim every i in 0..@attempts.size {
     every j in 0..i { @attempts[j].number < @attempts[i].number }
   }
@@ -41,8 +45,8 @@ pub type Course {
 
 pub type Clash = attempt_listed_twice | credits_differ
 
-pub fn Course.new(take name: Text, rule: RepeatRule, take attempt: Attempt) -> Course {
-  Course { name, rule, attempts: [attempt] }
+pub fn Course.new(take name: Text, rule: RepeatRule) -> Course {
+  Course { name, rule, attempts: [], ungraded: [] }
 }
 
 // Attempts may be added in any order.
@@ -56,10 +60,39 @@ pub fn Course.add(edit self, take attempt: Attempt) {
     }
   }
 
-  if @attempts.any(other => other.number == attempt.number) { fail Clash.attempt_listed_twice }
+  if @has_attempt(attempt.number) { fail Clash.attempt_listed_twice }
+  if @attempts.is_empty() {
+    @attempts = [attempt]  // Most courses are taken once, so this leaves no room for more.
+    return
+  }
+
   if @rule is :best and attempt.credits != @attempts[0].credits { fail Clash.credits_differ }
   at = @attempts.find_where(other => other.number > attempt.number) else @attempts.size
   @attempts.insert(at, attempt)
+}
+
+pub fn Course.add_ungraded(edit self, take listing: Listing) {
+  if @has_attempt(listing.number) { fail Clash.attempt_listed_twice }
+  @ungraded.push(listing)
+}
+
+fn Course.has_attempt(self, order: Int) -> Bool {
+  @attempts.any(attempt => attempt.number == order) or @is_ungraded(order)
+}
+
+pub fn Course.is_ungraded(self, order: Int) -> Bool {
+  @ungraded.any(listing => listing.number == order)
+}
+
+// Every attempt, graded or not, from the first to the latest.
+pub fn Course.listings(self) -> List<Listing> {
+  var all = @attempts.map(attempt => {
+    Listing { number: attempt.number, line: attempt.line, school: attempt.school }
+  })
+
+  all.extend(@ungraded)
+  all.sort_by_int(listing => listing.number)
+  all
 }
 
 // Adds a second report of one attempt's mark. Returns false if it contradicts what's known.
@@ -90,6 +123,7 @@ pub fn Course.set_unavailable(edit self, at: Size) {
 pub fn Course.credits(self) -> Integer {
   claim result.value() == @counted_credits()
 
+  if @attempts.is_empty() { return Integer.from_int(0) }
   match @rule {
     :all => number.sum(@attempts.map(attempt => attempt.credits))
     :first | :best => number.units(@attempts[0].credits)
@@ -101,6 +135,7 @@ pub fn Course.credits(self) -> Integer {
 pub fn Course.weighted(self) -> Range {
   claim result.span() == @span()
 
+  if @attempts.is_empty() { return range.point(Integer.from_int(0)) }
   parts = @attempts.map(attempt => attempt.weighted())
   prove range.spans_of(parts) == @spans()
   match @rule {
@@ -180,6 +215,7 @@ pub spec fn Course.has_every_attempt(self) -> Bool {
 }
 
 pub spec fn Course.counted_credits(self) -> Int {
+  if @attempts.size == 0 { return 0 }
   match @rule {
     :all => @attempts.sum(attempt => attempt.credits.units)
     :first | :best => @attempts[0].credits.units
@@ -196,6 +232,7 @@ pub spec fn Course.allows(self, truths: [Truth], bottom: Int) -> Bool {
 
 // What the policy directs when every mark is known: credits times ticks, over the same `bottom`.
 pub spec fn Course.true_weighted(self, truths: [Truth]) -> Int {
+  if @attempts.size == 0 { return 0 }
   earned = @earned(truths)
   match @rule {
     :all => earned.sum()
@@ -220,6 +257,7 @@ pub spec fn Course.is_as_precise_as(self, other: Course) -> Bool {
 }
 
 pub spec fn Course.span(self) -> Span {
+  if @attempts.size == 0 { return span.point(0) }
   match @rule {
     :all => span.sum(@spans())
     :first => @spans()[0]

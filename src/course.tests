@@ -6,7 +6,8 @@ fn attempt(order: Int, credits: Number, marks: Str) -> Attempt {
 
 // The attempts come out of order, and the best of them may be either of the first two.
 fn taken_three_times(rule: RepeatRule) -> Course {
-  var course = Course("Algebra", rule, attempt(2, 2, "[85, 86)"))
+  var course = Course("Algebra", rule)
+  course.add(attempt(2, 2, "[85, 86)"))
   course.add(attempt(3, 2, "[60, 60]"))
   course.add(attempt(1, 2, "[80, 90)"))
   course
@@ -25,7 +26,8 @@ test "each rule counts its own attempts" {
 }
 
 test "an attempt brings its own credits" {
-  var course = Course("Algebra", :latest, attempt(1, 4, "[50, 50]"))
+  var course = Course("Algebra", :latest)
+  course.add(attempt(1, 4, "[50, 50]"))
   course.add(attempt(2, 3, "[70, 70]"))
   expect_counted(course, 3, "[210, 210]")
 }

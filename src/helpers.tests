@@ -33,6 +33,7 @@ pub const policy_text = `
       "plain": {
         "reported": "truncated to 1",
         "bands": {"B": {"from": 80, "below": 90}},
+        "ungraded": ["P", "W"],
         "table": [{"from": 0, "to": 100, "points": 0, "points_to": 100}]
       },
       "steps": {

@@ -688,3 +688,89 @@ test "a course that was printed with a protective ' is understood" with scenario
     expect run_command("p t --marks m --csv") == CommandResult { stdout: csv_report(expected) }
   })
 }
+
+// P is ungraded on the scale pct, but a band on letters. Both jump at 60, 80 and 90.
+const ungraded_policy = `
+  {"cutoffs": {"Merit": 3.5}, "repeats": "latest", "scales": {
+    "pct": {"reported": "rounded half up to 1", "ungraded": ["P", "W"], "table": [
+      {"from": 0, "below": 60, "points": 0}, {"from": 60, "below": 80, "points": 2},
+      {"from": 80, "below": 90, "points": 3}, {"from": 90, "to": 100, "points": 4}
+    ]},
+    "letters": {
+      "reported": "band", "ungraded": ["WD"],
+      "bands": {"P": {"from": 60, "to": 100}, "F": {"from": 0, "below": 60}},
+      "table": [
+        {"from": 0, "below": 60, "points": 0}, {"from": 60, "below": 80, "points": 2},
+        {"from": 80, "below": 90, "points": 3}, {"from": 90, "to": 100, "points": 4}
+      ]
+    }
+  }}
+  `
+
+fn with_ungraded(rows: Str, scene: fn()) {
+  scenarios.run(main, autostart: false, files: [("p", ungraded_policy), ("t", rows)], scene)
+}
+
+fn write_course_rules(rules: Str) {
+  write_file("p", ungraded_policy.replace(`"scales"`, "\"repeats_by_course\": {rules}, \"scales\""))
+}
+
+test "a pass or a withdrawal adds no credits and no points" with scenarios {
+  rows = """
+    file,course,credits,scale,mark
+    A-1,Art,3,pct,95
+    A-1,Gym,1,pct,P
+    A-1,Biology,1,pct,85
+    A-1,Latin,,pct,W
+    B-2,Gym,4,pct,P
+    B-2,Art,1,pct,90
+    """
+
+  expected = """
+    Merit,eligible,A-1,3.7500,yes,3.7500,yes,,,
+    Merit,unresolved,B-2,3.0000,yes,4.0000,yes,1.0000,Art,
+
+    """
+
+  with_ungraded(rows, () => {
+    expect run_command("p t --csv") == CommandResult { stdout: csv_report(expected) }
+  })
+}
+
+test "a label is only ungraded on its own scale, whatever its row's other cells" with scenarios {
+  rows = """
+    file,course,credits,scale,mark,reported
+    A-1,Art,1,pct,95,
+    A-1,Gym,1,pct,P,exact
+    A-1,Latin,n/a,pct,W,band
+    B-2,Art,1,pct,95,
+    B-2,Gym,1,letters,P,
+    B-2,Latin,2,letters,WD,
+    """
+
+  expected = """
+    Merit,eligible,A-1,4.0000,yes,4.0000,yes,,,
+    Merit,unresolved,B-2,3.0000,yes,4.0000,yes,1.0000,Gym,
+
+    """
+
+  with_ungraded(rows, () => {
+    expect run_command("p t --csv") == CommandResult { stdout: csv_report(expected) }
+
+    write_file("p", ungraded_policy.replace(`["WD"]`, `["WD", "P"]`))
+    expect run_command("p t --csv")
+      == refusal(`p: "scales.letters.ungraded": "P" is also one of the scale's bands`)
+  })
+}
+
+test "a label in another case, or a file with nothing graded, stops every verdict" with scenarios {
+  start = "file,course,credits,scale,mark\nA-1,Art,1,pct,95\n"
+  with_ungraded(start + "A-1,Gym,1,pct,P\nA-1,Latin,1,pct,w\n", () => {
+    expect run_command("p t --csv")
+      == refusal(`t:4: the mark "w" isn't a number of 0 or more, with at most 9 decimal places`)
+
+    write_file("t", start + "B-2,Gym,1,pct,P\nB-2,Latin,3,pct,W\n")
+    expect run_command("p t --csv")
+      == refusal("t:3: the file B-2 has no credits that count, so it has no average")
+  })
+}

@@ -1,6 +1,6 @@
 // A course's attempts have to be numbered 1, 2, 3 and so on. That shows up a lost row, and a repeat
 // whose name was misspelled, either of which could rule someone out.
-import ./course { Attempt, Course }
+import ./course { Course, Listing }
 import ./sheet { Problem }
 import ./spelling
 
@@ -27,7 +27,7 @@ pub fn problem(id: Str, known: Course, refused: Set<RowKey>) -> Problem? {
   claim if refused.is_empty() { (result is none) == known.has_every_attempt() }
 
   var previous = 0
-  for attempt in known.attempts {
+  for attempt in known.listings() {
     if attempt.number < 1 { return misnumbered(id, known, attempt, none) }
     for order in previous + 1..attempt.number {
       if not may_be_among(RowKey(id, known.name, order), refused) {
@@ -45,7 +45,7 @@ pub fn problem(id: Str, known: Course, refused: Set<RowKey>) -> Problem? {
 // A row whose number can't be read, or is already taken, could fill any gap.
 fn has_unnumbered_row(id: Str, known: Course, refused: Set<RowKey>) -> Bool {
   may_be_among(RowKey(id, known.name, none), refused)
-    or known.attempts.any(attempt => refused.has(RowKey(id, known.name, attempt.number)))
+    or known.listings().any(attempt => refused.has(RowKey(id, known.name, attempt.number)))
 }
 
 fn may_be_among(row: RowKey, refused: Set<RowKey>) -> Bool {
@@ -55,7 +55,7 @@ fn may_be_among(row: RowKey, refused: Set<RowKey>) -> Bool {
     or refused.has(RowKey { ..row, file: none, course: none })
 }
 
-fn misnumbered(id: Str, known: Course, attempt: Attempt, missing: Int?) -> Problem {
+fn misnumbered(id: Str, known: Course, attempt: Listing, missing: Int?) -> Problem {
   gap = missing.map(order => ", but no attempt {order}") else ""
   Problem {
     line: attempt.line,

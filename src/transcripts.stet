@@ -1,7 +1,7 @@
 // Reads the applicants' transcripts, which have a row for each attempt at a course, and the more
 // precise marks that schools send later.
 import ./average
-import ./course { Attempt, Clash, Course }
+import ./course { Attempt, Clash, Course, Listing }
 import ./mark { Mark }
 import ./number
 import ./numbering { RowKey }
@@ -24,6 +24,9 @@ type Conversions = Map<WrittenMark, Frozen<Mark>>
 
 // The first file id that had each look, and the first that was each number.
 data FirstIds { by_look: Map<Text, Text> = Map(), by_number: Map<Text, Text> = Map() }
+
+// A row of the transcripts.
+type Entry = graded(Attempt) | ungraded(Listing)
 
 // What a school says of one attempt. A number stands for the true marks that may lie behind it.
 type Answer = not_yet | unavailable | number(Range)
@@ -51,9 +54,9 @@ pub fn parse(text: Str, rules: Policy) -> Map<Text, Transcript> {
       id = read_file_id(cells)
       if not files.has(id) { check_new_id(id, edit first_ids) }
       name = read_name(cells, "course")
-      attempt = read_attempt(cells, rules, edit conversions, edit schools)
+      entry = read_entry(cells, rules, edit conversions, edit schools)
       files.get_or_insert(id, Transcript { line: cells.line(), courses: Map() })
-        .add(name, attempt, rules)
+        .add(name, entry, rules)
     } catch bad {
       refused_rows.push(read_row_key(cells))
       fail bad
@@ -193,21 +196,26 @@ fn read_answer(written: Str, reporting: Reporting?) -> Answer {
   :number(scale.read_number(written, kept) catch misfit { fail bad_mark(written, misfit) })
 }
 
-fn Transcript.add(edit self, name: Str, take attempt: Attempt, rules: Policy) {
+fn Transcript.add(edit self, name: Str, take entry: Entry, rules: Policy) {
   key = spelling.course_key(name)
-  edit known = @courses.get(key) else {
-    @courses[key] = Course(name, rules.rule_for(name), attempt)
-    return
+  edit known = @courses.get_or_insert_by(key, () => Course(name, rules.rule_for(name)))
+  match take entry {
+    :graded(attempt) => {
+      order = attempt.number
+      known.add(attempt) catch clash { fail clashing_row(name, order, clash) }
+    }
+    :ungraded(listing) => {
+      known.add_ungraded(listing) catch clash { fail clashing_row(name, listing.number, clash) }
+    }
   }
+}
 
-  order = attempt.number
-  known.add(attempt) catch clash {
-    fail bad_row(match clash {
-      :attempt_listed_twice =>
-        "attempt {order} at {name} is listed twice; number repeats in the column \"attempt\""
-      :credits_differ => "the attempts at {name} need the same credits for the best one to count"
-    })
-  }
+fn clashing_row(name: Str, order: Int, clash: Clash) -> BadRow {
+  bad_row(match clash {
+    :attempt_listed_twice =>
+      "attempt {order} at {name} is listed twice; number repeats in the column \"attempt\""
+    :credits_differ => "the attempts at {name} need the same credits for the best one to count"
+  })
 }
 
 // Reads what it can of a row that was refused.
@@ -248,15 +256,19 @@ fn check_is_first(id: Str, first: Str) {
   }
 }
 
-fn read_attempt(
+fn read_entry(
   cells: Cells,
   rules: Policy,
   edit conversions: Conversions,
   edit schools: Schools,
-) -> Attempt {
+) -> Entry {
   scale_name = cells.required("scale")
   marking =
     rules.scales.get(scale_name) else fail bad_row("the policy has no scale \"{scale_name}\"")
+  if marking.ungraded.has(cells.optional("mark")) {
+    return :ungraded(read_listing(cells, edit schools))
+  }
+
   credits = number.parse(cells.required("credits"))
     else fail bad_row("credits {Misfit.not_a_number.message}")
   written = cells.required("mark")
@@ -267,11 +279,20 @@ fn read_attempt(
     fail bad_mark(written, misfit)
   }
 
-  Attempt {
-    number: read_attempt_number(cells) else 1,
-    line: cells.line(),
+  listing = read_listing(cells, edit schools)
+  :graded(Attempt {
+    number: listing.number,
+    line: listing.line,
     credits,
     mark,
+    school: listing.school,
+  })
+}
+
+fn read_listing(cells: Cells, edit schools: Schools) -> Listing {
+  Listing {
+    number: read_attempt_number(cells) else 1,
+    line: cells.line(),
     school: read_school(cells, edit schools),
   }
 }

@@ -242,7 +242,7 @@ type Subject = art | band
 type Order = Int where 0 <= it <= 4
 
 // `order` is none for a blank cell.
-data NumberedRow { applicant: Applicant, subject: Subject, order: Order? }
+data NumberedRow { applicant: Applicant, subject: Subject, order: Order?, is_withdrawn: Bool }
 
 fn NumberedRow.place(self) -> (Applicant, Subject) { (@applicant, @subject) }
 
@@ -250,7 +250,8 @@ fn NumberedRow.number(self) -> Int { @order else 1 }
 
 fn NumberedRow.written(self) -> Text {
   cell = @order.map(order => "{order}") else ""
-  "{@applicant.name},{@subject.name},{cell},1,plain,70,\n"
+  mark = if @is_withdrawn { "W" } else { "70" }
+  "{@applicant.name},{@subject.name},{cell},1,plain,{mark},\n"
 }
 
 test "just the courses that aren't numbered 1, 2, 3 are refused, once each" (
@@ -481,4 +482,34 @@ test "two stray quotes can't swallow an answer" {
 
   expect problems_in_marks(edit files, marks)
     == ["2: a quote runs over what may be another row; remove it, or the cell's line breaks"]
+}
+
+test "an ungraded row is checked like any other, apart from its credits and reported" {
+  rows = """
+    A,Art,1,n/a,plain, W ,roughly
+    A,Art,1,1,plain,70,
+    A,Art,,,plain,P,
+    A,Art,2,1,plain,70,
+    A,Art,2,1,plain,W,
+    A,Art,3,9,plain,W,
+    A,Law,one,,plain,W,
+    A,--,,,plain,W,
+    A,Gym,,1,steps,P,
+    A,Gym,,,,P,
+    """
+
+  twice = `at Art is listed twice; number repeats in the column "attempt"`
+  expect problems_in(header + rows) == [
+    "3: attempt 1 {twice}",
+    "4: attempt 1 {twice}",
+    "6: attempt 2 {twice}",
+    "8: attempt isn't a whole number",
+    "9: course has no letter or digit; write it out in full",
+    `10: the mark "P" isn't a number of 0 or more, with at most 9 decimal places`,
+    "11: scale is blank",
+  ]
+}
+
+test "a row that repeats an ungraded one's number may be the missing attempt" {
+  expect lines_refused_in("A,Art,1,,plain,W,\nA,Art,3,1,plain,70,\nA,Art,,1,plain,70,\n") == [4]
 }
