@@ -84,6 +84,11 @@ pub fn Course.is_ungraded(self, order: Int) -> Bool {
   @ungraded.any(listing => listing.number == order)
 }
 
+// Whether the course's name alone tells a school which attempt is meant.
+pub fn Course.has_only_first_graded(self) -> Bool {
+  @attempts.size == 1 and @attempts[0].number == 1
+}
+
 // Every attempt, graded or not, from the first to the latest.
 pub fn Course.listings(self) -> List<Listing> {
   var all = @attempts.map(attempt => {

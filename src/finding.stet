@@ -13,8 +13,8 @@ import ./transcripts { Transcript }
 // `printed` and `narrows_by` count in the last printed place. Verdicts never use them.
 pub data Finding { file: Text, average: Average, printed: Range, question: Question? }
 
-// The course whose exact mark would narrow the range most. If it was taken more than once,
-// `attempts` lists the ones to ask about.
+// The course whose exact mark would narrow the range most. `attempts` lists the ones to ask about,
+// unless attempt 1 is its only graded one.
 pub data Question { course: Text, attempts: List<Int>, narrows_by: Integer }
 
 pub const printed_places = 4
@@ -64,7 +64,7 @@ fn question_about(widest: Course, last_place: Integer) -> Question {
 
   Question {
     course: widest.name,
-    attempts: if widest.attempts.size > 1 { widest.attempts_in_doubt() } else { [] },
+    attempts: if widest.has_only_first_graded() { [] } else { widest.attempts_in_doubt() },
     narrows_by: widest.weighted().width().div_rounded(last_place, :half_up)
       else panic("an average's divisor isn't 0"),
   }
@@ -87,7 +87,7 @@ pub spec fn Finding.describes(self, file: Str, courses: [Course], ticks: Integer
 spec fn Question.is_about(self, course: Course, step: Int) -> Bool {
   error = @narrows_by.value() * step - course.span().width()
   @course == course.name
-    and (if course.attempts.size == 1 {
+    and (if course.attempts.size == 1 and course.attempts[0].number == 1 {
       @attempts.size == 0
     } else {
       @attempts == course.numbers_in_doubt()

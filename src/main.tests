@@ -774,3 +774,39 @@ test "a label in another case, or a file with nothing graded, stops every verdic
       == refusal("t:3: the file B-2 has no credits that count, so it has no average")
   })
 }
+
+test "each repeat rule chooses among the graded attempts, which keep their numbers" with scenarios {
+  rows = """
+    file,course,attempt,credits,scale,mark
+    A-1,Art,1,3,pct,95
+    A-1,Art,2,3,pct,W
+    B-2,Biology,1,3,pct,W
+    B-2,Biology,2,3,pct,85
+    B-2,Biology,3,3,pct,95
+    C-3,Chemistry,1,0,pct,W
+    C-3,Chemistry,2,3,pct,95
+    C-3,Chemistry,3,3,pct,70
+    D-4,Drama,1,1,pct,95
+    D-4,Drama,2,1,pct,P
+    D-4,Drama,3,3,pct,70
+    E-5,Art,1,3,pct,W
+    E-5,Art,2,3,pct,90
+    F-6,Art,1,3,pct,90
+    F-6,Art,2,3,pct,W
+    """
+
+  expected = """
+    Merit,eligible,A-1,4.0000,yes,4.0000,yes,,,
+    Merit,eligible,C-3,4.0000,yes,4.0000,yes,,,
+    Merit,ineligible,B-2,3.0000,yes,3.0000,yes,,,
+    Merit,ineligible,D-4,2.5000,yes,2.5000,yes,,,
+    Merit,unresolved,E-5,3.0000,yes,4.0000,yes,1.0000,Art,2
+    Merit,unresolved,F-6,3.0000,yes,4.0000,yes,1.0000,Art,
+
+    """
+
+  with_ungraded(rows, () => {
+    write_course_rules(`{"Biology": "first", "Chemistry": "best", "Drama": "all"}`)
+    expect run_command("p t --csv") == CommandResult { stdout: csv_report(expected) }
+  })
+}
