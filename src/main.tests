@@ -810,3 +810,41 @@ test "each repeat rule chooses among the graded attempts, which keep their numbe
     expect run_command("p t --csv") == CommandResult { stdout: csv_report(expected) }
   })
 }
+
+test "an ungraded row isn't asked about, but gives its names their order and spelling"
+    with scenarios {
+  rows = """
+    file,course,attempt,credits,scale,mark,school
+    B-2,Latin,1,2,pct,W,West High
+    A-1,Art,1,1,pct,90,East High
+    A-1,Gym,1,1,pct,P,East High
+    A-1,Drama,1,1,pct,90,WEST HIGH
+    B-2,LATIN,2,2,pct,90,west high
+    """
+
+  expected = """
+    West High,B-2,Latin,2,from 89.5 below 90.5,,
+    West High,A-1,Drama,1,from 89.5 below 90.5,,
+    East High,A-1,Art,1,from 89.5 below 90.5,,
+
+    """
+
+  with_ungraded(rows, () => {
+    expect run_command("p t --requests") == CommandResult { stdout: list_header + expected }
+  })
+}
+
+test "a tie goes to the course that appears first, even on an ungraded row" with scenarios {
+  with_ungraded(header + "A,Latin,1,,pct,W,\nA,Art,1,1,pct,90,\nA,LATIN,2,1,pct,90,\n", () => {
+    expect run_command("p t").stdout.ends_with("  Latin (attempt 2)\n")
+    expect run_command("p t --requests").stdout
+      == list_header + ",A,Latin,2,from 89.5 below 90.5,,\n,A,Art,1,from 89.5 below 90.5,,\n"
+  })
+}
+
+test "a school that only has ungraded rows gets a list with just the header" with scenarios {
+  rows = "file,course,credits,scale,mark,school\nA,Art,1,pct,90,East\nA,Gym,,pct,P,West\n"
+  with_ungraded(rows, () => {
+    expect run_command("p t --requests --school west") == CommandResult { stdout: list_header }
+  })
+}

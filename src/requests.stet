@@ -8,6 +8,7 @@ import ./finding { Finding }
 import ./number { Number }
 import ./policy
 import ./protection
+import ./school { School }
 import ./transcripts { Transcript }
 
 pub data Request { file: Text, course: Text, attempt: Attempt }
@@ -91,7 +92,7 @@ fn for_course(file: Str, known: Course) -> List<Request> {
 // Whether any row of the transcripts is from this school, even one that needn't be asked about.
 pub fn has_school(files: Map<Text, Transcript>, key: Str) -> Bool {
   files.any((_, transcript) => {
-    transcript.courses.any((_, known) => known.attempts.any(attempt => is_from(attempt, key)))
+    transcript.courses.any((_, known) => known.listings().any(row => is_from(row.school, key)))
   })
 }
 
@@ -99,11 +100,11 @@ pub fn keep_school(edit rows: List<Request>, key: Str) {
   // A school gets all of its own rows, and never sees any others.
   claim rows == (old rows).filter(row => row.attempt.school is some(own) and own.key == key)
 
-  rows.retain(row => is_from(row.attempt, key))
+  rows.retain(row => is_from(row.attempt.school, key))
 }
 
-fn is_from(attempt: Attempt, school_key: Str) -> Bool {
-  attempt.school is some(own) and own.key == school_key
+fn is_from(source: Frozen<School>?, school_key: Str) -> Bool {
+  source is some(own) and own.key == school_key
 }
 
 const header: List<Text> = ["school", "file", "course", "attempt", "known", "mark", "reported"]
