@@ -21,6 +21,7 @@ pub data Attempt {
   line: Size,
   credits: Number,
   mark: Frozen<Mark>,
+  ungraded_labels: Frozen<List<Text>> = Frozen.of([]),  // Its scale's, which can't be an answer.
   school: Frozen<School>? = none,
   is_unavailable: Bool = false,  // Whether its school has said that it has no more digits.
 }

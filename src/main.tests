@@ -848,3 +848,11 @@ test "a school that only has ungraded rows gets a list with just the header" wit
     expect run_command("p t --requests --school west") == CommandResult { stdout: list_header }
   })
 }
+
+test "a mark for a withdrawal stops every verdict" with scenarios {
+  with_ungraded(header + "A-1,Art,1,3,pct,90,\nA-1,Art,2,3,pct,W,\n", () => {
+    write_file("m", "file,course,attempt,mark,reported\nA-1,Art,1,89.7,exact\nA-1,Art,2,95,exact\n")
+    expect run_command("p t --marks m --csv")
+      == refusal("m:3: attempt 2 at Art is ungraded, so it was left out")
+  })
+}

@@ -168,14 +168,12 @@ fn refine_course(edit known: Course, cells: Cells) {
   claim known.is_as_precise_as(old known)
   claim if is_no_number(cells.optional("mark")) { (old known).is_as_precise_as(known) }
 
-  at = match read_attempt_number(cells) {
-    some(order) => known.attempts.find_where(attempt => attempt.number == order)
-      else fail bad_row("there's no attempt {order} at {known.name}")
-    none if known.attempts.size == 1 => 0
-    none => fail bad_row("{known.name} was repeated, so attempt can't be blank")
+  at = attempt_meant(read_attempt_number(cells), known)
+  written = cells.optional("mark")
+  if known.attempts[at].ungraded_labels.has(written) {
+    fail bad_row("the mark \"{written}\" is ungraded, which only the transcripts can say")
   }
 
-  written = cells.optional("mark")
   match read_answer(written, read_reporting(cells)) {
     :not_yet => {}
     :unavailable => known.set_unavailable(at)
@@ -183,6 +181,22 @@ fn refine_course(edit known: Course, cells: Cells) {
       fail bad_row("the mark \"{written}\" contradicts its scale or what was reported before")
     }
   }
+}
+
+// Returns the position of a graded attempt. `named` is none if the cell is blank.
+fn attempt_meant(named: Int?, known: Course) -> Size {
+  is_repeated = known.attempts.size + known.ungraded.size > 1
+  if named is none and is_repeated and not known.has_only_first_graded() {
+    fail bad_row("{known.name} was repeated, so attempt can't be blank")
+  }
+
+  order = named else 1
+  if known.is_ungraded(order) {
+    fail bad_row("attempt {order} at {known.name} is ungraded, so it was left out")
+  }
+
+  known.attempts.find_where(attempt => attempt.number == order)
+    else fail bad_row("there's no attempt {order} at {known.name}")
 }
 
 fn read_answer(written: Str, reporting: Reporting?) -> Answer {
@@ -285,6 +299,7 @@ fn read_entry(
     line: listing.line,
     credits,
     mark,
+    ungraded_labels: marking.ungraded,
     school: listing.school,
   })
 }

@@ -513,3 +513,52 @@ test "an ungraded row is checked like any other, apart from its credits and repo
 test "a row that repeats an ungraded one's number may be the missing attempt" {
   expect lines_refused_in("A,Art,1,,plain,W,\nA,Art,3,1,plain,70,\nA,Art,,1,plain,70,\n") == [4]
 }
+
+test "an answer can't be for an ungraded row, and needs an attempt where the report gives one" {
+  rows = """
+    A,Gym,,,plain,P,
+    A,Art,1,1,plain,70,
+    A,Art,2,,plain,W,
+    A,Law,1,,plain,W,
+    A,Law,2,1,plain,70,
+    """
+
+  var files = parse(header + rows, policy.parse(policy_text))
+  answer = each("70.5,exact", ",", "unavailable,")
+  marks = """
+    file,course,attempt,mark,reported
+    A,Gym,,{answer}
+    A,Art,2,{answer}
+    A,Law,1,{answer}
+    A,Law,,{answer}
+    A,Gym,2,{answer}
+    A,Art,,{answer}
+    A,Law,2,{answer}
+    """
+
+  expect problems_in_marks(edit files, marks) == [
+    "2: attempt 1 at Gym is ungraded, so it was left out",
+    "3: attempt 2 at Art is ungraded, so it was left out",
+    "4: attempt 1 at Law is ungraded, so it was left out",
+    "5: Law was repeated, so attempt can't be blank",
+    "6: there's no attempt 2 at Gym",
+  ]
+}
+
+test "an answer can't be an ungraded label, even one that would mean no more digits" {
+  rules = policy.parse(policy_text.replace(`"P"`, `"Unavailable"`))
+  var files = parse(header + "A,Art,,1,plain,70,\nA,Law,,1,steps,70,\n", rules)
+  label = each("W", "Unavailable")
+  marks = """
+    file,course,mark,reported
+    A,Art,{label},{each("", "exact", "band")}
+    A,Law,W,exact
+    A,Art,unavailable,
+    A,Law,Unavailable,
+    """
+
+  expect problems_in_marks(edit files, marks) == [
+    "2: the mark \"{label}\" is ungraded, which only the transcripts can say",
+    `3: the mark "W" isn't a number of 0 or more, with at most 9 decimal places`,
+  ]
+}
