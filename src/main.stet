@@ -9,7 +9,7 @@ import ./report
 import ./requests { RequestList }
 import ./school
 import ./sheet
-import ./transcripts { Transcript }
+import ./transcripts { Transcript, UnusedRule }
 
 type SchoolName = Text where not unicode.trim(it).is_empty(), "can't be blank"
 
@@ -34,9 +34,8 @@ Options is cli.Cli {
 // Mistakes in what staff supplied, each with its file's name.
 data BadInput { messages: List<Text> }
 
-// `unused_rules` has the names in `repeats_by_course` that match no course, and
-// `stuck_files` the ids of the unresolved files that no school can be asked about.
-data Outcome { report: Text, unused_rules: List<Text>, stuck_files: List<Text> = [] }
+// `stuck_files` has the ids of the unresolved files that no school can be asked about.
+data Outcome { report: Text, unused_rules: List<UnusedRule>, stuck_files: List<Text> = [] }
 
 fn judge(options: Options) -> Outcome {
   // Nobody is judged until every sheet has been accepted, or in ticks that the tables don't use.
@@ -140,8 +139,9 @@ fn bad_rows(file: cli.File, refused: sheet.Refused) -> BadInput {
 }
 
 // A policy may cover courses that nobody took, so this isn't a mistake in the input.
-fn warn_of_unused_rule(policy_file: cli.File, name: Str) {
-  warning = "no file has the course \"{name}\", so its repeat rule wasn't used"
+fn warn_of_unused_rule(policy_file: cli.File, unused: UnusedRule) {
+  lacking = if unused.is_taken { " with a graded mark" } else { "" }
+  warning = "no file has the course \"{unused.name}\"{lacking}, so its repeat rule wasn't used"
   say("{policy_file.text()}: warning: {warning}")
 }
 
@@ -157,7 +157,7 @@ fn main() -> u8 {
   claim before io.write_stdout(text) {
     last judge returned outcome
       and text == outcome.report
-      and every name in outcome.unused_rules { warn_of_unused_rule(_, name) returned _ }
+      and every unused in outcome.unused_rules { warn_of_unused_rule(_, unused) returned _ }
       and every id in outcome.stuck_files { warn_of_stuck_file(_, id) returned _ }
   }
 
@@ -172,7 +172,7 @@ fn main() -> u8 {
     }
   }
 
-  for name in outcome.unused_rules { warn_of_unused_rule(options.policy, name) }
+  for unused in outcome.unused_rules { warn_of_unused_rule(options.policy, unused) }
   for id in outcome.stuck_files { warn_of_stuck_file(options.transcripts, id) }
   io.write_stdout(outcome.report) catch e {
     return io.report(3, "cutoff-bounds: output was lost: {e}")

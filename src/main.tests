@@ -44,6 +44,8 @@ fn unused_rule(name: Str) -> Text {
   "cutoff-bounds: p: warning: no file has the course \"{name}\", so its repeat rule wasn't used\n"
 }
 
+fn ungraded_rule(name: Str) -> Text { unused_rule(name).replace(", so", " with a graded mark, so") }
+
 fn stuck_file(id: Str) -> Text {
   "cutoff-bounds: t: warning: the file {id} is unresolved with nothing left to ask, "
     + "so decide it by hand\n"
@@ -854,5 +856,14 @@ test "a mark for a withdrawal stops every verdict" with scenarios {
     write_file("m", "file,course,attempt,mark,reported\nA-1,Art,1,89.7,exact\nA-1,Art,2,95,exact\n")
     expect run_command("p t --marks m --csv")
       == refusal("m:3: attempt 2 at Art is ungraded, so it was left out")
+  })
+}
+
+test "a rule is unused if no file has a graded attempt at its course" with scenarios {
+  rows = "A,Art,,1,pct,90,\nA,Gym,,,pct,P,\nA,Law,,,pct,W,\nB,Law,,1,pct,90,\n"
+  with_ungraded(header + rows, () => {
+    write_course_rules(`{"GYM": "all", "Law": "all", "Zoo": "all"}`)
+    printed = run_command("p t")
+    expect printed.stderr == ungraded_rule("GYM") + unused_rule("Zoo") and printed.exit_code == 0
   })
 }

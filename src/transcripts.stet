@@ -25,6 +25,12 @@ type Conversions = Map<WrittenMark, Frozen<Mark>>
 // The first file id that had each look, and the first that was each number.
 data FirstIds { by_look: Map<Text, Text> = Map(), by_number: Map<Text, Text> = Map() }
 
+// The courses that some file has a graded attempt at, and those that some file has only ungraded.
+data CourseKeys { graded: Set<Text>, ungraded: Set<Text> }
+
+// A name in `repeats_by_course`. `is_taken` means that the course has rows, but only ungraded ones.
+pub data UnusedRule { name: Text, is_taken: Bool }
+
 // A row of the transcripts.
 type Entry = graded(Attempt) | ungraded(Listing)
 
@@ -89,32 +95,37 @@ fn by_line(problems: [Problem]) -> Refused {
   Refused { problems: problems.sorted_by(problem => problem.line) }
 }
 
-// Returns the names in `repeats_by_course` that match no course in any file, in the policy's order.
-pub fn unused_rules(files: Map<Text, Transcript>, rules: Policy) -> List<Text> {
-  claim result
+// Returns the rules in `repeats_by_course` that no file has a graded attempt for, in the policy's
+// order.
+pub fn unused_rules(files: Map<Text, Transcript>, rules: Policy) -> List<UnusedRule> {
+  claim result.map(unused => unused.name)
     == rules.repeats_by_course.entry_list()
-      .filter(entry => not is_taken(entry.key, files))
+      .filter(entry => not is_graded(entry.key, files))
       .map(entry => entry.value.name)
 
-  taken = course_keys(files)
+  taken = courses_taken(files)
   rules.repeats_by_course.entry_list()
-    .filter(entry => not taken.has(entry.key))
-    .map(entry => entry.value.name)
+    .filter(entry => not taken.graded.has(entry.key))
+    .map(entry => UnusedRule { name: entry.value.name, is_taken: taken.ungraded.has(entry.key) })
 }
 
-fn course_keys(files: Map<Text, Transcript>) -> Set<Text> {
-  claim every key: Text { result.has(key) == is_taken(key, files) }
+fn courses_taken(files: Map<Text, Transcript>) -> CourseKeys {
+  claim every key: Text { result.graded.has(key) == is_graded(key, files) }
 
-  var keys = Set<Text>()
+  var graded = Set<Text>(), ungraded = Set<Text>()
   for _, transcript in files {
-    for key, _ in transcript.courses { keys.add(key) }
+    for key, known in transcript.courses {
+      if known.attempts.is_empty() { ungraded.add(key) } else { graded.add(key) }
+    }
   }
 
-  keys
+  CourseKeys { graded, ungraded }
 }
 
-spec fn is_taken(course_key: Text, files: Map<Text, Transcript>) -> Bool {
-  any _, transcript in files { transcript.courses.has(course_key) }
+spec fn is_graded(course_key: Text, files: Map<Text, Transcript>) -> Bool {
+  any _, transcript in files {
+    transcript.courses.get(course_key) is some(known) and known.attempts.size > 0
+  }
 }
 
 // Narrows the transcripts' marks with a sheet of more precise ones.
