@@ -152,6 +152,12 @@ fn write_inputs(case: model.Case) {
   write_file("u", case.no_numbers_csv())
 }
 
+fn rule_warnings(case: model.Case) -> List<Text> {
+  case.unused_rules().map(((name, is_taken)) => {
+    if is_taken { ungraded_rule(name) } else { unused_rule(name) }
+  })
+}
+
 fn expect_as_modeled(drawn: model.Case) {
   refusals = drawn.expected_refusals()
   if not refusals.is_empty() {
@@ -162,7 +168,7 @@ fn expect_as_modeled(drawn: model.Case) {
   case = drawn.without_refused_files()
   write_inputs(case)
   printed = run_command("{with_all_sheets} --csv")
-  warnings = case.unused_rules().map(name => unused_rule(name)).join("")
+  warnings = rule_warnings(case).join("")
   expect printed.stderr == warnings and printed.exit_code == 0
   rows = case.expected_rows()
   expect printed.stdout.lines()[1..].map(row => Text(row)) == rows
@@ -180,8 +186,7 @@ test "the request list and its warnings match the model" (drawn: model.Case, onl
     with scenarios {
   case = drawn.without_refused_files()
   option = only.map(campus => " --school {campus.name}") else ""
-  warnings = case.unused_rules().map(name => unused_rule(name))
-    + case.stuck_files().map(id => stuck_file(id))
+  warnings = rule_warnings(case) + case.stuck_files().map(id => stuck_file(id))
   with_tool(() => {
     write_inputs(case)
     printed = run_command("{with_all_sheets} --requests{option}")

@@ -10,6 +10,7 @@ const fine = 840
 // Every scale has these.
 const bands = `
   "reported": "exact",
+  "ungraded": ["P", "W"],
   "bands": {"0": {"from": 0, "below": 2}, "2": {"from": 2, "below": 4},
             "4": {"from": 4, "to": 6}, "6": {"above": 6, "to": 8}}
   `
@@ -89,13 +90,24 @@ data Taken {
 
 // The attempts are in the order that they were made.
 type Attempts = List<Taken> where 1 <= it.size <= 4
-type Files = List<Attempts> where it.size <= 3
+
+// A pass or a withdrawal, which follows this many of its file's graded attempts, or all of them.
+data Ungraded { follows: Count, subject: Subject, school: School, is_pass: Bool, campus: Campus? }
+type Count = Int where 0 <= it <= 4
+type UngradedAttempts = List<Ungraded> where it.size <= 3
+
+type Files = List<(Attempts, UngradedAttempts)> where it.size <= 3
+
+// `at` is the position of a graded attempt, and `cells` runs from its credits to `reported`.
+data Row { subject: Subject, campus: Campus?, at: Int?, cells: Text }
 
 // `by_subject` is in the order of Subject's cases.
 data Rules { usual: Rule, by_subject: [Rule?; 3], pieces: Pieces }
 
 pub data Case { rules: Rules, files: Files }
-data File { id: Text, rules: Rules, attempts: Attempts }
+
+// No range or verdict is worked out from `ungraded`.
+data File { id: Text, rules: Rules, attempts: Attempts, ungraded: UngradedAttempts }
 
 fn Rules.of(self, subject: Subject) -> Rule { @by_subject[Int(subject)] else @usual }
 
@@ -187,9 +199,38 @@ fn Taken.candidates(self) -> List<Int> {
   marks.filter(mark => @could_be(mark))
 }
 
+// Every attempt, graded or not, in the order that they were made.
+fn File.rows(self) -> List<Row> {
+  var rows = List<Row>()
+  for at in 0..=@attempts.size {
+    for other in @ungraded {
+      if min(other.follows, @attempts.size) != at { continue }
+      scale = other.school.name
+      cells = if other.is_pass { "3,{scale},P,band" } else { ",{scale},W," }
+      rows.push(Row { subject: other.subject, campus: other.campus, at: none, cells })
+    }
+
+    taken = @attempts.get(at) else continue
+    cells = "{F64(@credits(at)) / 2.0},{taken.school.name},{taken.cells(taken.method)}"
+    rows.push(Row { subject: taken.subject, campus: taken.campus, at, cells })
+  }
+
+  rows
+}
+
 // Each subject's attempts are numbered from 1.
+fn row_number(rows: [Row], place: Int) -> Int {
+  1 + rows[..place].count(row => row.subject == rows[place].subject)
+}
+
 fn File.attempt_number(self, at: Int) -> Int {
-  1 + @attempts[..at].count(taken => taken.subject == @attempts[at].subject)
+  rows = @rows()
+  row_number(rows, rows.find_where(row => row.at == at) else panic("each attempt has a row"))
+}
+
+// In the order of the transcripts, which list the latest attempt first.
+fn File.subjects(self) -> List<Subject> {
+  Set.of(@rows().reversed().map(row => row.subject)).keys()
 }
 
 // Under `best`, each attempt has the first one's credits, as the command requires.
@@ -292,14 +333,18 @@ fn File.expected(self) -> List<(Text, Text)> {
 
   var question = ",,", most = 0
   width = @width(none)
-  for taken in reverse @attempts {
-    gain = width - @width(taken.subject)
+  for subject in @subjects() {
+    gain = width - @width(subject)
     if gain > most {
       most = gain
-      is_repeated = @attempts.count(other => other.subject == taken.subject) > 1
-      named: List<Int> = if is_repeated { @attempts_that_matter(taken.subject) } else { [] }
+      var is_repeated = false
+      for at, taken in @attempts {
+        if taken.subject == subject and @attempt_number(at) > 1 { is_repeated = true }
+      }
+
+      named: List<Int> = if is_repeated { @attempts_that_matter(subject) } else { [] }
       attempts = named.map(at => "{@attempt_number(at)}").join(" and ")
-      question = "{four_places((gain + place / 2) / place)},{taken.subject.name},{attempts}"
+      question = "{four_places((gain + place / 2) / place)},{subject.name},{attempts}"
     }
   }
 
@@ -317,11 +362,13 @@ fn File.expected(self) -> List<(Text, Text)> {
   })
 }
 
+fn Case.file(self, id: Str, drawn: (Attempts, UngradedAttempts)) -> File {
+  File { id, rules: @rules, attempts: drawn.0, ungraded: drawn.1 }
+}
+
 // In the order of their first rows.
 fn Case.listed_files(self) -> List<File> {
-  List
-    .filled_by(@files.size, at => File { id: "F{at}", rules: @rules, attempts: @files[at] })
-    .sorted_by(file => -file.attempts.size)
+  List.filled_by(@files.size, at => @file("F{at}", @files[at])).sorted_by(file => -file.rows().size)
 }
 
 // The CSV that's expected, apart from its header.
@@ -355,8 +402,7 @@ fn without_nudge(mark: Int) -> F64 { F64((mark + 1) / 10 * 10) / F64(one) }
 
 // Each of the file's rows on the request list: its campus, and the cells after that.
 fn File.requests(self) -> List<(Campus?, Text)> {
-  subjects = Set.of(@attempts.reversed().map(taken => taken.subject)).keys()
-  subjects
+  @subjects()
     .sorted_by(subject => @width(subject))
     .flat_map(subject => @attempts_that_matter(subject))
     .filter(at => @attempts[at].no_number != :unavailable)
@@ -464,21 +510,18 @@ pub fn Case.expected_refusals(self) -> Text {
     .join("")
 }
 
-// The names in `repeats_by_course` of the subjects that nobody took.
-pub fn Case.unused_rules(self) -> List<Text> {
+// The names in `repeats_by_course` of the subjects that nobody was graded in, each with whether
+// anybody took it.
+pub fn Case.unused_rules(self) -> List<(Text, Bool)> {
+  files = @listed_files()
   Subject.all
     .filter(subject => @rules.by_subject[Int(subject)] is not none)
-    .filter(subject => @files.all(attempts => attempts.all(taken => taken.subject != subject)))
-    .map(subject => subject.name.upper_ascii())
+    .filter(subject => files.all(file => file.attempts.all(taken => taken.subject != subject)))
+    .map(subject => (subject.name.upper_ascii(), files.any(file => file.subjects().has(subject))))
 }
 
 pub fn Case.without_refused_files(self) -> Case {
-  Case {
-    ..self,
-    files: @files.filter(
-      attempts => File { id: "", rules: @rules, attempts }.counted_credits() > 0
-    ),
-  }
+  Case { ..self, files: @files.filter(drawn => @file("", drawn).counted_credits() > 0) }
 }
 
 const verdicts: List<Text> = ["eligible", "ineligible", "unresolved"]
@@ -517,12 +560,12 @@ pub fn Case.policy_json(self) -> Text {
 pub fn Case.transcripts_csv(self) -> Text {
   var text = "file,course,attempt,credits,scale,mark,reported,school\n"
   files = @listed_files()
-  for at in reverse 0..4 {
+  for at in reverse 0..7 {
     for file in files {
-      taken = file.attempts.get(at) else continue
-      text.add("{file.id},{taken.subject.name},{file.attempt_number(at)},")
-      text.add("{F64(file.credits(at)) / 2.0},{taken.school.name},{taken.cells(taken.method)},")
-      campus = taken.campus?.name else ""
+      rows = file.rows()
+      row = rows.get(at) else continue
+      text.add("{file.id},{row.subject.name},{row_number(rows, at)},{row.cells},")
+      campus = row.campus?.name else ""
       text.add("{if at % 2 == 0 { campus.upper_ascii() } else { Text(campus) }}\n")
     }
   }
