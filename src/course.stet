@@ -39,6 +39,12 @@ pub type Course {
   claim every i in 0..@attempts.size {
     every j in 0..i { @attempts[j].number < @attempts[i].number }
   }
+  claim every i in 0..@ungraded.size {
+    every j in 0..i { @ungraded[j].number != @ungraded[i].number }
+  }
+  claim every listing in @ungraded {
+    every attempt in @attempts { attempt.number != listing.number }
+  }
   // Otherwise the credits would depend on which attempt turned out to be best.
   claim if @rule is :best {
     every attempt in @attempts { attempt.credits == @attempts[0].credits }
@@ -52,7 +58,7 @@ pub fn Course.new(take name: Text, rule: RepeatRule) -> Course {
 
 // Attempts may be added in any order.
 pub fn Course.add(edit self, take attempt: Attempt) {
-  claim @rule == old @rule
+  claim @rule == old @rule and @ungraded == old @ungraded
   claim if fails {
     @attempts == old @attempts
   } else {
@@ -92,6 +98,14 @@ pub fn Course.has_only_first_graded(self) -> Bool {
 
 // Every attempt, graded or not, from the first to the latest.
 pub fn Course.listings(self) -> List<Listing> {
+  claim every order: Int {
+    @is_listed(order) == any listing in result { listing.number == order }
+  }
+
+  claim every i in 0..result.size {
+    every j in 0..i { result[j].number <= result[i].number }
+  }
+
   var all = @attempts.map(attempt => {
     Listing { number: attempt.number, line: attempt.line, school: attempt.school }
   })
@@ -216,8 +230,16 @@ pub spec fn Course.is_to_ask(self, attempt: Attempt) -> Bool {
   @numbers_in_doubt().has(attempt.number) and not attempt.is_unavailable
 }
 
+// No number is used twice, so this means that they're 1, 2, 3 and so on.
 pub spec fn Course.has_every_attempt(self) -> Bool {
-  every at, attempt in @attempts { attempt.number == at + 1 }
+  every order: Int {
+    if @is_listed(order) { order == 1 or (order > 1 and @is_listed(order - 1)) }
+  }
+}
+
+pub spec fn Course.is_listed(self, order: Int) -> Bool {
+  (any attempt in @attempts { attempt.number == order })
+    or any listing in @ungraded { listing.number == order }
 }
 
 pub spec fn Course.counted_credits(self) -> Int {
@@ -255,11 +277,14 @@ spec fn Course.earned(self, truths: [Truth]) -> [Int] {
 
 // Whether this is the same course, with each mark known at least as precisely.
 pub spec fn Course.is_as_precise_as(self, other: Course) -> Bool {
-  @rule == other.rule and @attempts.size == other.attempts.size and every at, attempt in @attempts {
-    attempt.number == other.attempts[at].number
-      and attempt.credits == other.attempts[at].credits
-      and attempt.mark.is_as_precise_as(other.attempts[at].mark)
-  }
+  @rule == other.rule
+    and @ungraded == other.ungraded
+    and @attempts.size == other.attempts.size
+    and every at, attempt in @attempts {
+      attempt.number == other.attempts[at].number
+        and attempt.credits == other.attempts[at].credits
+        and attempt.mark.is_as_precise_as(other.attempts[at].mark)
+    }
 }
 
 pub spec fn Course.span(self) -> Span {

@@ -26,8 +26,17 @@ fn file_key(id: Str) -> Text {
 pub fn problem(id: Str, known: Course, refused: Set<RowKey>) -> Problem? {
   claim if refused.is_empty() { (result is none) == known.has_every_attempt() }
 
+  listings = known.listings()
   var previous = 0
-  for attempt in known.listings() {
+  for at, attempt in listings {
+    invariant previous == if at == 0 { 0 } else { listings[at - 1].number }
+    invariant every earlier in listings[..at] { 1 <= earlier.number <= previous }
+    invariant if refused.is_empty() {
+      every order in 1..=previous { known.is_listed(order) }
+    }
+
+    prove known.is_listed(attempt.number)
+    prove if attempt.number - 1 > previous { not known.is_listed(attempt.number - 1) }
     if attempt.number < 1 { return misnumbered(id, known, attempt, none) }
     for order in previous + 1..attempt.number {
       if not may_be_among(RowKey(id, known.name, order), refused) {

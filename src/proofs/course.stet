@@ -6,7 +6,9 @@ pub proof fn weighted_holds(course: Course, truths: [Truth], bottom: Int) {
   claim course.span().holds(course.true_weighted(truths), bottom)
 
   attempts_hold(course, truths, bottom)
-  span.sum_and_highest_hold(course.spans(), course.earned(truths), bottom)
+  if course.attempts.size > 0 {
+    span.sum_and_highest_hold(course.spans(), course.earned(truths), bottom)
+  }
 }
 
 proof fn attempts_hold(course: Course, truths: [Truth], bottom: Int) {
