@@ -79,6 +79,10 @@ pub fn Course.add(edit self, take attempt: Attempt) {
 }
 
 pub fn Course.add_ungraded(edit self, take listing: Listing) {
+  claim @has_same_grades(old self) and @attempts == old @attempts
+  claim fails == (old self).is_listed(old listing.number)
+  claim @ungraded == if fails { old @ungraded } else { old @ungraded + [old listing] }
+
   if @has_attempt(listing.number) { fail Clash.attempt_listed_twice }
   @ungraded.push(listing)
 }
@@ -285,6 +289,13 @@ pub spec fn Course.is_as_precise_as(self, other: Course) -> Bool {
         and attempt.credits == other.attempts[at].credits
         and attempt.mark.is_as_precise_as(other.attempts[at].mark)
     }
+}
+
+// Whether the courses only differ in their ungraded attempts, and so in how the rest are numbered.
+pub spec fn Course.has_same_grades(self, other: Course) -> Bool {
+  @rule == other.rule and @attempts.size == other.attempts.size and every at, attempt in @attempts {
+    attempt.credits == other.attempts[at].credits and attempt.mark == other.attempts[at].mark
+  }
 }
 
 pub spec fn Course.span(self) -> Span {

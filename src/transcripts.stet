@@ -196,6 +196,9 @@ fn refine_course(edit known: Course, cells: Cells) {
 
 // Returns the position of a graded attempt. `named` is none if the cell is blank.
 fn attempt_meant(named: Int?, known: Course) -> Size {
+  claim if succeeds { known.attempts.get(result)?.number == (named else 1) }
+  claim if known.is_ungraded(named else 1) { fails }
+
   is_repeated = known.attempts.size + known.ungraded.size > 1
   if named is none and is_repeated and not known.has_only_first_graded() {
     fail bad_row("{known.name} was repeated, so attempt can't be blank")
@@ -287,6 +290,12 @@ fn read_entry(
   edit conversions: Conversions,
   edit schools: Schools,
 ) -> Entry {
+  // Just the marks that their own scale calls ungraded are left out.
+  claim if succeeds {
+    rules.scales.get(cells.optional("scale")) is some(own)
+      and (result is :ungraded(_)) == own.ungraded.has(cells.optional("mark"))
+  }
+
   scale_name = cells.required("scale")
   marking =
     rules.scales.get(scale_name) else fail bad_row("the policy has no scale \"{scale_name}\"")

@@ -192,6 +192,37 @@ pub proof fn total_narrows(precise: [Course], rough: [Course], ticks: Integer) {
   span.sum_and_highest_narrow(spans_of(precise), spans_of(rough))
 }
 
+spec fn graded(courses: [Course]) -> [Course] { courses.filter(course => course.attempts.size > 0) }
+
+// Whether two files would be the same if their ungraded rows were deleted, and the rest renumbered.
+pub spec fn have_same_grades(one: [Course], other: [Course]) -> Bool {
+  graded(one).size == graded(other).size
+    and every at, course in graded(one) { course.has_same_grades(graded(other)[at]) }
+}
+
+pub proof fn same_grades_give_the_same_total(one: [Course], other: [Course], ticks: Integer) {
+  require have_same_grades(one, other)
+  claim span_of(one) == span_of(other) and divisor_of(one, ticks) == divisor_of(other, ticks)
+
+  only_graded_courses_add(one)
+  only_graded_courses_add(other)
+  prove every at in 0..graded(one).size {
+    graded(one)[at].span() == graded(other)[at].span()
+      and graded(one)[at].counted_credits() == graded(other)[at].counted_credits()
+  } by {
+    course.same_grades_add_the_same(graded(one)[at], graded(other)[at])
+  }
+
+  prove spans_of(graded(one)) == spans_of(graded(other))
+}
+
+proof fn only_graded_courses_add(courses: [Course]) {
+  claim span_of(courses) == span_of(graded(courses))
+  claim credits_of(courses) == credits_of(graded(courses))
+
+  if courses.size > 0 { only_graded_courses_add(courses[..courses.size - 1]) }
+}
+
 // The school's answers take the named course's whole width off the range, whatever they are. No
 // marks for any one course could take more.
 pub proof fn named_course_narrows_most(

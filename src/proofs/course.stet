@@ -38,6 +38,13 @@ pub proof fn weighted_narrows(precise: Course, rough: Course) {
   span.sum_and_highest_narrow(precise.spans(), rough.spans())
 }
 
+pub proof fn same_grades_add_the_same(one: Course, other: Course) {
+  require one.has_same_grades(other)
+  claim one.span() == other.span() and one.counted_credits() == other.counted_credits()
+
+  prove one.spans() == other.spans()
+}
+
 // True marks that make the course add the least or the most, to within `slack() / bottom`.
 pub spec fn Course.extreme(self, side: Side, bottom: Int) -> [Truth] {
   @attempts.map(attempt => attempt.mark.extreme(side, bottom))

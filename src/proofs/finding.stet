@@ -57,3 +57,27 @@ pub proof fn same_precision_changes_no_range_or_verdict(
   precision_never_widens_printed_range(later, answered, earlier, asked, ticks)
   precision_never_widens_printed_range(earlier, asked, later, answered, ticks)
 }
+
+// Passes and withdrawals may be added to any course, or be all of one.
+pub proof fn ungraded_marks_change_no_range_or_verdict(
+  found: Finding,
+  courses: [Course],
+  other_found: Finding,
+  other_courses: [Course],
+  ticks: Integer,
+  cutoff: Number,
+) {
+  require found.describes(found.file, courses, ticks),
+    other_found.describes(other_found.file, other_courses, ticks)
+  require average.have_same_grades(courses, other_courses)
+  claim found.average.total.span() == other_found.average.total.span()
+  claim found.average.divisor.value() == other_found.average.divisor.value()
+  claim found.printed.span() == other_found.printed.span()
+  claim found.average.verdict(cutoff) == other_found.average.verdict(cutoff)
+
+  average.same_grades_give_the_same_total(courses, other_courses, ticks)
+  total = found.average.total.span()
+  step = ten_thousandth(courses, ticks)
+  span.rounding_narrows(total, found.printed.span(), total, other_found.printed.span(), step)
+  span.rounding_narrows(total, other_found.printed.span(), total, found.printed.span(), step)
+}

@@ -49,9 +49,11 @@ spec fn Request.is_for(self, file: Str, known: Course, attempt: Attempt) -> Bool
   @file == file and @course == known.name and identical(@attempt, attempt)
 }
 
+// In particular, no row names a pass or a withdrawal.
 spec fn Request.is_needed(self, file: Str, courses: [Course]) -> Bool {
   any known in courses {
-    any attempt in known.attempts { known.is_to_ask(attempt) and @is_for(file, known, attempt) }
+    (any attempt in known.attempts { known.is_to_ask(attempt) and @is_for(file, known, attempt) })
+      and every listing in known.ungraded { listing.number != @attempt.number }
   }
 }
 
