@@ -29,6 +29,27 @@ that if no two marks are alike, or to list them all as requests. Long tables add
 unrelated slopes do: 2,000 tables whose rows end at marks with four decimal places took 24 seconds
 and 4 GB.
 
+## Passes and withdrawals
+Leave these rows in the transcripts, and list their labels in the policy's scale:
+
+    "ungraded": ["P", "W"],
+
+A row whose mark is exactly one of its own scale's labels is left out of the average. So the last
+two of these rows make no difference to A-101 above:
+
+    file,course,attempt,credits,scale,mark,school
+    A-101,History,1,3,percent,88,East High
+    A-101,History,2,,percent,W,East High
+    A-101,Gym,,1,percent,P,East High
+
+- The row adds no credits and no points, and is never asked about. Its `credits` and `reported` are
+  ignored, and may be blank.
+- Number it like any other attempt. The repeat rule only chooses among the graded ones, which keep
+  their numbers. The report says which to ask about, unless attempt 1 is the only graded one.
+- Its file, course and school take their order and spelling from it, if it's their first row.
+- A file with no graded credits that count is refused.
+- A sheet of marks is refused if it names such a row, or gives an ungraded label as a mark.
+
 ## Asking the schools, in one round
 **1. Print the list.** With `--requests`, CSV takes the report's place. For each file that's
 unresolved for any scholarship, it has every attempt whose missing digits could change what its
@@ -79,7 +100,8 @@ It's JSON, as in [examples/policy.json](examples/policy.json).
 - `repeats` says which attempts at a course count: `all`, `first`, `latest` or `best` (the most
   points). `repeats_by_course` may give some courses another rule. Each name there that matches no
   course in any file gets a warning on standard error, which doesn't change the report or the exit
-  code. Check its spelling, since the course that was meant got the usual rule.
+  code. Check its spelling, since the course that was meant got the usual rule. A name whose course
+  has only ungraded rows gets a warning too, which says so.
 - Each of the `scales` has:
   - `reported`: `exact`, `band`, `rounded to STEP`, `rounded half up to STEP` or `truncated to STEP`.
   - `table`: rows of marks. A row starts `from` a mark or just `above` it, and runs `to` a mark or
@@ -88,6 +110,8 @@ It's JSON, as in [examples/policy.json](examples/policy.json).
     the school's whole scale, since true marks are taken to lie inside the table.
   - `bands`, if it uses them: the true marks behind each label, written as a row's ends are. If 89.6
     is a B, then B runs to `"below": 90`, and not `"to": 89`.
+  - `ungraded`, if it uses them: the labels of marks to leave out. None may be blank, read as a
+    numeric mark, or be one of the scale's bands.
 
 ## The sheets
 They're CSV in UTF-8, with a header. Either kind may also have a `note` column, which is ignored.
@@ -99,11 +123,11 @@ They're CSV in UTF-8, with a header. Either kind may also have a `note` column, 
   file and the course on every row, and spell them the same way. A column `school` says whom to ask
   about each row. It may be blank, and otherwise needs a letter or a digit. Schools' names match as
   those of courses do, whatever their case and spacing, and are printed as first spelled.
-- **More precise marks** have `file`, `course`, `mark` and `reported`, and `attempt` if the course
-  was repeated. Each is combined with what was known, and refused if it contradicts that. A request
-  list is such a sheet, and its columns `school` and `known` are ignored. A file or a course that
-  was printed with a protective `'`, such as `'@Home Study`, may come back with or without it. The
-  row is refused if that could mean two files, or two of a file's courses.
+- **More precise marks** have `file`, `course`, `mark` and `reported`, and `attempt` unless attempt 1
+  is the course's only graded one. Each is combined with what was known, and refused if it
+  contradicts that. A request list is such a sheet, and its columns `school` and `known` are ignored.
+  A file or a course that was printed with a protective `'`, such as `'@Home Study`, may come back
+  with or without it. The row is refused if that could mean two files, or two of a file's courses.
 
 ## What staff still have to check
 The command can't catch these slips. Each can change a verdict, and the report will look normal.
@@ -139,13 +163,21 @@ These are proved, for true marks with any number of digits, and for calls that r
 - The attempts that are named are enough to settle what their course adds, and each of them could
   change it.
 
+**Passes and withdrawals**
+- A row that's accepted is read as ungraded just if its mark is one of its own scale's labels.
+- Two files that only differ in their ungraded attempts, with their graded courses in the same order,
+  have the same range and verdicts. It's only tested that this holds if an ungraded row moves its
+  course up the order.
+- No attempt that goes on the request list is ungraded, or has the number of one that is.
+
 **The report**
 - For a scholarship, there's one row for each file. A row's verdict, range, course and attempts all
   belong to the file that it names, in the tables and in the CSV.
 - The printed range is the exact one, rounded outward by less than 0.0001.
 - No report is written unless every sheet was read to its end, with no row refused.
-- Nobody is judged unless the attempts at every course are numbered 1, 2, 3 and so on.
-- Just the names in `repeats_by_course` that matched no course in any file are picked out for a
+- Nobody is judged unless the attempts at every course, graded or not, are numbered 1, 2, 3 and so
+  on.
+- Just the names in `repeats_by_course` with no graded attempt in any file are picked out for a
   warning, in the policy's order, and no report is written until each has been sent to be printed.
 
 **The request list**
@@ -164,8 +196,8 @@ only tested, mostly against a plain model that tries every combination of marks 
 few small files with drawn tables and rules:
 
 - Reading the policy, the sheets and the numbers in them. That includes the matching, deciding that
-  a row is blank or bad, accepting every sound table, counting all tables' points in the same unit,
-  and reusing a mark's conversion for later rows with the same mark.
+  a row is blank or bad or that a label can't be ungraded, accepting every sound table, counting all
+  tables' points in the same unit, and reusing a mark's conversion for later rows with the same mark.
 - That each step is given what the one before it made, from the sheets to standard output.
 - Refusing look-alike ids, which problems a refused sheet lists, and wording and printing each
   warning and refusal.

@@ -5,6 +5,7 @@
   "scales": {
     "percent": {
       "reported": "rounded half up to 1",
+      "ungraded": ["P", "W"],
       "table": [
         {"from": 0, "below": 60, "points": 0},
         {"from": 60, "below": 90, "points": 1, "points_to": 3.5},

@@ -1,7 +1,9 @@
 file,course,attempt,credits,scale,mark,school
 A-101,Calculus,,4,percent,90,East High
 A-101,English,,3,percent,94,East High
-A-101,History,,3,percent,88,East High
+A-101,History,1,3,percent,88,East High
+A-101,History,2,,percent,W,East High
+A-101,Gym,,1,percent,P,East High
 A-102,Chemistry,1,4,letters,D,East High
 A-102,Chemistry,2,4,letters,B,West High
 A-102,English,,3,letters,A,West High

@@ -16,6 +16,14 @@ grep -qx 'Regents, cutoff 3.75: 33333 eligible, 33334 ineligible, 33333 unresolv
 [ "$(wc -l < errors)" -eq 1 ]
 grep -q 'warning: no file has the course "Orchestra"' errors
 
+# A pass and a withdrawal in every file change nothing.
+awk '{ print } END {
+  for (file = 0; file < 100000; file++)
+    printf "F%d,Gym,,1,percent,P\nF%d,Course 0,3,,percent,W\n", file, file
+}' transcripts.csv > ungraded.csv
+"$PROGRAM" "$policy" ungraded.csv > same 2> errors
+cmp out same
+
 # One lost row among them all stops every verdict.
 status=0
 sed 2d transcripts.csv > lost.csv
