@@ -36,7 +36,6 @@ pub fn problem(id: Str, known: Course, refused: Set<RowKey>) -> Problem? {
     }
 
     prove known.is_listed(attempt.number)
-    prove if attempt.number - 1 > previous { not known.is_listed(attempt.number - 1) }
     if attempt.number < 1 { return misnumbered(id, known, attempt, none) }
     for order in previous + 1..attempt.number {
       if not may_be_among(RowKey(id, known.name, order), refused) {

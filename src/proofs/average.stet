@@ -212,8 +212,6 @@ pub proof fn same_grades_give_the_same_total(one: [Course], other: [Course], tic
   } by {
     course.same_grades_add_the_same(graded(one)[at], graded(other)[at])
   }
-
-  prove spans_of(graded(one)) == spans_of(graded(other))
 }
 
 proof fn only_graded_courses_add(courses: [Course]) {
@@ -241,6 +239,8 @@ pub proof fn named_course_narrows_most(
 
   course.answers_leave_no_width(answered, courses[named])
   course.width_is_never_negative(other_answered)
+
+  // Before and after each answer, the range's width is the sum of its courses' widths.
   widths_add_up(courses)
   widths_add_up(courses.with_item_at(named, answered))
   widths_add_up(courses.with_item_at(other, other_answered))

@@ -41,8 +41,6 @@ pub proof fn weighted_narrows(precise: Course, rough: Course) {
 pub proof fn same_grades_add_the_same(one: Course, other: Course) {
   require one.has_same_grades(other)
   claim one.span() == other.span() and one.counted_credits() == other.counted_credits()
-
-  prove one.spans() == other.spans()
 }
 
 // True marks that make the course add the least or the most, to within `slack() / bottom`.

@@ -79,5 +79,4 @@ pub proof fn ungraded_marks_change_no_range_or_verdict(
   total = found.average.total.span()
   step = ten_thousandth(courses, ticks)
   span.rounding_narrows(total, found.printed.span(), total, other_found.printed.span(), step)
-  span.rounding_narrows(total, other_found.printed.span(), total, found.printed.span(), step)
 }
