@@ -143,14 +143,17 @@ the ids in the column `file` as text. Otherwise it may show 007 as 7, or round a
 schools to do the same.
 
 ## What's proved, and what's only tested
-These are proved, for true marks with any number of digits, and for calls that return.
+The rules below are proved for true marks with any number of digits, in any run that finishes. The
+proofs start from rows that are already matched to their files, courses, schools, scales and repeat
+rules. They end at the cells of the report, or at the attempts that go on the request list. So
+reading the input, matching names and printing are only tested, as the last list says.
 
 **Marks and tables**
 - A reported number or band stands for exactly the true marks on its table that could lie behind it.
 - An accepted table gives every mark from its lowest to its highest exactly one value, on the line
   that its row describes.
-- A more precise mark keeps just the true marks that fit both reports. No sheet of them widens any
-  file's range, even as it's printed.
+- Combining a mark with a more precise one leaves exactly the true marks that fit both.
+- No sheet of marks widens any file's range, even as it's printed.
 
 **Each file**
 - Nobody is ruled ineligible while consistent marks would qualify, or eligible while any would fall
@@ -164,11 +167,12 @@ These are proved, for true marks with any number of digits, and for calls that r
   change it.
 
 **Passes and withdrawals**
-- A row that's accepted is read as ungraded just if its mark is one of its own scale's labels.
+- An accepted row is read as ungraded if its mark is in its own scale's `ungraded` list, and never
+  otherwise.
 - Two files that only differ in their ungraded attempts, with their graded courses in the same order,
   have the same range and verdicts. It's only tested that this holds if an ungraded row moves its
   course up the order.
-- No attempt that goes on the request list is ungraded, or has the number of one that is.
+- No ungraded attempt goes on the request list.
 
 **The report**
 - For a scholarship, there's one row for each file. A row's verdict, range, course and attempts all
@@ -177,34 +181,41 @@ These are proved, for true marks with any number of digits, and for calls that r
 - No report is written unless every sheet was read to its end, with no row refused.
 - Nobody is judged unless the attempts at every course, graded or not, are numbered 1, 2, 3 and so
   on.
-- Just the names in `repeats_by_course` with no graded attempt in any file are picked out for a
-  warning, in the policy's order, and no report is written until each has been sent to be printed.
 
 **The request list**
 - For each unresolved file, it has every attempt that could change what its course adds and isn't
-  `unavailable`, and it has no others. `--school` keeps all of that school's rows, and no others.
-- Just the unresolved files with no such attempt are picked out for a warning, and no list is
-  written until each has been sent to be printed.
+  `unavailable`, and it has no others.
+- Cutting the list down to one school keeps all the rows that were matched to it, and no others.
+  It's only tested that `--school` does this, for the school that you named.
 - If every row gets an exact mark, a file only stays unresolved if one of its marks that matter is
-  `unavailable`, and it's then picked out for a warning.
+  `unavailable`, and it then gets a warning.
 - A blank or `unavailable` answer changes no range and no verdict.
 - The range behind `known` has exactly the true marks that are still possible.
 
-The proofs start from rows that are already matched to their files, courses, schools, scales and
-rules, and end at the cells of the report's rows, or at the attempts that go on the list. These are
-only tested, mostly against a plain model that tries every combination of marks that matters, for a
-few small files with drawn tables and rules:
+**Warnings**
+- Each name in `repeats_by_course` with no graded attempt in any file gets a warning, and no other
+  name does.
+- With `--requests`, each unresolved file with nothing left to ask gets a warning, and no other file
+  does.
+- The warnings come before the report or the list.
+
+**Only tested**
+
+These are mostly tested against a plain model that tries every combination of marks that matters,
+for a few small files with random tables and rules:
 
 - Reading the policy, the sheets and the numbers in them. That includes the matching, deciding that
   a row is blank or bad or that a label can't be ungraded, accepting every sound table, counting all
   tables' points in the same unit, and reusing a mark's conversion for later rows with the same mark.
+- That each school's answer, whether a number or `unavailable`, is applied to the attempt that it
+  names, and that `unavailable` lasts through later sheets.
 - That each step is given what the one before it made, from the sheets to standard output.
 - Refusing look-alike ids, which problems a refused sheet lists, and wording and printing each
   warning and refusal.
 - That every scholarship gets its table, the headings and their counts, the order of the rows, and
   writing each row out as a line of text.
-- The request list's order and cells, that no row or warning comes twice, that the list is accepted
-  when it comes back, and that `unavailable` reaches its attempt and lasts through later sheets.
+- The request list's order and cells, that no row or warning comes twice, and that the list is
+  accepted when it comes back.
 
 Two things are checked on every run, which stops with no report if one fails: that the common unit
 for points suits every row's slope, and that no number to be printed is negative.
