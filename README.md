@@ -188,16 +188,16 @@ reading the input, matching names and printing are only tested, as the last list
 - Cutting the list down to one school keeps all the rows that were matched to it, and no others.
   It's only tested that `--school` does this, for the school that you named.
 - If every row gets an exact mark, a file only stays unresolved if one of its marks that matter is
-  `unavailable`, and it then gets a warning.
+  `unavailable`, and it's then picked for a warning.
 - A blank or `unavailable` answer changes no range and no verdict.
 - The range behind `known` has exactly the true marks that are still possible.
 
 **Warnings**
-- Each name in `repeats_by_course` with no graded attempt in any file gets a warning, and no other
-  name does.
-- With `--requests`, each unresolved file with nothing left to ask gets a warning, and no other file
-  does.
-- The warnings come before the report or the list.
+- The names picked for a warning are exactly those in `repeats_by_course` with no graded attempt in
+  any file.
+- With `--requests`, the files picked for a warning are exactly those that are unresolved with
+  nothing left to ask.
+- Each of those warnings is sent to be printed before the report or the list.
 
 **Only tested**
 
