@@ -76,3 +76,55 @@ Each sentence was read against its claims. Two said more than is proved, and now
 only tested. Nothing proves that a number in a sheet of marks is applied to its attempt: code that
 ignored it would meet every claim. And for `--school`, only the filter is proved, and not that it's
 run, or which names are one school (see bug 1).
+
+## 2027-01-08, a second review, at 8f066ff
+No new bug. The code hasn't changed since the review above, so its bugs and questions still stand.
+
+### What was tried
+- About 70 odd policies: numbers at and past their limits, exponents, nulls, misspelled or escaped
+  keys in a row or a band, odd steps, and two documents in one file.
+- 20,000 copies of the examples with a few bytes damaged. None panicked, and 1,883 damaged sheets
+  that were accepted gave the same output once another CSV reader had rewritten them.
+- Order at full size. For 2 million shuffled rows from 2,000 schools, the verdicts, their order and
+  the order of 847,000 requests agreed with a separate model. Their answers, in 2,001 sheets, took 6
+  seconds and settled every file as they should.
+- Very long numbers. With 2,000 tables of unrelated slopes, 500 files agreed with exact fractions.
+- 1,000 scholarships (all 40 million rows were written), 2 million bad rows, 500,000 courses in one
+  file, and 30,000 attempts at one course.
+- Each Unicode character in a course's name, against its other cases and forms. Of 21,057 pairs, 12
+  didn't match. All have a rare quote, prime or minus, such as `″` against `′′`, as in bug 1 above.
+- Slips in the command line, arguments that aren't UTF-8, slow and named pipes, transcripts replaced
+  during a run, output that's closed or over its size limit, line numbers with CR LF and cells of
+  several lines, and formulas or terminal codes in a scholarship's name.
+
+### For the owner to decide
+Each of these was seen. None is counted as a bug, since it's documented or could be wanted. The first
+four each ruled a file ineligible, with exit code 0 and no warning.
+
+- **Should an id that a spreadsheet has damaged be refused, as lost zeros are?** Beside `1234`, each
+  of `1234.0`, `1,234`, `'1234` and `#N/A` is another file, as is `ditto` or the ditto-like letter
+  `ʺ` (U+02BA). A file with a 75 (1 credit) and a 95 (4 credits) qualifies for the example's Merit,
+  but is ineligible if the 95 has such an id. And two long ids that both became `1.23457E+11` are
+  judged as one applicant, unless they share a course. README.md only tells staff to keep ids as text
+  in the output.
+- **Should a band's label be allowed to read as a number?** An ungraded label may not. Give the
+  example's `percent` the band `"7": {"from": 90, "to": 100}`. A 7 earns 4 points if `reported` is
+  `band`, but 0 if that's left blank, since it's read as 7 percent. A band `A` would be refused there.
+  On a scale that reports bands, a 7 with `exact` beside it earns 0 too.
+- **Should an attempt with 0 credits be able to erase its course?** Under `latest`, take Math at 95
+  (4 credits) and Art at 75 (1 credit), which is above 3.64. Add a second attempt at Math, with 98 and
+  0 credits, as for an audit or a repeat for no further credit. The file falls below 2.30. The same
+  happens under `first` if attempt 1 has 0 credits. `best` refuses such rows.
+- **Should a label with a space around it be refused?** `"ungraded": ["W "]` is accepted, but matches
+  no cell, not even `W `. Usually the row is then refused. But if the scale has a band of that name,
+  as `letters` does for `"F "`, the clash isn't reported, and the row is graded.
+- **Do tables with many decimal places have to work at full size?** README.md names this cost, but it
+  goes well beyond the 4 GB that it gives. Take 100,000 files of 30 marks, and 2,000 tables of 10
+  sloping rows that end at random marks. With two decimal places, that took 7 seconds and 1 GB. With
+  six, it took 102 seconds and 12 GB. With eight, it was stopped at 14 GB. Unused tables cost too:
+  with eight places and 20 rows each, judging one file took 5.7 GB.
+- **Should one run write every school's list?** `--school` reads and judges everything each time. That
+  took 6 seconds for the 2 million rows above, so their 2,000 schools would take over three hours.
+- **Should the report say that a mark is `unavailable`?** After step 4 in README.md, it still says to
+  ask about A-102's Chemistry, which West High has said that it can't give. Only `--requests` tells
+  staff to decide that file by hand.
