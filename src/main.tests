@@ -26,7 +26,8 @@ fn with_tool(scene: fn()) {
 fn run_out_of_four(repeats: Str, rows: Str) -> CommandResult {
   scales = `
     "scales": {"g": {
-      "reported": "rounded to 0.1", "table": [{"from": 0, "to": 4, "points": 0, "points_to": 4}]
+      "reported": "rounded to 0.1", "ungraded": ["W"],
+      "table": [{"from": 0, "to": 4, "points": 0, "points_to": 4}]
     }}
     `
 
@@ -870,5 +871,50 @@ test "a rule is unused if no file has a graded attempt at its course" with scena
     write_course_rules(`{"GYM": "all", "Law": "all", "Zoo": "all"}`)
     printed = run_command("p t")
     expect printed.stderr == ungraded_rule("GYM") + unused_rule("Zoo") and printed.exit_code == 0
+  })
+}
+
+test "an attempt with 0 credits can't erase its course" with scenarios {
+  (rule, rows, order) = each(
+    ("latest", "A,Math,1,4,g,3.8\nA,Art,1,1,g,2.0\nA,Math,2,0,g,3.9\n", 2),
+    ("first", "A,Math,2,4,g,3.8\nA,Art,1,1,g,2.0\nA,Math,1,0,g,3.9\n", 1),
+    ("latest", "A,Math,1,4,g,3.8\nA,Math,3,4,g,W\nA,Math,2,0,g,3.9\n", 2),
+  )
+
+  with_tool(() => {
+    expect run_out_of_four("\"repeats\": \"{rule}\"", rows) == refusal(
+      "t:4: the file A would lose Math, since attempt {order} counts and has 0 credits; "
+        + "give the credits attempted, or an ungraded label"
+    )
+  })
+}
+
+test "0 credits are accepted wherever they erase nothing" with scenarios {
+  repeats = `"repeats": "latest", "repeats_by_course": {"Latin": "first", "Band": "all"}`
+  rows = """
+    A,Math,1,0,g,1.0
+    A,Math,2,4,g,3.8
+    A,Math,3,0,g,W
+    B,Latin,1,0,g,W
+    B,Latin,2,2,g,3.5
+    B,Latin,3,0,g,1.0
+    C,Band,1,1,g,3.2
+    C,Band,2,0,g,1.0
+    D,Gym,1,0,g,4.0
+    D,Gym,2,0,g,4.0
+    D,Gym,3,1,g,W
+    D,Art,1,1,g,2.0
+    """
+
+  expected = """
+    S,eligible,A,3.7500,yes,3.8500,yes,0.1000,Math,2
+    S,eligible,B,3.4500,yes,3.5500,yes,0.1000,Latin,2
+    S,eligible,C,3.1500,yes,3.2500,yes,0.1000,Band,1
+    S,ineligible,D,1.9500,yes,2.0500,yes,0.1000,Art,
+
+    """
+
+  with_tool(() => {
+    expect run_out_of_four(repeats, rows) == CommandResult { stdout: csv_report(expected) }
   })
 }
