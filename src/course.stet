@@ -255,6 +255,11 @@ pub spec fn Course.counted_credits(self) -> Int {
   }
 }
 
+// Whether the course has some weight in the average, if any graded attempt has credits.
+pub spec fn Course.is_kept(self) -> Bool {
+  @counted_credits() > 0 or every attempt in @attempts { attempt.credits.units == 0 }
+}
+
 // Whether these could be the true marks of the attempts. They're fractions over one `bottom`.
 pub spec fn Course.allows(self, truths: [Truth], bottom: Int) -> Bool {
   truths.size == @attempts.size and every at, truth in truths {

@@ -29,6 +29,13 @@ pub fn assess(files: Map<Text, Transcript>, ticks: Integer) -> List<Finding> {
     }
   }
 
+  // A course that has a graded attempt with credits never drops out of an average.
+  claim if succeeds {
+    every _, transcript in files {
+      every _, course in transcript.courses { course.is_kept() }
+    }
+  }
+
   var findings = List<Finding>(), problems = List<Problem>()
   for file, transcript in files {
     found = examine(file, transcript.courses.values(), ticks) else {
