@@ -19,6 +19,7 @@
 11. A blank or `unavailable` answer never changes a range or a verdict.
 12. A pass or a withdrawal that the scale calls ungraded never changes a file's range or verdict.
 13. No school is asked for the digits of an ungraded mark.
+14. A course that has a graded attempt with credits never drops out of the average.
 
 ## Other rules
 - Course names match whatever their case, spacing, invisible characters, style of dash or quote,
@@ -47,6 +48,8 @@
   refused.
 - `best` refuses graded attempts with different credits.
 - Under `first` and `latest`, the attempt that counts brings its own credits.
+- A course that 0 credits would erase is refused on the line of the attempt that counts, and only once
+  every sheet has been accepted. Its file isn't also refused for having no credits.
 - A more precise mark is a number, and never a band. `reported` can't be `band` in a sheet of marks,
   even beside a blank or `unavailable` mark.
 - A repeated course is asked about as a whole, with the attempts that could still matter.

@@ -123,6 +123,8 @@ They're CSV in UTF-8, with a header. Either kind may also have a `note` column, 
   file and the course on every row, and spell them the same way. A column `school` says whom to ask
   about each row. It may be blank, and otherwise needs a letter or a digit. Schools' names match as
   those of courses do, whatever their case and spacing, and are printed as first spelled.
+  Under `first` and `latest`, a course is refused if the graded attempt that counts has 0 credits and
+  another graded attempt has more. Give the credits attempted, or an ungraded label.
 - **More precise marks** have `file`, `course`, `mark` and `reported`, and `attempt` unless attempt 1
   is the course's only graded one. Each is combined with what was known, and refused if it
   contradicts that. A request list is such a sheet, and its columns `school` and `known` are ignored.
@@ -161,6 +163,7 @@ reading the input, matching names and printing are only tested, as the last list
 - A file is only unresolved if some consistent marks qualify and others don't. Consistent marks
   reach each end of the exact range, or come as close as you like to one that's left out.
 - A repeated course adds only the credits and points that its rule directs.
+- A course that has a graded attempt with credits never drops out of an average that's reported.
 - Exact marks for the named course narrow the exact range by the amount that's printed, to the
   nearest 0.0001. No marks for any other one course could narrow it more.
 - The attempts that are named are enough to settle what their course adds, and each of them could

@@ -155,6 +155,19 @@ pub fn Course.credits(self) -> Integer {
   }
 }
 
+// The attempt that counts, if it has 0 credits and so would erase another's from the average.
+pub fn Course.erasing_attempt(self) -> read Attempt? {
+  claim (result is none) == @is_kept()
+
+  counted = match @rule {
+    :all | :best => return none
+    :first => try @attempts.first()
+    :latest => try @attempts.last()
+  }
+
+  if counted.credits == 0 and @attempts.any(other => other.credits > 0) { counted } else { none }
+}
+
 // What the course may add to the total of credits times ticks.
 pub fn Course.weighted(self) -> Range {
   claim result.span() == @span()

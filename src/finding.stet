@@ -6,7 +6,7 @@ import ./average { Average, TrueMarks }
 import ./course { Course }
 import ./number { Number }
 import ./range { Range }
-import ./sheet { Problem, Refused }
+import ./sheet { Problem }
 import ./span
 import ./transcripts { Transcript }
 
@@ -21,8 +21,11 @@ pub const printed_places = 4
 const billionths_in_last_place = 100_000
 
 pub fn assess(files: Map<Text, Transcript>, ticks: Integer) -> List<Finding> {
-  claim fails
-    == any _, transcript in files { average.divisor_of(transcript.courses.values(), ticks) <= 0 }
+  claim fails == any _, transcript in files {
+    average.divisor_of(transcript.courses.values(), ticks) <= 0
+      or any _, course in transcript.courses { not course.is_kept() }
+  }
+
   claim if succeeds {
     result.size == files.size and every at, entry in files.entry_list() {
       result[at].describes(entry.key, entry.value.courses.values(), ticks)
@@ -38,6 +41,12 @@ pub fn assess(files: Map<Text, Transcript>, ticks: Integer) -> List<Finding> {
 
   var findings = List<Finding>(), problems = List<Problem>()
   for file, transcript in files {
+    erased = erased_courses(file, transcript)
+    if not erased.is_empty() {
+      problems.append(erased)
+      continue
+    }
+
     found = examine(file, transcript.courses.values(), ticks) else {
       message = "the file {file} has no credits that count, so it has no average"
       problems.push(Problem { line: transcript.line, message })
@@ -47,8 +56,22 @@ pub fn assess(files: Map<Text, Transcript>, ticks: Integer) -> List<Finding> {
     findings.push(found)
   }
 
-  if not problems.is_empty() { fail Refused { problems } }
+  if not problems.is_empty() { fail sheet.by_line(problems) }
   findings
+}
+
+fn erased_courses(file: Str, transcript: Transcript) -> List<Problem> {
+  claim result.is_empty() == every _, course in transcript.courses { course.is_kept() }
+
+  var problems = List<Problem>()
+  for _, course in transcript.courses {
+    attempt = course.erasing_attempt() else continue
+    message = "the file {file} would lose {course.name}, since attempt {attempt.number} counts "
+      + "and has 0 credits; give the credits attempted, or an ungraded label"
+    problems.push(Problem { line: attempt.line, message })
+  }
+
+  problems
 }
 
 // Returns none if no credits count.

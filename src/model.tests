@@ -498,16 +498,51 @@ fn table_line(cells: [Text]) -> Text {
   "{line} {gain} {subject} ({noun} {attempts})"
 }
 
-// What's said of the files that have no average, if the transcripts are named t.
+// What's said of the files that lose a course or have no average, if the transcripts are named t.
 pub fn Case.expected_refusals(self) -> Text {
   rows = @transcripts_csv().lines().map(row => Text(row))
   @listed_files()
-    .filter(file => file.counted_credits() == 0)
-    .map(file => {
-      at = rows.find_where(row => row.starts_with(file.id)) else panic("each file has a row")
-      "cutoff-bounds: t:{at + 1}: the file {file.id} has no credits that count, so it has no average\n"
-    })
+    .flat_map(file => file.refusals())
+    .map(((start, message)) => (line_of(start, rows), message))
+    .sorted()
+    .map(((line, message)) => "cutoff-bounds: t:{line}: {message}\n")
     .join("")
+}
+
+fn line_of(start: Str, rows: [Text]) -> Int {
+  1 + (rows.find_where(row => row.starts_with(start)) else panic("the row was written"))
+}
+
+// How each refused row starts, and what's said of it.
+fn File.refusals(self) -> List<(Text, Text)> {
+  var found = List<(Text, Text)>()
+  for at, taken in @attempts {
+    if not @erases_subject(at) { continue }
+    (name, order) = (taken.subject.name, @attempt_number(at))
+    message = "the file {@id} would lose {name}, since attempt {order} counts and has 0 credits; "
+      + "give the credits attempted, or an ungraded label"
+    found.push(("{@id},{name},{order},", message))
+  }
+
+  if found.is_empty() and @counted_credits() == 0 {
+    found.push((@id, "the file {@id} has no credits that count, so it has no average"))
+  }
+
+  found
+}
+
+fn File.erases_subject(self, at: Int) -> Bool {
+  subject = @attempts[at].subject
+  same = List
+    .filled_by(@attempts.size, other => other)
+    .filter(other => @attempts[other].subject == subject)
+  is_chosen = match @rules.of(subject) {
+    :first => same.first() == at
+    :latest => same.last() == at
+    :best | :every_one => false
+  }
+
+  is_chosen and @credits(at) == 0 and same.any(other => @credits(other) > 0)
 }
 
 // The names in `repeats_by_course` of the subjects that nobody was graded in, each with whether
@@ -521,7 +556,7 @@ pub fn Case.unused_rules(self) -> List<(Text, Bool)> {
 }
 
 pub fn Case.without_refused_files(self) -> Case {
-  Case { ..self, files: @files.filter(drawn => @file("", drawn).counted_credits() > 0) }
+  Case { ..self, files: @files.filter(drawn => @file("", drawn).refusals().is_empty()) }
 }
 
 const verdicts: List<Text> = ["eligible", "ineligible", "unresolved"]

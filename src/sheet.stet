@@ -5,6 +5,10 @@ import unicode
 pub data Problem { line: Size, message: Text }
 pub data Refused { problems: List<Problem> }
 
+pub fn by_line(problems: [Problem]) -> Refused {
+  Refused { problems: problems.sorted_by(problem => problem.line) }
+}
+
 // What's wrong with the row that's being read.
 pub data BadRow { message: Text }
 

@@ -70,11 +70,11 @@ pub fn parse(text: Str, rules: Policy) -> Map<Text, Transcript> {
   }) catch refused {
     // If some rows couldn't even be split into cells, any attempt may be among them.
     if refused.problems.size > refused_rows.size { fail refused }
-    fail by_line(refused.problems + numbering_problems(files, Set.of(refused_rows)))
+    fail sheet.by_line(refused.problems + numbering_problems(files, Set.of(refused_rows)))
   }
 
   problems = numbering_problems(files, Set())
-  if not problems.is_empty() { fail by_line(problems) }
+  if not problems.is_empty() { fail sheet.by_line(problems) }
   files
 }
 
@@ -89,10 +89,6 @@ fn numbering_problems(files: Map<Text, Transcript>, refused: Set<RowKey>) -> Lis
   }
 
   problems
-}
-
-fn by_line(problems: [Problem]) -> Refused {
-  Refused { problems: problems.sorted_by(problem => problem.line) }
 }
 
 // Returns the rules in `repeats_by_course` that no file has a graded attempt for, in the policy's
