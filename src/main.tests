@@ -918,3 +918,47 @@ test "0 credits are accepted wherever they erase nothing" with scenarios {
     expect run_out_of_four(repeats, rows) == CommandResult { stdout: csv_report(expected) }
   })
 }
+
+test "a course gets its rule and its repeats in any style of quote" with scenarios {
+  repeats = `"repeats": "all", "repeats_by_course": {"Seminar “Faust”": "best"}`
+  rows = """
+    A,Seminar “Faust”,1,1,g,1.0
+    A,Seminar “Faust”,2,1,g,3.5
+    B,Seminar «Faust»,1,1,g,1.0
+    B,Seminar « Faust »,2,1,g,3.5
+    C,Seminar 「Faust」,1,1,g,1.0
+    C,Seminar ‚Faust‘,2,1,g,3.5
+    C,Seminar 'Faust',3,1,g,2.0
+    C,Seminar 《Faust》,4,1,g,2.0
+    D,Seminar Faust,1,1,g,1.0
+    D,Seminar ‹Faust›,1,1,g,3.5
+    """
+
+  expected = """
+    S,eligible,A,3.4500,yes,3.5500,yes,0.1000,Seminar “Faust”,2
+    S,eligible,B,3.4500,yes,3.5500,yes,0.1000,Seminar «Faust»,2
+    S,eligible,C,3.4500,yes,3.5500,yes,0.1000,Seminar 「Faust」,2
+    S,ineligible,D,2.2000,yes,2.3000,yes,0.0500,Seminar Faust,
+
+    """
+
+  with_tool(() => {
+    expect run_out_of_four(repeats, rows) == CommandResult { stdout: csv_report(expected) }
+  })
+}
+
+test "a school is sent its rows in any style of quote" with scenarios {
+  rows = """
+    file,course,credits,scale,mark,school
+    A,Art,1,g,3.0,Lycée “Hugo”
+    B,Art,1,g,3.0,Lycée «Hugo»
+    C,Art,1,g,3.0,Lycée Hugo
+    """
+
+  expected = "Lycée “Hugo”,A,Art,1,from 2.95 to 3.05,,\nLycée “Hugo”,B,Art,1,from 2.95 to 3.05,,\n"
+  with_schools(() => {
+    write_file("t", rows)
+    expect run_command(`p t --requests --school 'Lycée "Hugo"'`)
+      == CommandResult { stdout: list_header + expected }
+  })
+}
