@@ -3,7 +3,7 @@ import ./helpers { policy_text }
 import ./typing { as_cell }
 
 // What CSV or a spreadsheet treats specially, and a letter and a digit to go between them.
-const signs: List<Char> = "=@+-＝'\u{2019}\",; \t\n\ra1".char_list()
+const signs: List<Char> = "=@+-＝'\u{2019}«\",; \t\n\ra1".char_list()
 
 type Signs = List<u8> where it.size <= 4
 

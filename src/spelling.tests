@@ -11,3 +11,29 @@ test "numbers, accents and signs tell courses apart" {
   expect Set.of(names.map(name => course_key(name))).size == names.size
   expect course_key("Algebra 1 \t 2") == course_key("algebra1 2")
 }
+
+// Every character that Unicode gives this property or category.
+fn chars_with(property: Str) -> List<Char> {
+  ranges = unicode.property_ranges(property) else panic("Unicode has that property")
+  var chars = List<Char>()
+  for ends in ranges.chunks(2) {
+    for code in ends[0]..=ends[1] { chars.push(Char.of(u32(code)) else continue) }
+  }
+
+  chars
+}
+
+// Unicode's quotation marks, what people type in their place, and 《》 and 〈〉 in all their forms.
+fn quotes() -> List<Char> {
+  chars_with("Quotation_Mark")
+    + "\u{2bc}\u{b4}`\u{2032}\u{2033}".char_list()
+    + "《》\u{3008}\u{3009}\u{2329}\u{232a}\u{fe3d}\u{fe3e}\u{fe3f}\u{fe40}".char_list()
+}
+
+test "every quote matches every other, and no other character does" {
+  start = each("Art", "Été")
+  key = course_key("{start} 'I'")
+  matching = chars_with("Assigned").filter(c => course_key("{start} {c}I{c}") == key)
+  expect matching == quotes().sorted()
+  expect course_key("{start} I") != key
+}

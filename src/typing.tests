@@ -1,17 +1,16 @@
 // Names as different people and programs would type them. None of this calls the program's code.
 
 // What a reader sees, and some ways to type it. The first is the plainest.
-table Glyph  | forms: Str {
-  a          | "a|ａ"
-  accented   | "é|e\u{301}"
-  i          | "i|ｉ|ⅰ"
-  one        | "1|１"
-  two        | "2|２"
-  dash       | "-|\u{2010}|\u{2011}|\u{2013}|\u{2014}|\u{2212}|－"
-  apostrophe | "'|\u{2019}|\u{2018}|\u{2bc}|\u{b4}|`|\u{2032}"
-  quote      | "\"|\u{201c}|\u{201d}|\u{201e}|\u{2033}"
-  plus       | "+|＋"
-  point      | ".|．"
+table Glyph | forms: Str {
+  a         | "a|ａ"
+  accented  | "é|e\u{301}"
+  i         | "i|ｉ|ⅰ"
+  one       | "1|１"
+  two       | "2|２"
+  dash      | "-|\u{2010}|\u{2011}|\u{2013}|\u{2014}|\u{2212}|－"
+  quote     | "'|\u{2019}|\u{2018}|\u{2bc}|\u{b4}|`|\u{2032}|\"|“|”|„|\u{2033}|«|›|‚|「|》|\u{ff02}"
+  plus      | "+|＋"
+  point     | ".|．"
 }
 
 const spaces: List<Text> = ["", " ", "  ", "\t", "\n", "\u{a0}", "\u{202f}", "\u{3000}"]
