@@ -20,10 +20,14 @@
 12. A pass or a withdrawal that the scale calls ungraded never changes a file's range or verdict.
 13. No school is asked for the digits of an ungraded mark.
 14. A course that has a graded attempt with credits never drops out of the average.
+15. Changing the style of a quote in a course's name never changes a verdict.
 
 ## Other rules
 - Course names match whatever their case, spacing, invisible characters, style of dash or quote,
   and form of a letter or digit, such as a full-width one. But a space between two digits counts.
+- Every quote matches every other, single or double. The quotes are Unicode's quotation marks, `《》`
+  and `〈〉` in any form, and ``ʼ ´ ` ′ ″``. A name without its quotes is another name, and two single
+  quotes aren't a double one.
 - File ids, scale names and band labels have to match exactly, apart from spaces around a cell. A
   file id is refused if it has an invisible character, or if it differs from another only in the
   ways that course names may, other than case. Where two ids are made only of digits, in any script,

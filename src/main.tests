@@ -330,8 +330,13 @@ test "a repeat counts as one, whichever keyboard its name was typed on" with sce
 }
 
 test "an id that only looks like another doesn't get a verdict of its own" with scenarios {
-  (first, second) =
-    each(("A 1", "A\u{a0}1"), ("A-1", "A\u{2011}1"), ("É1", "E\u{301}1"), ("A1", "A1\u{7f}"))
+  (first, second) = each(
+    ("A 1", "A\u{a0}1"),
+    ("A-1", "A\u{2011}1"),
+    ("É1", "E\u{301}1"),
+    ("A1", "A1\u{7f}"),
+    ("A'1", "A»1"),
+  )
 
   with_tool(() => {
     write_file("t", "{header}{first},Art,,1,plain,50,\n{second},Math,,9,plain,95,\n")

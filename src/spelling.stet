@@ -50,7 +50,9 @@ pub fn has_invisible(name: Str) -> Bool {
 }
 
 // Most names are plain, which saves looking up each character on every row.
-fn is_plain(name: Str) -> Bool { name.bytes.all(byte => byte is ' '..='~' and byte != '`') }
+fn is_plain(name: Str) -> Bool {
+  name.bytes.all(byte => byte is ' '..='~' and byte is not '`' | '"')
+}
 
 // U+2800 is the blank in Braille, which Unicode counts as a symbol.
 fn is_invisible(c: Char) -> Bool {
@@ -61,11 +63,21 @@ fn is_invisible(c: Char) -> Bool {
 
 // Word processors and phones swap these in as people type.
 fn plain_punctuation(c: Char) -> Char {
+  if is_quote(c) { return '\'' }
+  if c == '−' or unicode.category(c) is :dash_punctuation { '-' } else { c }
+}
+
+fn is_quote(c: Char) -> Bool {
   match c {
-    '‘' | '’' | 'ʼ' | '´' | '`' | '′' => '\''
-    '“' | '”' | '„' | '\u{2033}' => '"'
-    '−' => '-'
-    else => if unicode.category(c) is :dash_punctuation { '-' } else { c }
+    // Unicode's quotation marks.
+    '"' | '\'' | '«' | '»' | '\u{2018}'..='\u{201f}' | '‹' | '›' | '\u{2e42}' => true
+    '\u{300c}'..='\u{300f}' | '\u{301d}'..='\u{301f}' | '\u{fe41}'..='\u{fe44}' => true
+    '\u{ff02}' | '\u{ff07}' | '\u{ff62}' | '\u{ff63}' => true
+    // 《》 and 〈〉, in all their forms.
+    '\u{3008}'..='\u{300b}' | '\u{2329}' | '\u{232a}' | '\u{fe3d}'..='\u{fe40}' => true
+    // Accents and primes that are typed in place of a quote.
+    'ʼ' | '´' | '`' | '′' | '\u{2033}' => true
+    else => false
   }
 }
 
