@@ -967,3 +967,16 @@ test "a school is sent its rows in any style of quote" with scenarios {
       == CommandResult { stdout: list_header + expected }
   })
 }
+
+test "a correction isn't taken for a tie" with scenarios {
+  (mark, reported) = (each("3.0", "2.8", "3.5"), each("rounded", "rounded half up"))
+  with_tool(() => {
+    write_policy(`"S": 3`)
+    write_file("t", header + "A,Art,1,1,g,2.9,\n")
+    write_file("m", "file,course,mark,reported\nA,Art,{mark},{reported} to 0.1\n")
+    expect run_command("p t --marks m --csv") == refusal(
+      "m:2: the mark \"{mark}\" differs from an earlier 2.9, rounded to the same step; "
+        + "correct the earlier mark where it stands"
+    )
+  })
+}
