@@ -562,3 +562,47 @@ test "an answer can't be an ungraded label, even one that would mean no more dig
     `3: the mark "W" isn't a number of 0 or more, with at most 9 decimal places`,
   ]
 }
+
+// Ways to report the true mark 82.75, which is a tie for the steps 0.1 and 0.5. No two contradict
+// each other. `rounded` has the step and the number, in tenths.
+table Report    | cells: Str                      | rounded: (Int, Int)? {
+  exact         | "82.75,exact"                   | none
+  tenth_down    | "82.7,rounded to 0.1"           | (1, 827)
+  tenth_up      | "82.8,rounded to 0.1"           | (1, 828)
+  tenth_half_up | "82.80,rounded half up to 0.10" | (1, 828)
+  tenth_cut     | "82.7,truncated to 0.1"         | none
+  half_down     | "82.5,rounded to 0.5"           | (5, 825)
+  half_up       | "83,rounded half up to 0.5"     | (5, 830)
+  whole         | "83,rounded to 1"               | (10, 830)
+}
+
+fn Report.corrects(self, earlier: Report) -> Bool {
+  (some(own), some(other)) = (@rounded, earlier.rounded) else return false
+  own.0 == other.0 and own.1 != other.1
+}
+
+type Reports = List<(Applicant, Report)> where it.size <= 3
+
+test "just the marks that differ from one rounded to the same step are refused, in any sheet" (
+  first: Report,
+  sheets: List<Reports>,
+) {
+  var accepted = Applicant.all.map(applicant => (applicant, first))
+  rows = Applicant.all.map(applicant => "{applicant.name},Art,,1,plain,{first.cells}\n")
+  var files = parse(header + rows.join(""), policy.parse(policy_text))
+  for reports in sheets {
+    var marks = "file,course,mark,reported\n", corrections = List<Text>()
+    for at, (applicant, report) in reports {
+      marks.add("{applicant.name},Art,{report.cells}\n")
+      if accepted.any(((owner, earlier)) => owner == applicant and report.corrects(earlier)) {
+        corrections.push("{at + 2}")
+      } else {
+        accepted.push((applicant, report))
+      }
+    }
+
+    problems = problems_in_marks(edit files, marks)
+    expect problems.map(problem => Text(problem.cut(':').0)) == corrections
+    expect problems.all(problem => problem.ends_with("correct the earlier mark where it stands"))
+  }
+}
