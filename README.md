@@ -130,6 +130,9 @@ They're CSV in UTF-8, with a header. Either kind may also have a `note` column, 
   contradicts that. A request list is such a sheet, and its columns `school` and `known` are ignored.
   A file or a course that was printed with a protective `'`, such as `'@Home Study`, may come back
   with or without it. The row is refused if that could mean two files, or two of a file's courses.
+  Two marks for one attempt that are rounded to the same step, half up or not, have to be the same
+  number, in the transcripts and in every sheet. Otherwise the later row is refused, so make a
+  correction where the earlier mark stands.
 
 ## What staff still have to check
 The command can't catch these slips. Each can change a verdict, and the report will look normal.
@@ -212,6 +215,7 @@ for a few small files with random tables and rules:
   tables' points in the same unit, and reusing a mark's conversion for later rows with the same mark.
 - That each school's answer, whether a number or `unavailable`, is applied to the attempt that it
   names, and that `unavailable` lasts through later sheets.
+- Refusing a mark that differs from an earlier one that's rounded to the same step.
 - That each step is given what the one before it made, from the sheets to standard output.
 - Refusing look-alike ids, which problems a refused sheet lists, and wording and printing each
   warning and refusal.

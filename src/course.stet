@@ -5,6 +5,7 @@ import big { Integer }
 import ./conversion { Truth }
 import ./mark { Mark }
 import ./number { Number }
+import ./precision { Rounding }
 import ./range { Range }
 import ./school { School }
 import ./span { Side, Span }
@@ -120,10 +121,10 @@ pub fn Course.listings(self) -> List<Listing> {
 }
 
 // Adds a second report of one attempt's mark. Returns false if it contradicts what's known.
-pub fn Course.refine(edit self, at: Size, marks: Range) -> Bool {
+pub fn Course.refine(edit self, at: Size, marks: Range, rounding: Rounding?) -> Bool {
   require at < @attempts.size
   claim @is_as_precise_as(old self)
-  claim match (old @attempts)[at].mark.refined(marks) {
+  claim match (old @attempts)[at].mark.refined(marks, rounding) {
     some(mark) => result and @attempts[at].mark.value == mark
     none => not result and @attempts[at] == (old @attempts)[at]
   }
@@ -131,7 +132,7 @@ pub fn Course.refine(edit self, at: Size, marks: Range) -> Bool {
   claim @attempts.without(at) == (old @attempts).without(at)
   claim @attempts[at].is_unavailable == (old @attempts)[at].is_unavailable
 
-  @attempts[at].mark = Frozen.of(@attempts[at].mark.refined(marks) else return false)
+  @attempts[at].mark = Frozen.of(@attempts[at].mark.refined(marks, rounding) else return false)
   true
 }
 

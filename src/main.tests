@@ -160,7 +160,8 @@ fn rule_warnings(case: model.Case) -> List<Text> {
 }
 
 fn expect_as_modeled(drawn: model.Case) {
-  refusals = drawn.expected_refusals()
+  corrections = drawn.expected_corrections()
+  refusals = if corrections.is_empty() { drawn.expected_refusals() } else { corrections }
   if not refusals.is_empty() {
     write_inputs(drawn)
     expect run_command(with_all_sheets) == CommandResult { exit_code: 1, stderr: refusals }

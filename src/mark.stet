@@ -1,13 +1,20 @@
 // What's known about one true mark, and the points that it may earn.
 import ./conversion { Table, Truth }
+import ./number { Number }
+import ./precision { Rounding }
 import ./range { Range }
 import ./span { Fraction, Side }
 
-pub type Mark { table: Frozen<Table>, marks: Range, pub readonly points: Range }
+pub type Mark {
+  table: Frozen<Table>,
+  marks: Range,
+  pub readonly points: Range,
+  roundings: List<Rounding>,  // Those of its reports that were rounded.
+}
   claim @table.value.image(@marks.span()) == some(@points.span())
 
 // Returns none if all the marks are off the table's scale.
-pub fn convert(table: Frozen<Table>, marks: Range) -> Mark? {
+pub fn convert(table: Frozen<Table>, marks: Range, rounding: Rounding? = none) -> Mark? {
   claim every truth: Truth {
     truth.fits(table.value, marks) == (result is some(mark) and mark.allows(truth))
   }
@@ -18,20 +25,29 @@ pub fn convert(table: Frozen<Table>, marks: Range) -> Mark? {
     conversion.image_holds(table.value, marks.span(), truth.mark, truth.ticks)
   }
 
-  Mark { table, marks, points: try table.value.convert(marks) }
+  roundings: List<Rounding> = if rounding is some(first) { [first] } else { [] }
+  Mark { table, marks, points: try table.value.convert(marks), roundings }
+}
+
+// An earlier report that was rounded to the same step, but is another number. The later one is then
+// a correction, and combining the two could leave just the tie between them.
+pub fn Mark.corrected_by(self, later: Rounding) -> Number? {
+  @roundings.first_where(earlier => earlier.step == later.step and earlier.mark != later.mark)?.mark
 }
 
 // Adds a second report of the same mark. Both are true, so the mark lies where they overlap. Taking
 // the new one alone could widen the range: 89.5 to one place reaches past where 89 ends.
 // Returns none if the two contradict each other.
-pub fn Mark.refined(self, marks: Range) -> Mark? {
+pub fn Mark.refined(self, marks: Range, rounding: Rounding? = none) -> Mark? {
   claim if result is some(refined) { refined.is_as_precise_as(self) }
   claim every truth: Truth {
     (@allows(truth) and marks.span().holds(truth.mark.top, truth.mark.bottom))
       == (result is some(refined) and refined.allows(truth))
   }
 
-  convert(@table, try @marks.overlap(marks))
+  var both = try convert(@table, try @marks.overlap(marks), rounding)
+  both.roundings.append(@roundings.filter(earlier => earlier != rounding))
+  both
 }
 
 // The true marks that are still possible. A rounded mark may reach past the end of its table.

@@ -498,6 +498,33 @@ fn table_line(cells: [Text]) -> Text {
   "{line} {gain} {subject} ({noun} {attempts})"
 }
 
+// Whether the second sheet has another number than the transcripts, though both are rounded to 1.
+fn Taken.is_corrected(self) -> Bool {
+  @method is :rounded | :half_up
+    and @resent_as is some(again)
+    and again is :rounded | :half_up
+    and printed(again, @truth()) != printed(@method, @truth())
+}
+
+// What's said of the corrections in the second sheet of marks, if it's named n.
+pub fn Case.expected_corrections(self) -> Text {
+  var text = "", line = 1
+  for file in @listed_files() {
+    for taken in file.attempts {
+      again = taken.resent_as else continue
+      line += 1
+      if not taken.is_corrected() { continue }
+      text.add(
+        "cutoff-bounds: n:{line}: the mark \"{printed(again, taken.truth()) / one}\" differs from an "
+          + "earlier {printed(taken.method, taken.truth()) / one}, rounded to the same step; "
+          + "correct the earlier mark where it stands\n"
+      )
+    }
+  }
+
+  text
+}
+
 // What's said of the files that lose a course or have no average, if the transcripts are named t.
 pub fn Case.expected_refusals(self) -> Text {
   rows = @transcripts_csv().lines().map(row => Text(row))
@@ -556,7 +583,12 @@ pub fn Case.unused_rules(self) -> List<(Text, Bool)> {
 }
 
 pub fn Case.without_refused_files(self) -> Case {
-  Case { ..self, files: @files.filter(drawn => @file("", drawn).refusals().is_empty()) }
+  files = @files.filter(drawn => {
+    file = @file("", drawn)
+    file.refusals().is_empty() and not file.attempts.any(taken => taken.is_corrected())
+  })
+
+  Case { ..self, files }
 }
 
 const verdicts: List<Text> = ["eligible", "ineligible", "unresolved"]

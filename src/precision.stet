@@ -14,6 +14,9 @@ pub type Precision =
   | rounded_half_up(Step)
   | truncated(Step)
 
+// A mark that a school rounded to this step, half up or not.
+pub data Rounding { step: Step, mark: Number }
+
 // Reads words such as "exact" or "rounded to 0.5".
 pub fn parse(text: Str) -> Precision? {
   if text == "exact" { return :exact }

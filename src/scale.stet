@@ -2,7 +2,7 @@
 import ./conversion { Table, Truth }
 import ./mark { Mark }
 import ./number
-import ./precision { Precision }
+import ./precision { Precision, Rounding }
 import ./range { Range }
 import ./span { Fraction }
 
@@ -43,6 +43,12 @@ pub fn read_number(written: Str, kept: Precision) -> Range {
   kept.true_marks(reported) else fail Misfit.off_step
 }
 
+// Returns none unless this is a number that was rounded.
+pub fn read_rounding(written: Str, reporting: Reporting) -> Rounding? {
+  :number(:rounded(step) | :rounded_half_up(step)) = reporting else return none
+  Rounding { step, mark: try number.parse(written) }
+}
+
 pub fn Scale.read_mark(self, written: Str, reporting: Reporting) -> Mark {
   // No true mark that could lie behind the cell is left out, and no other is let in.
   claim every truth: Truth {
@@ -57,7 +63,7 @@ pub fn Scale.read_mark(self, written: Str, reporting: Reporting) -> Mark {
     :number(kept) => read_number(written, kept)
   }
 
-  mark.convert(@table, marks) else fail Misfit.off_scale
+  mark.convert(@table, marks, read_rounding(written, reporting)) else fail Misfit.off_scale
 }
 
 // Whether a school on this scale may write this for a true mark.

@@ -3,9 +3,10 @@
 import ./average
 import ./course { Attempt, Clash, Course, Listing }
 import ./mark { Mark }
-import ./number
+import ./number { Number }
 import ./numbering { RowKey }
 import ./policy { Policy }
+import ./precision { Rounding }
 import ./protection
 import ./range { Range }
 import ./scale { Misfit, Reporting }
@@ -35,7 +36,7 @@ pub data UnusedRule { name: Text, is_taken: Bool }
 type Entry = graded(Attempt) | ungraded(Listing)
 
 // What a school says of one attempt. A number stands for the true marks that may lie behind it.
-type Answer = not_yet | unavailable | number(Range)
+type Answer = not_yet | unavailable | number(Range, Rounding?)
 
 const transcript_columns = Columns {
   required: ["file", "course", "credits", "scale", "mark"],
@@ -184,10 +185,23 @@ fn refine_course(edit known: Course, cells: Cells) {
   match read_answer(written, read_reporting(cells)) {
     :not_yet => {}
     :unavailable => known.set_unavailable(at)
-    :number(marks) => if not known.refine(at, marks) {
-      fail bad_row("the mark \"{written}\" contradicts its scale or what was reported before")
+    :number(marks, rounding) => {
+      if rounding is some(later) and known.attempts[at].mark.corrected_by(later) is some(earlier) {
+        fail correction(written, earlier)
+      }
+
+      if not known.refine(at, marks, rounding) {
+        fail bad_row("the mark \"{written}\" contradicts its scale or what was reported before")
+      }
     }
   }
+}
+
+fn correction(written: Str, earlier: Number) -> BadRow {
+  bad_row(
+    "the mark \"{written}\" differs from an earlier {number.show(number.units(earlier))}, "
+      + "rounded to the same step; correct the earlier mark where it stands"
+  )
 }
 
 // Returns the position of a graded attempt. `named` is none if the cell is blank.
@@ -217,7 +231,8 @@ fn read_answer(written: Str, reporting: Reporting?) -> Answer {
 
   some(:number(kept)) =
     reporting else fail bad_row(`reported must say how precise the number is, as "exact" does`)
-  :number(scale.read_number(written, kept) catch misfit { fail bad_mark(written, misfit) })
+  marks = scale.read_number(written, kept) catch misfit { fail bad_mark(written, misfit) }
+  :number(marks, scale.read_rounding(written, :number(kept)))
 }
 
 fn Transcript.add(edit self, name: Str, take entry: Entry, rules: Policy) {
