@@ -981,3 +981,48 @@ test "a correction isn't taken for a tie" with scenarios {
     )
   })
 }
+
+test "one school's answer can't decide another school's row" with scenarios {
+  answer = each("2.96,exact", ",", "unavailable,")
+  with_answers("East,1.1,Art,1,from 2.95 to 3.05,{answer}\n", () => {
+    write_policy(`"S": 3`)
+    write_file(
+      "t",
+      "file,course,credits,scale,mark,school\n1.10,Art,1,g,3.0,East\n1.1,Art,1,g,3.0,West\n",
+    )
+    expect run_command("p t --marks m --csv")
+      == refusal(`m:2: the school is "East", but the transcripts have "West" for attempt 1 at Art`)
+  })
+}
+
+test "an answer's school may be retyped, protected or blank" with scenarios {
+  rows = """
+    file,course,credits,scale,mark,school
+    A,Art,1,g,3.0,East High
+    B,Art,1,g,2.9,West
+    C,Art,1,g,3.0,
+    D,Art,1,g,3.0,@Home
+    """
+
+  answers = """
+    EASTHIGH,A,Art,1,,3.00,rounded to 0.1
+    ,B,Art,1,,2.95,exact
+    West,C,Art,1,,3.02,rounded to 0.01
+    '@Home,D,Art,1,,3.05,truncated to 0.01
+    @Home,D,Art,1,,,
+    """
+
+  expected = """
+    S,eligible,C,3.0150,yes,3.0250,yes,0.0100,Art,
+    S,eligible,D,3.0500,yes,3.0500,yes,,,
+    S,ineligible,B,2.9500,yes,2.9500,yes,,,
+    S,unresolved,A,2.9500,yes,3.0500,yes,0.1000,Art,
+
+    """
+
+  with_answers(answers, () => {
+    write_policy(`"S": 3`)
+    write_file("t", rows)
+    expect run_command("p t --marks m --csv") == CommandResult { stdout: csv_report(expected) }
+  })
+}
