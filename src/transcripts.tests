@@ -606,3 +606,40 @@ test "just the marks that differ from one rounded to the same step are refused, 
     expect problems.all(problem => problem.ends_with("correct the earlier mark where it stands"))
   }
 }
+
+// A school as the transcripts spell it, and the cells that name it in a sheet of marks.
+table Source | spelled: Str   | answers_as: Str {
+  blank      | ""             | "| "
+  east       | "East High"    | "East High|EASTHIGH"
+  west       | "West"         | "West|ｗest"
+  apostrophe | "'West"        | "'West"
+  hugo       | "Lycée Hugo"   | "Lycée Hugo"
+  quoted     | "Lycée «Hugo»" | "Lycée «Hugo»|LYCÉE “HUGO”"
+  formula    | "@Home"        | "@Home|'@Home|\u{2019}@ HOME"
+  inner      | "North;=1"     | "North;=1|North;'=1"
+}
+
+test "an answer is applied only if its school is its attempt's, or either is blank" (
+  sources: [Source; 2],
+  is_second: Bool,
+) {
+  rows = "file,course,attempt,credits,scale,mark,school\n"
+    + "A,Band,1,1,plain,70,{sources[0].spelled}\nA,Band,2,1,plain,70,{sources[1].spelled}\n"
+  asked = parse(rows, policy.parse(policy_text))
+  (order, own) = if is_second { (2, sources[1]) } else { (1, sources[0]) }
+  for sender in Source.all {
+    for cell in sender.answers_as.split('|') {
+      for answer in ["70.5,exact", "unavailable,", ","] {
+        var files = copy asked
+        marks = "school,file,course,attempt,mark,reported\n{cell},A,Band,{order},{answer}\n"
+        problems = problems_in_marks(edit files, marks)
+        if sender == own or sender is :blank or own is :blank {
+          expect problems == [] and (files == asked) == (answer == ",")
+        } else {
+          expect files == asked and problems.size == 1
+          expect problems[0].contains("\"{cell}\"") and problems[0].contains("\"{own.spelled}\"")
+        }
+      }
+    }
+  }
+}
