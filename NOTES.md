@@ -21,6 +21,7 @@
 13. No school is asked for the digits of an ungraded mark.
 14. A course that has a graded attempt with credits never drops out of the average.
 15. Changing the style of a quote in a course's name never changes a verdict.
+16. An answer that names one school is never applied to another school's attempt.
 
 ## Other rules
 - Course names match whatever their case, spacing, invisible characters, style of dash or quote,

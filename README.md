@@ -127,12 +127,15 @@ They're CSV in UTF-8, with a header. Either kind may also have a `note` column, 
   another graded attempt has more. Give the credits attempted, or an ungraded label.
 - **More precise marks** have `file`, `course`, `mark` and `reported`, and `attempt` unless attempt 1
   is the course's only graded one. Each is combined with what was known, and refused if it
-  contradicts that. A request list is such a sheet, and its columns `school` and `known` are ignored.
-  A file or a course that was printed with a protective `'`, such as `'@Home Study`, may come back
-  with or without it. The row is refused if that could mean two files, or two of a file's courses.
-  Two marks for one attempt that are rounded to the same step, half up or not, have to be the same
-  number, in the transcripts and in every sheet. Otherwise the later row is refused, so make a
-  correction where the earlier mark stands.
+  contradicts that. A request list is such a sheet, and its column `known` is ignored.
+  - Two marks for one attempt that are rounded to the same step, half up or not, have to be the same
+    number, in the transcripts and in every sheet. Otherwise the later row is refused, so make a
+    correction where the earlier mark stands.
+  - A row is refused if its `school` doesn't match that of its attempt, even beside a blank or
+    `unavailable` mark. There's no check if either is blank, or has no such column.
+  - A file, a course or a school that was printed with a protective `'`, such as `'@Home Study`, may
+    come back with or without it. The row is refused if that could mean two files, or two of a file's
+    courses.
 
 ## What staff still have to check
 The command can't catch these slips. Each can change a verdict, and the report will look normal.
@@ -196,6 +199,8 @@ reading the input, matching names and printing are only tested, as the last list
 - If every row gets an exact mark, a file only stays unresolved if one of its marks that matter is
   `unavailable`, and it's then picked for a warning.
 - A blank or `unavailable` answer changes no range and no verdict.
+- An answer that names one school changes no attempt that's at another. Which names are the same
+  school is only tested.
 - The range behind `known` has exactly the true marks that are still possible.
 
 **Warnings**

@@ -2,6 +2,7 @@
 // sent back, that may be there or not, depending on the spreadsheet.
 import csv
 import ./course { Course }
+import ./school { School }
 import ./spelling
 
 pub fn writer() -> csv.Writer { csv.Writer.for_people(',', line_ending: :lf) }
@@ -25,6 +26,13 @@ pub fn course_behind(cell: Str, cell_key: Str, courses: Map<Text, Course>) -> Te
   }
 
   none
+}
+
+// Whether the cell matches this school's name, as it's spelled or as it's printed.
+pub fn names_school(cell: Str, own: School) -> Bool {
+  if cell == own.name { return true }
+  key = school.key_of(cell)
+  key == own.key or key == school.key_of(as_printed(own.name))
 }
 
 fn as_printed(name: Str) -> Text {

@@ -176,7 +176,13 @@ fn refine_course(edit known: Course, cells: Cells) {
   claim known.is_as_precise_as(old known)
   claim if is_no_number(cells.optional("mark")) { (old known).is_as_precise_as(known) }
 
+  // An answer that names one school is never applied to another school's attempt.
+  claim every place, attempt in (old known).attempts {
+    if is_at_another_school(attempt, cells.optional("school")) { known.attempts[place] == attempt }
+  }
+
   at = attempt_meant(read_attempt_number(cells), known)
+  check_school(cells.optional("school"), known.attempts[at], known.name)
   written = cells.optional("mark")
   if known.attempts[at].ungraded_labels.has(written) {
     fail bad_row("the mark \"{written}\" is ungraded, which only the transcripts can say")
@@ -195,6 +201,16 @@ fn refine_course(edit known: Course, cells: Cells) {
       }
     }
   }
+}
+
+// A spreadsheet may have turned the row's id into that of a file at another school.
+fn check_school(named: Str, attempt: Attempt, course_name: Str) {
+  own = attempt.school else return
+  if named.is_empty() or protection.names_school(named, own.value) { return }
+  fail bad_row(
+    "the school is \"{named}\", but the transcripts have \"{own.name}\" "
+      + "for attempt {attempt.number} at {course_name}"
+  )
 }
 
 fn correction(written: Str, earlier: Number) -> BadRow {
@@ -368,6 +384,10 @@ fn bad_mark(written: Str, misfit: Misfit) -> BadRow {
 }
 
 fn bad_row(take message: Text) -> BadRow { BadRow { message } }
+
+spec fn is_at_another_school(attempt: Attempt, named: Str) -> Bool {
+  named != "" and attempt.school is some(own) and not protection.names_school(named, own.value)
+}
 
 spec fn is_no_number(written: Str) -> Bool {
   written == "" or written.equals_no_case_ascii("unavailable")
