@@ -1026,3 +1026,24 @@ test "an answer's school may be retyped, protected or blank" with scenarios {
     expect run_command("p t --marks m --csv") == CommandResult { stdout: csv_report(expected) }
   })
 }
+
+test "a space between two digits makes another course, in any script" with scenarios {
+  rows = """
+    A,Algebra ١ ٢,,1,g,3.0
+    A,Algebra ١٢,,1,g,3.6
+    B,Algebra १२,,1,g,2.0
+    B,Algebra १ २,1,3,g,1.0
+    B,Algebra१  २,2,3,g,3.0
+    """
+
+  expected = """
+    S,eligible,A,3.2500,yes,3.3500,yes,0.0500,Algebra ١ ٢,
+    S,ineligible,B,2.7000,yes,2.8000,yes,0.0750,Algebra १ २,2
+
+    """
+
+  with_tool(() => {
+    expect run_out_of_four(`"repeats": "best"`, rows)
+      == CommandResult { stdout: csv_report(expected) }
+  })
+}
