@@ -25,7 +25,8 @@
 
 ## Other rules
 - Course names match whatever their case, spacing, invisible characters, style of dash or quote,
-  and form of a letter or digit, such as a full-width one. But a space between two digits counts.
+  and form of a letter or digit, such as a full-width one. But a space between two digits counts,
+  in any script or mix of scripts. A digit is a decimal one, so `二` and `Ⅱ` aren't.
 - Every quote matches every other, single or double. The quotes are Unicode's quotation marks, `《》`
   and `〈〉` in any form, and ``ʼ ´ ` ′ ″``. A name without its quotes is another name, and two single
   quotes aren't a double one.

@@ -86,9 +86,10 @@ fn without_spaces(name: Str) -> Text {
   var joined = "", follows_digit = false, follows_space = false
   for c in name.chars {
     if not c.is_space() {
-      if follows_digit and follows_space and c.is_digit() { joined.push(' ') }
+      is_digit = unicode.is_digit(c)
+      if follows_digit and follows_space and is_digit { joined.push(' ') }
       joined.push_char(c)
-      follows_digit = c.is_digit()
+      follows_digit = is_digit
     }
 
     follows_space = c.is_space()

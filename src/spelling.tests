@@ -37,3 +37,12 @@ test "every quote matches every other, and no other character does" {
   expect matching == quotes().sorted()
   expect course_key("{start} I") != key
 }
+
+test "a space counts between any two of Unicode's digits, and not beside a letter" {
+  for digit in chars_with("Nd") {
+    for other in [digit, '1', '२'] {
+      expect course_key("x{digit} {other}") != course_key("x{digit}{other}")
+      expect course_key("x {other}  {digit} y") == course_key("x{other} {digit}y")
+    }
+  }
+}
