@@ -1,8 +1,9 @@
 # Notes
 
 ## Open questions
-- Should a name in `repeats_by_course` be warned of if its course has only ungraded rows? It's
-  probably spelled right, but its rule goes unused, so today it's warned of, as rule 9 asks.
+- If the transcripts have two schools that differ only by a protective `'`, such as `@Home` and
+  `'@Home`, should an answer from `'@Home` be refused? Today it names either one, since the request
+  list prints the first that way, and has to be accepted when it comes back.
 
 ## Rules that must always hold
 1. Nobody is ruled ineligible while any marks consistent with their transcript would qualify.
@@ -65,6 +66,7 @@
 - In CSV output, a name that a spreadsheet would run as a formula gets a `'` before it. But `--csv`
   adds nothing to protect an id such as 007.
 - A sheet of marks may have that `'` only where the command prints one, so `'007` isn't the file 007.
+- A school or a course may have any quote in place of its protective `'`, but a file id may not.
 - A course's place on the request list goes by all of its attempts, even those that are
   `unavailable` or at another school.
 - A school that's in the transcripts, but has nothing to answer, gets a list with just the header.

@@ -24,10 +24,10 @@ most. When schools answer, leave the transcripts alone, and add the answers:
 
 The exit code is 0 for a report or a list, 1 for mistakes in the input (then nobody is judged), 2
 for a wrong command line or a file that can't be read, and 3 if output was lost. With the example's
-policy, 100,000 files of 30 marks each take about 3 seconds and 0.8 GB of memory, or about twice
-that if no two marks are alike, or to list them all as requests. Long tables add little, but many
-unrelated slopes do: 2,000 tables whose rows end at marks with four decimal places took 24 seconds
-and 4 GB.
+policy, 100,000 files of 30 marks each take about 3 seconds and 0.8 GB of memory. It takes about
+twice as long to list them all as requests, or if no two marks are alike, which also needs 2.3 GB.
+Long tables add little, but many unrelated slopes do: 2,000 tables whose rows end at marks with four
+decimal places took 24 seconds and 4 GB.
 
 ## Passes and withdrawals
 Leave these rows in the transcripts, and list their labels in the policy's scale:
@@ -122,9 +122,9 @@ They're CSV in UTF-8, with a header. Either kind may also have a `note` column, 
   rows may come in any order. A `reported` cell overrides the scale's for that row. Write out the
   file and the course on every row, and spell them the same way. A column `school` says whom to ask
   about each row. It may be blank, and otherwise needs a letter or a digit. Schools' names match as
-  those of courses do, whatever their case and spacing, and are printed as first spelled.
-  Under `first` and `latest`, a course is refused if the graded attempt that counts has 0 credits and
-  another graded attempt has more. Give the credits attempted, or an ungraded label.
+  those of courses do, whatever their case, spacing and style of quote, and are printed as first
+  spelled. Under `first` and `latest`, a course is refused if the graded attempt that counts has 0
+  credits and another graded attempt has more. Give the credits attempted, or an ungraded label.
 - **More precise marks** have `file`, `course`, `mark` and `reported`, and `attempt` unless attempt 1
   is the course's only graded one. Each is combined with what was known, and refused if it
   contradicts that. A request list is such a sheet, and its column `known` is ignored.
@@ -145,6 +145,9 @@ The command can't catch these slips. Each can change a verdict, and the report w
 - **A sheet that was cut short** is judged as it stands, even if its last mark, 95, was cut to 9.
 - **An id typed in another case,** such as `a-1` for `A-1`, is another file, and each part of the
   transcript gets its own verdict. So is an id that's misspelled.
+- **An id that a spreadsheet has changed,** such as `1234.0` or `1.23457E+11`, is taken as written.
+- **Names that differ in accents,** or in the script of their digits, don't match.
+- **A band's label that's a number** is read as a number unless it's reported as `band`.
 
 When you open the output of `--csv` or `--requests` in a spreadsheet, import it as UTF-8, and import
 the ids in the column `file` as text. Otherwise it may show 007 as 7, or round a long id. Ask the
