@@ -595,6 +595,7 @@ test "an unknown school is a mistake in the input, and a blank one in the comman
     (options, reason) = each(
       ("--requests --school ''", "blank"),
       ("--requests --school ' \u{a0}'", "blank"),
+      ("--school East", "--school needs --requests"),
       ("--school 'East High'", "--school needs --requests"),
       ("--csv --school 'North High'", "--school needs --requests"),
     )
@@ -885,6 +886,7 @@ test "an attempt with 0 credits can't erase its course" with scenarios {
     ("latest", "A,Math,1,4,g,3.8\nA,Art,1,1,g,2.0\nA,Math,2,0,g,3.9\n", 2),
     ("first", "A,Math,2,4,g,3.8\nA,Art,1,1,g,2.0\nA,Math,1,0,g,3.9\n", 1),
     ("latest", "A,Math,1,4,g,3.8\nA,Math,3,4,g,W\nA,Math,2,0,g,3.9\n", 2),
+    ("first", "A,Math,1,4,g,W\nA,Math,3,4,g,3.8\nA,Math,2,0,g,3.9\nA,Art,1,1,g,2.0\n", 2),
   )
 
   with_tool(() => {
@@ -1045,5 +1047,117 @@ test "a space between two digits makes another course, in any script" with scena
   with_tool(() => {
     expect run_out_of_four(`"repeats": "best"`, rows)
       == CommandResult { stdout: csv_report(expected) }
+  })
+}
+
+test "each scholarship gets its own table, with a blank line between them" with scenarios {
+  falling = `"de": {"reported": "truncated to 0.1", "table": [{"from": 1, "to": 4, "points": 4, "points_to": 1}]},`
+  rows = """
+    A,Art,,1,pct,90,
+    A,Math,,2,de,1.2,
+    B,Latin,1,1,de,2.0,
+    B,Latin,2,1,de,2.0,
+    C,Art,,1,pct,95,
+    """
+
+  expected = """
+    Top, cutoff 3.5: 1 eligible, 1 ineligible, 1 unresolved
+    verdict     file   lowest  highest  narrows by  ask about
+    eligible    C      4.0000   4.0000
+    ineligible  B     >2.9000   3.0000      0.1000  Latin (attempts 1 and 2)
+    unresolved  A     >3.4666  <3.8667      0.3333  Art
+
+    Entry, cutoff 3: 2 eligible, 0 ineligible, 1 unresolved
+    verdict     file   lowest  highest  narrows by  ask about
+    eligible    A     >3.4666  <3.8667      0.3333  Art
+    eligible    C      4.0000   4.0000
+    unresolved  B     >2.9000   3.0000      0.1000  Latin (attempts 1 and 2)
+
+    """
+
+  policy = ungraded_policy
+    .replace(`"Merit": 3.5`, `"Top": 3.5, "Entry": 3`)
+    .replace("latest", "best")
+    .replace(`"letters"`, falling + `"letters"`)
+  with_ungraded(header + rows, () => {
+    write_file("p", policy)
+    expect run_command("p t") == CommandResult { stdout: expected }
+  })
+}
+
+// Runs these transcripts and this sheet of marks, with a cutoff of 3.
+fn run_answered(rows: Str, marks: Str, options: Str = "--csv") -> CommandResult {
+  write_policy(`"S": 3`, `"repeats": "all"`)
+  write_file("t", rows)
+  write_file("m", marks)
+  run_command("p t --marks m {options}")
+}
+
+test "a mark that was truncated, or rounded to another step, isn't being corrected" with scenarios {
+  rows = "file,course,credits,scale,mark,reported\nA,Art,1,g,2.9,truncated to 0.1\nB,Art,1,g,3.0,\n"
+  marks = "file,course,mark,reported\nA,Art,3.0,rounded to 0.1\nB,Art,3,rounded to 1\n"
+  expected = """
+    S,ineligible,A,2.9500,yes,3.0000,no,0.0500,Art,
+    S,unresolved,B,2.9500,yes,3.0500,yes,0.1000,Art,
+
+    """
+
+  with_tool(() => {
+    expect run_answered(rows, marks) == CommandResult { stdout: csv_report(expected) }
+  })
+}
+
+test "a correction of an earlier sheet is refused, whatever came between" with scenarios {
+  marks = "file,course,mark,reported\nA,Art,2.99,rounded to 0.01\nA,Art,2.9,truncated to 0.1\n"
+  with_tool(() => {
+    write_file("n", "file,course,mark,reported\nA,Art,3.00,rounded half up to 0.010\n")
+    expect run_answered(header + "A,Art,,1,g,3.0,\n", marks, "--marks n --csv") == refusal(
+      `n:2: the mark "3.00" differs from an earlier 2.99, rounded to the same step; `
+        + "correct the earlier mark where it stands"
+    )
+  })
+}
+
+test "an answer from '@Home names that school, or the one that's printed so" with scenarios {
+  rows = """
+    file,course,credits,scale,mark,school
+    A,Art,1,g,3.0,@Home
+    B,Art,1,g,3.0,'@Home
+    =C,@Lab,1,g,3.0,East
+    """
+
+  marks = """
+    school,file,course,mark,reported
+    '@Home,A,Art,2.96,exact
+    '@Home,B,Art,3.04,exact
+    East,'=C,«@LAB,3,exact
+    """
+
+  expected = """
+    S,eligible,B,3.0400,yes,3.0400,yes,,,
+    "S","eligible","'=C","3.0000","yes","3.0000","yes","","",""
+    S,ineligible,A,2.9600,yes,2.9600,yes,,,
+
+    """
+
+  with_tool(() => {
+    expect run_answered(rows, marks) == CommandResult { stdout: csv_report(expected) }
+  })
+}
+
+test "a file id can't have another quote in place of its protective '" with scenarios {
+  with_tool(() => {
+    expect run_answered(
+      header + "=C,Art,,1,g,3.0,\n",
+      "file,course,mark,reported\n’=C,Art,3,exact\n",
+    ) == refusal("m:2: there's no file ’=C in the transcripts")
+  })
+}
+
+test "an answer can't be reported as a band, even with no mark" with scenarios {
+  marks = "file,course,mark,reported\nA,Art,,band\n"
+  with_tool(() => {
+    expect run_answered(header + "A,Art,,1,g,3.0,\n", marks, "--requests")
+      == refusal(`m:2: reported must say how precise the number is, as "exact" does`)
   })
 }
