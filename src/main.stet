@@ -9,7 +9,8 @@ import ./report
 import ./requests { RequestList }
 import ./school
 import ./sheet
-import ./transcripts { Transcript, UnusedRule }
+import ./transcripts { Transcript }
+import ./unused_rules { UnusedRule }
 
 type SchoolName = Text where not unicode.trim(it).is_empty(), "can't be blank"
 
@@ -51,7 +52,7 @@ fn judge(options: Options) -> Outcome {
   claim before report.as_csv(findings, cutoffs) { are_as_found(findings, cutoffs) }
   claim before requests.gather(_, findings, cutoffs) { are_as_found(findings, cutoffs) }
   claim if succeeds {
-    last transcripts.unused_rules returned names and result.unused_rules == names
+    last unused_rules.find returned names and result.unused_rules == names
   }
 
   claim if succeeds and options.requests {
@@ -67,10 +68,10 @@ fn judge(options: Options) -> Outcome {
     fail bad_rows(options.transcripts, refused)
   }
 
-  unused_rules = transcripts.unused_rules(files, rules)
+  unused = unused_rules.find(files, rules)
   if options.requests {
     RequestList { rows, stuck_files } = request_list(options, files, findings, rules.cutoffs)
-    return Outcome { report: requests.as_csv(rows), unused_rules, stuck_files }
+    return Outcome { report: requests.as_csv(rows), unused_rules: unused, stuck_files }
   }
 
   Outcome {
@@ -79,7 +80,7 @@ fn judge(options: Options) -> Outcome {
     } else {
       report.as_text(findings, rules.cutoffs)
     },
-    unused_rules,
+    unused_rules: unused,
   }
 }
 

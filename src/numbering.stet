@@ -1,24 +1,20 @@
 // A course's attempts have to be numbered 1, 2, 3 and so on. That shows up a lost row, and a repeat
 // whose name was misspelled, either of which could rule someone out.
 import ./course { Course, Listing }
+import ./look_alikes
 import ./sheet { Problem }
 import ./spelling
 
 // Which attempt a row is. A part that's none couldn't be read, so it may be anything.
 pub data RowKey { file: Text?, course: Text?, number: Int? }
 
+// A row that's refused for its look-alike id may belong to the file that it resembles.
 pub fn RowKey.new(id: Str?, name: Str?, number: Int?) -> RowKey {
   RowKey {
-    file: id.map(typed => file_key(typed)),
+    file: id.map(typed => look_alikes.key(typed)),
     course: name.map(typed => spelling.course_key(typed)),
     number,
   }
-}
-
-// A row that's refused for its look-alike id may belong to the file that it resembles.
-fn file_key(id: Str) -> Text {
-  seen = spelling.look(id)
-  spelling.as_number(seen) else seen
 }
 
 // Returns the first thing that's wrong with the numbering of this course in the file `id`. An

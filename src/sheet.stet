@@ -12,6 +12,8 @@ pub fn by_line(problems: [Problem]) -> Refused {
 // What's wrong with the row that's being read.
 pub data BadRow { message: Text }
 
+pub fn bad_row(take message: Text) -> BadRow { BadRow { message } }
+
 // `prefilled` has those of the optional columns that the command writes on every row.
 pub data Columns { required: [Str], optional: [Str], prefilled: [Str] = [] }
 
@@ -24,7 +26,7 @@ pub fn Cells.optional(self, column: Str) -> Str { unicode.trim(@reader.get(colum
 
 pub fn Cells.required(self, column: Str) -> Str {
   cell = @optional(column)
-  if cell.is_empty() { fail BadRow { message: "{column} is blank" } }
+  if cell.is_empty() { fail bad_row("{column} is blank") }
   cell
 }
 
@@ -55,9 +57,7 @@ pub fn each_row(text: Str, columns: Columns, handle: fn(Cells) fails BadRow) {
 
 fn handle_row(cells: Cells, columns: Columns, handle: fn(Cells) fails BadRow) {
   if cells.may_hide_a_row(columns) {
-    fail BadRow {
-      message: "a quote runs over what may be another row; remove it, or the cell's line breaks",
-    }
+    fail bad_row("a quote runs over what may be another row; remove it, or the cell's line breaks")
   }
 
   handle(cells)

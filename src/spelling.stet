@@ -22,21 +22,6 @@ pub fn look(name: Str) -> Text {
   without_spaces(unicode.nfkc(visible))
 }
 
-// The id's digits without the leading zeros that a spreadsheet would drop, or none if it has
-// anything but digits. They stay as text, since an id may be of any length.
-pub fn as_number(id: Str) -> Text? {
-  if not id.chars.all(c => unicode.is_digit(c)) { return none }
-
-  var digits = "", has_only_zeros = true
-  for c in look(id).chars {
-    if has_only_zeros { digits.clear() }
-    digits.push_char(c)
-    has_only_zeros = has_only_zeros and unicode.digit_value(c) == 0
-  }
-
-  digits
-}
-
 pub fn has_letter_or_digit(name: Str) -> Bool {
   if is_plain(name) {
     return name.bytes.any(byte => byte.is_letter() or byte.is_digit())

@@ -2,6 +2,7 @@
 // precise marks that schools send later.
 import ./average
 import ./course { Attempt, Clash, Course, Listing }
+import ./look_alikes { FirstIds }
 import ./mark { Mark }
 import ./number { Number }
 import ./numbering { RowKey }
@@ -11,7 +12,7 @@ import ./protection
 import ./range { Range }
 import ./scale { Misfit, Reporting }
 import ./school { School, Schools }
-import ./sheet { BadRow, Cells, Columns, Problem, Refused }
+import ./sheet { BadRow, Cells, Columns, Problem, Refused, bad_row }
 import ./spelling
 
 // One applicant's courses, by their keys, and the line that the first is on.
@@ -22,15 +23,6 @@ data WrittenMark { scale_name: Text, reporting: Reporting, written: Text }
 
 // A band may touch hundreds of a table's rows, so each mark is converted once, and then shared.
 type Conversions = Map<WrittenMark, Frozen<Mark>>
-
-// The first file id that had each look, and the first that was each number.
-data FirstIds { by_look: Map<Text, Text> = Map(), by_number: Map<Text, Text> = Map() }
-
-// The courses that some file has a graded attempt at, and those that some file has only ungraded.
-data CourseKeys { graded: Set<Text>, ungraded: Set<Text> }
-
-// A name in `repeats_by_course`. `is_taken` means that the course has rows, but only ungraded ones.
-pub data UnusedRule { name: Text, is_taken: Bool }
 
 // A row of the transcripts.
 type Entry = graded(Attempt) | ungraded(Listing)
@@ -54,12 +46,12 @@ const refinement_columns = Columns {
 pub fn parse(text: Str, rules: Policy) -> Map<Text, Transcript> {
   claim if succeeds { have_every_attempt(result) }
 
-  var files = Map<Text, Transcript>(), first_ids = FirstIds {}
+  var files = Map<Text, Transcript>(), first_ids = FirstIds()
   var conversions: Conversions = Map(), schools = Schools(), refused_rows = List<RowKey>()
   sheet.each_row(text, transcript_columns, cells => {
     {
       id = read_file_id(cells)
-      if not files.has(id) { check_new_id(id, edit first_ids) }
+      if not files.has(id) { first_ids.add(id) }
       name = read_name(cells, "course")
       entry = read_entry(cells, rules, edit conversions, edit schools)
       files.get_or_insert(id, Transcript { line: cells.line(), courses: Map() })
@@ -90,39 +82,6 @@ fn numbering_problems(files: Map<Text, Transcript>, refused: Set<RowKey>) -> Lis
   }
 
   problems
-}
-
-// Returns the rules in `repeats_by_course` that no file has a graded attempt for, in the policy's
-// order.
-pub fn unused_rules(files: Map<Text, Transcript>, rules: Policy) -> List<UnusedRule> {
-  claim result.map(unused => unused.name)
-    == rules.repeats_by_course.entry_list()
-      .filter(entry => not is_graded(entry.key, files))
-      .map(entry => entry.value.name)
-
-  taken = courses_taken(files)
-  rules.repeats_by_course.entry_list()
-    .filter(entry => not taken.graded.has(entry.key))
-    .map(entry => UnusedRule { name: entry.value.name, is_taken: taken.ungraded.has(entry.key) })
-}
-
-fn courses_taken(files: Map<Text, Transcript>) -> CourseKeys {
-  claim every key: Text { result.graded.has(key) == is_graded(key, files) }
-
-  var graded = Set<Text>(), ungraded = Set<Text>()
-  for _, transcript in files {
-    for key, known in transcript.courses {
-      if known.attempts.is_empty() { ungraded.add(key) } else { graded.add(key) }
-    }
-  }
-
-  CourseKeys { graded, ungraded }
-}
-
-spec fn is_graded(course_key: Text, files: Map<Text, Transcript>) -> Bool {
-  any _, transcript in files {
-    transcript.courses.get(course_key) is some(known) and known.attempts.size > 0
-  }
 }
 
 // Narrows the transcripts' marks with a sheet of more precise ones.
@@ -297,20 +256,6 @@ fn read_file_id(cells: Cells) -> Str {
   id
 }
 
-// An id that only looked like another would split a transcript, and each half would be judged.
-fn check_new_id(id: Str, edit first_ids: FirstIds) {
-  check_is_first(id, first_ids.by_look.get_or_insert(spelling.look(id), id))
-  if spelling.as_number(id) is some(digits) {
-    check_is_first(id, first_ids.by_number.get_or_insert(digits, id))
-  }
-}
-
-fn check_is_first(id: Str, first: Str) {
-  if first != id {
-    fail bad_row("the file \"{id}\" looks like \"{first}\" above, but is typed differently")
-  }
-}
-
 fn read_entry(
   cells: Cells,
   rules: Policy,
@@ -382,8 +327,6 @@ fn read_reporting(cells: Cells) -> Reporting? {
 fn bad_mark(written: Str, misfit: Misfit) -> BadRow {
   bad_row("the mark \"{written}\" {misfit.message}")
 }
-
-fn bad_row(take message: Text) -> BadRow { BadRow { message } }
 
 spec fn is_at_another_school(attempt: Attempt, named: Str) -> Bool {
   named != "" and attempt.school is some(own) and not protection.names_school(named, own.value)
