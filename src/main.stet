@@ -2,6 +2,7 @@ import cli
 import io
 import system
 import unicode
+import ./answers
 import ./finding { Finding }
 import ./number { Number }
 import ./policy { Policy }
@@ -42,7 +43,7 @@ fn judge(options: Options) -> Outcome {
   // Nobody is judged until every sheet has been accepted, or in ticks that the tables don't use.
   claim before finding.assess(_, ticks) {
     sheet.each_row never failed
-      and transcripts.refine.calls.size == options.marks.size
+      and answers.refine.calls.size == options.marks.size
       and last policy.parse returned rules
       and ticks == rules.ticks
   }
@@ -112,16 +113,16 @@ spec fn are_as_found(findings: [Finding], cutoffs: Map<Text, Number>) -> Bool {
 fn read_sheets(options: Options, rules: Policy) -> Map<Text, Transcript> {
   claim if succeeds {
     sheet.each_row never failed
-      and transcripts.refine.calls.size == options.marks.size
+      and answers.refine.calls.size == options.marks.size
       and transcripts.have_every_attempt(result)
   }
 
   var files = read_sheet(options.transcripts, text => transcripts.parse(text, rules))
   for at, file in options.marks {
-    invariant transcripts.refine.calls.size == at and sheet.each_row never failed
+    invariant answers.refine.calls.size == at and sheet.each_row never failed
     invariant transcripts.have_every_attempt(files)
 
-    read_sheet(file, text => transcripts.refine(edit files, text))
+    read_sheet(file, text => answers.refine(edit files, text))
   }
 
   files

@@ -1,4 +1,5 @@
 import csv
+import ./answers
 import ./helpers { policy_text }
 import ./typing { as_cell }
 
@@ -34,7 +35,7 @@ fn expect_taken_back(take files: Map<Text, Transcript>, keeps_protection: Bool) 
   var cells = rows[1].map(cell => if keeps_protection { cell } else { csv.unescape_formula(cell) })
   cells[5] = "unavailable"
   answer = cells.map(cell => as_cell(cell)).join(",")
-  transcripts.refine(edit files, "{rows[0].join(",")}\n{answer}\n")
+  answers.refine(edit files, "{rows[0].join(",")}\n{answer}\n")
   expect list_for(files).stuck_files == files.keys()
 }
 

@@ -1,5 +1,6 @@
 import csv
 import json
+import ./answers { refine }
 import ./helpers { policy_text, range_of }
 import ./typing { Name, as_cell }
 

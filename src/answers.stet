@@ -1,0 +1,163 @@
+// Applies the answers that schools send later, in a sheet of more precise marks.
+import ./average
+import ./columns { bad_mark, read_attempt_number, read_file_id, read_name, read_reporting }
+import ./course { Attempt, Course }
+import ./number { Number }
+import ./precision { Rounding }
+import ./protection
+import ./range { Range }
+import ./scale { Reporting }
+import ./sheet { BadRow, Cells, Columns, bad_row }
+import ./spelling
+import ./transcripts { Transcript, have_every_attempt }
+
+// What a school says of one attempt. A number stands for the true marks that may lie behind it.
+type Answer = not_yet | unavailable | number(Range, Rounding?)
+
+// "reported" is required, since taking a mark for exact when it isn't could rule someone out.
+const answer_columns = Columns {
+  required: ["file", "course", "mark", "reported"],
+  optional: ["attempt", "school", "known", "note"],
+  prefilled: ["known"],
+}
+
+// Narrows the transcripts' marks with a sheet of more precise ones.
+pub fn refine(edit files: Map<Text, Transcript>, text: Str) {
+  claim are_as_precise(files, old files)
+  claim if have_every_attempt(old files) { have_every_attempt(files) }
+
+  sheet.each_row(text, answer_columns, cells => {
+    invariant are_as_precise(files, old files)
+
+    refine_row(edit files, cells)
+  })
+}
+
+fn refine_row(edit files: Map<Text, Transcript>, cells: Cells) {
+  claim are_as_precise(files, old files)
+  claim if is_no_number(cells.optional("mark")) { are_as_precise(old files, files) }
+
+  id = id_meant(read_file_id(cells), files)
+  name = read_name(cells, "course")
+  edit transcript = files.get(id) else fail bad_row("there's no file {id} in the transcripts")
+  key = course_meant(name, transcript.courses)
+  edit known = transcript.courses.get(key) else fail bad_row("the file {id} has no course {name}")
+  refine_course(edit known, cells)
+}
+
+// A cell may have kept the protective ' that it was printed with.
+fn id_meant(cell: Str, files: Map<Text, Transcript>) -> Text {
+  other = protection.id_behind(cell) else return cell
+  if not files.has(other) { return cell }
+  if files.has(cell) { fail could_be_either("file", other, cell) }
+  other
+}
+
+// Returns the course's key.
+fn course_meant(cell: Str, courses: Map<Text, Course>) -> Text {
+  key = spelling.course_key(cell)
+  other = protection.course_behind(cell, key, courses) else return key
+  if courses.get(key) is some(known) {
+    fail could_be_either("course", courses[other].name, known.name)
+  }
+
+  other
+}
+
+fn could_be_either(column: Str, one: Str, other: Str) -> BadRow {
+  bad_row("the {column} could be \"{one}\" with a protective ', or \"{other}\" without one")
+}
+
+fn refine_course(edit known: Course, cells: Cells) {
+  claim known.is_as_precise_as(old known)
+  claim if is_no_number(cells.optional("mark")) { (old known).is_as_precise_as(known) }
+
+  // An answer that names one school is never applied to another school's attempt.
+  claim every place, attempt in (old known).attempts {
+    if is_at_another_school(attempt, cells.optional("school")) { known.attempts[place] == attempt }
+  }
+
+  at = attempt_meant(read_attempt_number(cells), known)
+  check_school(cells.optional("school"), known.attempts[at], known.name)
+  written = cells.optional("mark")
+  if known.attempts[at].ungraded_labels.has(written) {
+    fail bad_row("the mark \"{written}\" is ungraded, which only the transcripts can say")
+  }
+
+  match read_answer(written, read_reporting(cells)) {
+    :not_yet => {}
+    :unavailable => known.set_unavailable(at)
+    :number(marks, rounding) => {
+      if rounding is some(later) and known.attempts[at].mark.corrected_by(later) is some(earlier) {
+        fail correction(written, earlier)
+      }
+
+      if not known.refine(at, marks, rounding) {
+        fail bad_row("the mark \"{written}\" contradicts its scale or what was reported before")
+      }
+    }
+  }
+}
+
+// Returns the position of a graded attempt. `named` is none if the cell is blank.
+fn attempt_meant(named: Int?, known: Course) -> Size {
+  claim if succeeds { known.attempts.get(result)?.number == (named else 1) }
+  claim if known.is_ungraded(named else 1) { fails }
+
+  is_repeated = known.attempts.size + known.ungraded.size > 1
+  if named is none and is_repeated and not known.has_only_first_graded() {
+    fail bad_row("{known.name} was repeated, so attempt can't be blank")
+  }
+
+  order = named else 1
+  if known.is_ungraded(order) {
+    fail bad_row("attempt {order} at {known.name} is ungraded, so it was left out")
+  }
+
+  known.attempts.find_where(attempt => attempt.number == order)
+    else fail bad_row("there's no attempt {order} at {known.name}")
+}
+
+// A spreadsheet may have turned the row's id into that of a file at another school.
+fn check_school(named: Str, attempt: Attempt, course_name: Str) {
+  own = attempt.school else return
+  if named.is_empty() or protection.names_school(named, own.value) { return }
+  fail bad_row(
+    "the school is \"{named}\", but the transcripts have \"{own.name}\" "
+      + "for attempt {attempt.number} at {course_name}"
+  )
+}
+
+fn read_answer(written: Str, reporting: Reporting?) -> Answer {
+  if reporting is not some(:band) {
+    if written.is_empty() { return :not_yet }
+    if written.equals_no_case_ascii("unavailable") { return :unavailable }
+  }
+
+  some(:number(kept)) =
+    reporting else fail bad_row(`reported must say how precise the number is, as "exact" does`)
+  marks = scale.read_number(written, kept) catch misfit { fail bad_mark(written, misfit) }
+  :number(marks, scale.read_rounding(written, :number(kept)))
+}
+
+fn correction(written: Str, earlier: Number) -> BadRow {
+  bad_row(
+    "the mark \"{written}\" differs from an earlier {number.show(number.units(earlier))}, "
+      + "rounded to the same step; correct the earlier mark where it stands"
+  )
+}
+
+spec fn is_at_another_school(attempt: Attempt, named: Str) -> Bool {
+  named != "" and attempt.school is some(own) and not protection.names_school(named, own.value)
+}
+
+spec fn is_no_number(written: Str) -> Bool {
+  written == "" or written.equals_no_case_ascii("unavailable")
+}
+
+// Whether these are the same files and courses, with each mark known at least as precisely.
+spec fn are_as_precise(precise: Map<Text, Transcript>, rough: Map<Text, Transcript>) -> Bool {
+  precise.keys() == rough.keys() and every at, transcript in precise.values() {
+    average.are_as_precise(transcript.courses.values(), rough.values()[at].courses.values())
+  }
+}
