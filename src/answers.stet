@@ -41,8 +41,8 @@ fn refine_row(edit files: Map<Text, Transcript>, cells: Cells) {
   name = read_name(cells, "course")
   edit transcript = files.get(id) else fail bad_row("there's no file {id} in the transcripts")
   key = course_meant(name, transcript.courses)
-  edit known = transcript.courses.get(key) else fail bad_row("the file {id} has no course {name}")
-  refine_course(edit known, cells)
+  edit course = transcript.courses.get(key) else fail bad_row("the file {id} has no course {name}")
+  refine_course(edit course, cells)
 }
 
 // A cell may have kept the protective ' that it was printed with.
@@ -57,8 +57,8 @@ fn id_meant(cell: Str, files: Map<Text, Transcript>) -> Text {
 fn course_meant(cell: Str, courses: Map<Text, Course>) -> Text {
   key = spelling.course_key(cell)
   other = protection.course_behind(cell, key, courses) else return key
-  if courses.get(key) is some(known) {
-    fail could_be_either("course", courses[other].name, known.name)
+  if courses.get(key) is some(course) {
+    fail could_be_either("course", courses[other].name, course.name)
   }
 
   other
@@ -68,31 +68,31 @@ fn could_be_either(column: Str, one: Str, other: Str) -> BadRow {
   bad_row("the {column} could be \"{one}\" with a protective ', or \"{other}\" without one")
 }
 
-fn refine_course(edit known: Course, cells: Cells) {
-  claim known.is_as_precise_as(old known)
-  claim if is_no_number(cells.optional("mark")) { (old known).is_as_precise_as(known) }
+fn refine_course(edit course: Course, cells: Cells) {
+  claim course.is_as_precise_as(old course)
+  claim if is_no_number(cells.optional("mark")) { (old course).is_as_precise_as(course) }
 
   // An answer that names one school is never applied to another school's attempt.
-  claim every place, attempt in (old known).attempts {
-    if is_at_another_school(attempt, cells.optional("school")) { known.attempts[place] == attempt }
+  claim every place, attempt in (old course).attempts {
+    if is_at_another_school(attempt, cells.optional("school")) { course.attempts[place] == attempt }
   }
 
-  at = attempt_meant(read_attempt_number(cells), known)
-  check_school(cells.optional("school"), known.attempts[at], known.name)
+  at = attempt_meant(read_attempt_number(cells), course)
+  check_school(cells.optional("school"), course.attempts[at], course.name)
   written = cells.optional("mark")
-  if known.attempts[at].ungraded_labels.has(written) {
+  if course.attempts[at].ungraded_labels.has(written) {
     fail bad_row("the mark \"{written}\" is ungraded, which only the transcripts can say")
   }
 
   match read_answer(written, read_reporting(cells)) {
     :not_yet => {}
-    :unavailable => known.set_unavailable(at)
+    :unavailable => course.set_unavailable(at)
     :number(marks, rounding) => {
-      if rounding is some(later) and known.attempts[at].mark.corrected_by(later) is some(earlier) {
+      if rounding is some(later) and course.attempts[at].mark.corrected_by(later) is some(earlier) {
         fail correction(written, earlier)
       }
 
-      if not known.refine(at, marks, rounding) {
+      if not course.refine(at, marks, rounding) {
         fail bad_row("the mark \"{written}\" contradicts its scale or what was reported before")
       }
     }
@@ -100,22 +100,22 @@ fn refine_course(edit known: Course, cells: Cells) {
 }
 
 // Returns the position of a graded attempt. `named` is none if the cell is blank.
-fn attempt_meant(named: Int?, known: Course) -> Size {
-  claim if succeeds { known.attempts.get(result)?.number == (named else 1) }
-  claim if known.is_ungraded(named else 1) { fails }
+fn attempt_meant(named: Int?, course: Course) -> Size {
+  claim if succeeds { course.attempts.get(result)?.number == (named else 1) }
+  claim if course.is_ungraded(named else 1) { fails }
 
-  is_repeated = known.attempts.size + known.ungraded.size > 1
-  if named is none and is_repeated and not known.has_only_first_graded() {
-    fail bad_row("{known.name} was repeated, so attempt can't be blank")
+  is_repeated = course.attempts.size + course.ungraded.size > 1
+  if named is none and is_repeated and not course.has_only_first_graded() {
+    fail bad_row("{course.name} was repeated, so attempt can't be blank")
   }
 
   order = named else 1
-  if known.is_ungraded(order) {
-    fail bad_row("attempt {order} at {known.name} is ungraded, so it was left out")
+  if course.is_ungraded(order) {
+    fail bad_row("attempt {order} at {course.name} is ungraded, so it was left out")
   }
 
-  known.attempts.find_where(attempt => attempt.number == order)
-    else fail bad_row("there's no attempt {order} at {known.name}")
+  course.attempts.find_where(attempt => attempt.number == order)
+    else fail bad_row("there's no attempt {order} at {course.name}")
 }
 
 // A spreadsheet may have turned the row's id into that of a file at another school.

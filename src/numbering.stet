@@ -19,24 +19,24 @@ pub fn RowKey.new(id: Str?, name: Str?, number: Int?) -> RowKey {
 
 // Returns the first thing that's wrong with the numbering of this course in the file `id`. An
 // attempt isn't missing if it may be on a row that was refused.
-pub fn problem(id: Str, known: Course, refused: Set<RowKey>) -> Problem? {
-  claim if refused.is_empty() { (result is none) == known.has_every_attempt() }
+pub fn problem(id: Str, course: Course, refused: Set<RowKey>) -> Problem? {
+  claim if refused.is_empty() { (result is none) == course.has_every_attempt() }
 
-  listings = known.listings()
+  listings = course.listings()
   var previous = 0
   for at, attempt in listings {
     invariant previous == if at == 0 { 0 } else { listings[at - 1].number }
     invariant every earlier in listings[..at] { 1 <= earlier.number <= previous }
     invariant if refused.is_empty() {
-      every order in 1..=previous { known.is_listed(order) }
+      every order in 1..=previous { course.is_listed(order) }
     }
 
-    prove known.is_listed(attempt.number)
-    if attempt.number < 1 { return misnumbered(id, known, attempt, none) }
+    prove course.is_listed(attempt.number)
+    if attempt.number < 1 { return misnumbered(id, course, attempt, none) }
     for order in previous + 1..attempt.number {
-      if not may_be_among(RowKey(id, known.name, order), refused) {
-        if has_unnumbered_row(id, known, refused) { return none }
-        return misnumbered(id, known, attempt, order)
+      if not may_be_among(RowKey(id, course.name, order), refused) {
+        if has_unnumbered_row(id, course, refused) { return none }
+        return misnumbered(id, course, attempt, order)
       }
     }
 
@@ -47,9 +47,9 @@ pub fn problem(id: Str, known: Course, refused: Set<RowKey>) -> Problem? {
 }
 
 // A row whose number can't be read, or is already taken, could fill any gap.
-fn has_unnumbered_row(id: Str, known: Course, refused: Set<RowKey>) -> Bool {
-  may_be_among(RowKey(id, known.name, none), refused)
-    or known.listings().any(attempt => refused.has(RowKey(id, known.name, attempt.number)))
+fn has_unnumbered_row(id: Str, course: Course, refused: Set<RowKey>) -> Bool {
+  may_be_among(RowKey(id, course.name, none), refused)
+    or course.listings().any(attempt => refused.has(RowKey(id, course.name, attempt.number)))
 }
 
 fn may_be_among(row: RowKey, refused: Set<RowKey>) -> Bool {
@@ -59,11 +59,11 @@ fn may_be_among(row: RowKey, refused: Set<RowKey>) -> Bool {
     or refused.has(RowKey { ..row, file: none, course: none })
 }
 
-fn misnumbered(id: Str, known: Course, attempt: Listing, missing: Int?) -> Problem {
+fn misnumbered(id: Str, course: Course, attempt: Listing, missing: Int?) -> Problem {
   gap = missing.map(order => ", but no attempt {order}") else ""
   Problem {
     line: attempt.line,
-    message: "the file {id} has attempt {attempt.number} at {known.name}{gap}; "
+    message: "the file {id} has attempt {attempt.number} at {course.name}{gap}; "
       + "number each course's attempts 1, 2, 3 and so on, under one spelling",
   }
 }

@@ -21,8 +21,8 @@ pub fn course_behind(cell: Str, cell_key: Str, courses: Map<Text, Course>) -> Te
   // The cell has the spaces that decide where a ' goes, and its key has a curly ' made straight.
   for typed in [cell, cell_key] {
     key = spelling.course_key(csv.unescape_formula(typed))
-    known = courses.get(key) else continue
-    if key != cell_key and spelling.course_key(as_printed(known.name)) == cell_key { return key }
+    course = courses.get(key) else continue
+    if key != cell_key and spelling.course_key(as_printed(course.name)) == cell_key { return key }
   }
 
   none

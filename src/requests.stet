@@ -64,35 +64,35 @@ fn widest_first(courses: [Course]) -> List<Int> {
   claim every at in 0..courses.size { result.has(at) }
   claim every at in result { 0 <= at < courses.size }
 
-  widths = courses.map(known => known.weighted().width())
+  widths = courses.map(course => course.weighted().width())
   var order = List.filled_by(courses.size, at => at)
   order.sort_with((a, b) => widths[a].compare(widths[b]) > 0)
   order
 }
 
-fn for_course(file: Str, known: Course) -> List<Request> {
-  claim every attempt in known.attempts {
-    if known.is_to_ask(attempt) {
-      any row in result { row.is_for(file, known, attempt) }
+fn for_course(file: Str, course: Course) -> List<Request> {
+  claim every attempt in course.attempts {
+    if course.is_to_ask(attempt) {
+      any row in result { row.is_for(file, course, attempt) }
     }
   }
 
   claim every row in result {
-    any attempt in known.attempts {
-      known.is_to_ask(attempt) and row.is_for(file, known, attempt)
+    any attempt in course.attempts {
+      course.is_to_ask(attempt) and row.is_for(file, course, attempt)
     }
   }
 
-  in_doubt = Set.of(known.attempts_in_doubt())
-  known.attempts
+  in_doubt = Set.of(course.attempts_in_doubt())
+  course.attempts
     .filter(attempt => in_doubt.has(attempt.number) and not attempt.is_unavailable)
-    .map(attempt => Request { file, course: known.name, attempt })
+    .map(attempt => Request { file, course: course.name, attempt })
 }
 
 // Whether any row of the transcripts is from this school, even one that needn't be asked about.
 pub fn has_school(files: Map<Text, Transcript>, key: Str) -> Bool {
   files.any((_, transcript) => {
-    transcript.courses.any((_, known) => known.listings().any(row => is_from(row.school, key)))
+    transcript.courses.any((_, course) => course.listings().any(row => is_from(row.school, key)))
   })
 }
 

@@ -116,14 +116,14 @@ fn read_school(cells: Cells, edit schools: Schools) -> Frozen<School>? {
 
 fn Transcript.add(edit self, name: Str, take entry: Entry, rules: Policy) {
   key = spelling.course_key(name)
-  edit known = @courses.get_or_insert_by(key, () => Course(name, rules.rule_for(name)))
+  edit course = @courses.get_or_insert_by(key, () => Course(name, rules.rule_for(name)))
   match take entry {
     :graded(attempt) => {
       order = attempt.number
-      known.add(attempt) catch clash { fail clashing_row(name, order, clash) }
+      course.add(attempt) catch clash { fail clashing_row(name, order, clash) }
     }
     :ungraded(listing) => {
-      known.add_ungraded(listing) catch clash { fail clashing_row(name, listing.number, clash) }
+      course.add_ungraded(listing) catch clash { fail clashing_row(name, listing.number, clash) }
     }
   }
 }
@@ -149,8 +149,8 @@ fn numbering_problems(files: Map<Text, Transcript>, refused: Set<RowKey>) -> Lis
 
   var problems = List<Problem>()
   for id, transcript in files {
-    for _, known in transcript.courses {
-      if numbering.problem(id, known, refused) is some(problem) { problems.push(problem) }
+    for _, course in transcript.courses {
+      if numbering.problem(id, course, refused) is some(problem) { problems.push(problem) }
     }
   }
 
@@ -160,6 +160,6 @@ fn numbering_problems(files: Map<Text, Transcript>, refused: Set<RowKey>) -> Lis
 // Whether the attempts at each course in each file are numbered 1, 2, 3 and so on.
 pub spec fn have_every_attempt(files: Map<Text, Transcript>) -> Bool {
   every _, transcript in files {
-    every _, known in transcript.courses { known.has_every_attempt() }
+    every _, course in transcript.courses { course.has_every_attempt() }
   }
 }

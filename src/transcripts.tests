@@ -125,7 +125,7 @@ test "a course's rows, rule and precise marks find it, however each is typed" (n
   rules = policy.parse(policy_text.replace(`"Band"`, json.encode(retyped)))
   rows = "A,{as_cell(name.plain())},1,1,plain,50,\nA,{as_cell(retyped)},2,1,plain,95,\n"
   var files = parse(header + rows, rules)
-  expect files.values()[0].courses.map((_, known) => (known.rule, known.attempts.size))
+  expect files.values()[0].courses.map((_, course) => (course.rule, course.attempts.size))
     == [(:all, 2)]
   expect refine(
     edit files,
@@ -230,7 +230,7 @@ test "the same digits are another mark on another scale or step, and in another 
   var files = parse(header + rows, rules)
   refine(edit files, "file,course,mark,reported\nB,Art,90.5,exact\n")
   courses = files.values().flat_map(transcript => transcript.courses.values())
-  expect courses.map(known => known.attempts[0].mark.points)
+  expect courses.map(course => course.attempts[0].mark.points)
     == ["[90, 91)", "[100, 100]", "[90, 100)", "[90.5, 90.5]"].map(text => range_of(text))
 }
 

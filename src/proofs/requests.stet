@@ -40,28 +40,29 @@ spec fn is_unresolved(found: Finding, cutoffs: Map<Text, Number>) -> Bool {
 }
 
 spec fn is_stuck(found: Finding, courses: [Course], cutoffs: Map<Text, Number>) -> Bool {
-  is_unresolved(found, cutoffs) and every known in courses {
-    every attempt in known.attempts { not known.is_to_ask(attempt) }
+  is_unresolved(found, cutoffs) and every course in courses {
+    every attempt in course.attempts { not course.is_to_ask(attempt) }
   }
 }
 
-spec fn Request.is_for(self, file: Str, known: Course, attempt: Attempt) -> Bool {
-  @file == file and @course == known.name and identical(@attempt, attempt)
+spec fn Request.is_for(self, file: Str, course: Course, attempt: Attempt) -> Bool {
+  @file == file and @course == course.name and identical(@attempt, attempt)
 }
 
 // In particular, no row names a pass or a withdrawal.
 spec fn Request.is_needed(self, file: Str, courses: [Course]) -> Bool {
-  any known in courses {
-    (any attempt in known.attempts { known.is_to_ask(attempt) and @is_for(file, known, attempt) })
-      and every listing in known.ungraded { listing.number != @attempt.number }
+  any course in courses {
+    (any attempt in course.attempts {
+      course.is_to_ask(attempt) and @is_for(file, course, attempt)
+    }) and every listing in course.ungraded { listing.number != @attempt.number }
   }
 }
 
 spec fn asks_all(rows: [Request], file: Str, courses: [Course]) -> Bool {
-  every known in courses {
-    every attempt in known.attempts {
-      if known.is_to_ask(attempt) {
-        any row in rows { row.is_for(file, known, attempt) }
+  every course in courses {
+    every attempt in course.attempts {
+      if course.is_to_ask(attempt) {
+        any row in rows { row.is_for(file, course, attempt) }
       }
     }
   }
@@ -103,9 +104,9 @@ pub proof fn one_round_is_enough(
 }
 
 spec fn lacks_a_mark(courses: [Course]) -> Bool {
-  any known in courses {
-    any attempt in known.attempts {
-      attempt.is_unavailable and known.numbers_in_doubt().has(attempt.number)
+  any course in courses {
+    any attempt in course.attempts {
+      attempt.is_unavailable and course.numbers_in_doubt().has(attempt.number)
     }
   }
 }
