@@ -3,10 +3,10 @@ import ./average
 import ./columns { bad_mark, read_attempt_number, read_file_id, read_name, read_reporting }
 import ./course { Attempt, Course }
 import ./number { Number }
-import ./precision { Rounding }
+import ./precision { Precision, Rounding }
 import ./protection
 import ./range { Range }
-import ./scale { Reporting }
+import ./scale
 import ./sheet { BadRow, Cells, Columns, bad_row }
 import ./spelling
 import ./transcripts { Transcript, have_every_attempt }
@@ -80,11 +80,7 @@ fn refine_course(edit course: Course, cells: Cells) {
   at = attempt_meant(read_attempt_number(cells), course)
   check_school(cells.optional("school"), course.attempts[at], course.name)
   written = cells.optional("mark")
-  if course.attempts[at].ungraded_labels.has(written) {
-    fail bad_row("the mark \"{written}\" is ungraded, which only the transcripts can say")
-  }
-
-  match read_answer(written, read_reporting(cells)) {
+  match read_answer(cells, course.attempts[at].ungraded_labels) {
     :not_yet => {}
     :unavailable => course.set_unavailable(at)
     :number(marks, rounding) => {
@@ -128,16 +124,32 @@ fn check_school(named: Str, attempt: Attempt, course_name: Str) {
   )
 }
 
-fn read_answer(written: Str, reporting: Reporting?) -> Answer {
-  if reporting is not some(:band) {
-    if written.is_empty() { return :not_yet }
-    if written.equals_no_case_ascii("unavailable") { return :unavailable }
+fn read_answer(cells: Cells, ungraded_labels: [Text]) -> Answer {
+  written = cells.optional("mark")
+  if ungraded_labels.has(written) {
+    fail bad_row("the mark \"{written}\" is ungraded, which only the transcripts can say")
   }
 
-  some(:number(kept)) =
-    reporting else fail bad_row(`reported must say how precise the number is, as "exact" does`)
+  stated = read_precision(cells)
+  if written.is_empty() { return :not_yet }
+  if written.equals_no_case_ascii("unavailable") { return :unavailable }
+
+  kept = stated else fail no_precision()
   marks = scale.read_number(written, kept) catch misfit { fail bad_mark(written, misfit) }
   :number(marks, scale.read_rounding(written, :number(kept)))
+}
+
+// Returns none if `reported` is blank. A more precise mark is always a number, so "band" is a
+// mistake in this column whatever the mark is, even a blank or "unavailable".
+fn read_precision(cells: Cells) -> Precision? {
+  match try read_reporting(cells) {
+    :number(kept) => kept
+    :band => fail no_precision()
+  }
+}
+
+fn no_precision() -> BadRow {
+  bad_row(`reported must say how precise the number is, as "exact" does`)
 }
 
 fn correction(written: Str, earlier: Number) -> BadRow {

@@ -3,12 +3,9 @@ import ./columns { bad_mark, read_attempt_number, read_file_id, read_name, read_
 import ./course { Attempt, Clash, Course, Listing }
 import ./look_alikes { FirstIds }
 import ./mark { Mark }
-import ./number { Number }
+import ./number
 import ./numbering { RowKey }
 import ./policy { Policy }
-import ./precision { Rounding }
-import ./protection
-import ./range { Range }
 import ./scale { Misfit, Reporting }
 import ./school { School, Schools }
 import ./sheet { BadRow, Cells, Columns, Problem, Refused, bad_row }
