@@ -2,17 +2,17 @@
 import ./average
 import ./columns { bad_mark, read_attempt_number, read_file_id, read_name, read_reporting }
 import ./course { Attempt, Course }
-import ./number { Number }
-import ./precision { Precision, Rounding }
+import ./mark { Conflict }
+import ./number
+import ./precision { Precision, ReportedMark }
 import ./protection
-import ./range { Range }
 import ./scale
 import ./sheet { BadRow, Cells, Columns, bad_row }
 import ./spelling
 import ./transcripts { Transcript, have_every_attempt }
 
-// What a school says of one attempt. A number stands for the true marks that may lie behind it.
-type Answer = not_yet | unavailable | number(Range, Rounding?)
+// What a school says of one attempt.
+type Answer = not_yet | unavailable | number(ReportedMark)
 
 // "reported" is required, since taking a mark for exact when it isn't could rule someone out.
 const answer_columns = Columns {
@@ -79,18 +79,11 @@ fn refine_course(edit course: Course, cells: Cells) {
 
   at = attempt_meant(read_attempt_number(cells), course)
   check_school(cells.optional("school"), course.attempts[at], course.name)
-  written = cells.optional("mark")
   match read_answer(cells, course.attempts[at].ungraded_labels) {
     :not_yet => {}
     :unavailable => course.set_unavailable(at)
-    :number(marks, rounding) => {
-      if rounding is some(later) and course.attempts[at].mark.corrected_by(later) is some(earlier) {
-        fail correction(written, earlier)
-      }
-
-      if not course.refine(at, marks, rounding) {
-        fail bad_row("the mark \"{written}\" contradicts its scale or what was reported before")
-      }
+    :number(later) => course.refine(at, later) catch conflict {
+      fail conflicting_mark(cells.optional("mark"), conflict)
     }
   }
 }
@@ -135,8 +128,7 @@ fn read_answer(cells: Cells, ungraded_labels: [Text]) -> Answer {
   if written.equals_no_case_ascii("unavailable") { return :unavailable }
 
   kept = stated else fail no_precision()
-  marks = scale.read_number(written, kept) catch misfit { fail bad_mark(written, misfit) }
-  :number(marks, scale.read_rounding(written, :number(kept)))
+  :number(scale.read_number(written, kept) catch misfit { fail bad_mark(written, misfit) })
 }
 
 // Returns none if `reported` is blank. A more precise mark is always a number, so "band" is a
@@ -152,11 +144,13 @@ fn no_precision() -> BadRow {
   bad_row(`reported must say how precise the number is, as "exact" does`)
 }
 
-fn correction(written: Str, earlier: Number) -> BadRow {
-  bad_row(
-    "the mark \"{written}\" differs from an earlier {number.show(number.units(earlier))}, "
-      + "rounded to the same step; correct the earlier mark where it stands"
-  )
+fn conflicting_mark(written: Str, conflict: Conflict) -> BadRow {
+  bad_row(match conflict {
+    :correction(earlier) =>
+      "the mark \"{written}\" differs from an earlier {number.show(number.units(earlier))}, "
+        + "rounded to the same step; correct the earlier mark where it stands"
+    :contradiction => "the mark \"{written}\" contradicts its scale or what was reported before"
+  })
 }
 
 spec fn is_at_another_school(attempt: Attempt, named: Str) -> Bool {

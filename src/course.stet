@@ -5,7 +5,7 @@ import big { Integer }
 import ./conversion { Truth }
 import ./mark { Mark }
 import ./number { Number }
-import ./precision { Rounding }
+import ./precision { ReportedMark }
 import ./range { Range }
 import ./school { School }
 import ./span { Side, Span }
@@ -120,20 +120,19 @@ pub fn Course.listings(self) -> List<Listing> {
   all
 }
 
-// Adds a second report of one attempt's mark. Returns false if it contradicts what's known.
-pub fn Course.refine(edit self, at: Size, marks: Range, rounding: Rounding?) -> Bool {
+// Adds a second report of one attempt's mark. Fails with a `mark.Conflict` if they don't agree.
+pub fn Course.refine(edit self, at: Size, later: ReportedMark) {
   require at < @attempts.size
   claim @is_as_precise_as(old self)
-  claim match (old @attempts)[at].mark.refined(marks, rounding) {
-    some(mark) => result and @attempts[at].mark.value == mark
-    none => not result and @attempts[at] == (old @attempts)[at]
+  claim match (some((old @attempts)[at].mark.refined(later)) catch _ { none }) {
+    some(mark) => succeeds and @attempts[at].mark.value == mark
+    none => fails and @attempts[at] == (old @attempts)[at]
   }
 
   claim @attempts.without(at) == (old @attempts).without(at)
   claim @attempts[at].is_unavailable == (old @attempts)[at].is_unavailable
 
-  @attempts[at].mark = Frozen.of(@attempts[at].mark.refined(marks, rounding) else return false)
-  true
+  @attempts[at].mark = Frozen.of(@attempts[at].mark.refined(later))
 }
 
 pub fn Course.set_unavailable(edit self, at: Size) {

@@ -2,6 +2,7 @@ import big { Integer }
 import ./conversion { Row, Table }
 import ./mark { Mark }
 import ./number
+import ./precision { ReportedMark }
 import ./range { End, Range }
 
 // Reads a range as mathematicians write it, such as "[80, 90)". It counts in billionths.
@@ -16,11 +17,15 @@ fn end_of(digits: Str, is_open: Bool) -> End {
   End { at: Integer.from_int(at.units), is_open }
 }
 
+pub fn unrounded(text: Str) -> ReportedMark {
+  ReportedMark { marks: range_of(text), rounding: none }
+}
+
 // A mark on a scale from 0 to 100, where each mark is worth as many points.
 pub fn mark_of(text: Str) -> Mark {
   row = Row { marks: range_of("[0, 100]"), points_at_low: 0, points_at_high: 100 }
   table = Table([row], Integer.from_int(1)) catch _ { panic("the table is sound") }
-  mark.convert(Frozen.of(table), range_of(text)) else panic("the mark is on the scale")
+  mark.convert(Frozen.of(table), unrounded(text)) else panic("the mark is on the scale")
 }
 
 // On the scale "plain" a mark is worth as many points. The scale "steps" jumps at 90.

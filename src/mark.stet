@@ -1,7 +1,7 @@
 // What's known about one true mark, and the points that it may earn.
 import ./conversion { Table, Truth }
 import ./number { Number }
-import ./precision { Rounding }
+import ./precision { ReportedMark, Rounding }
 import ./range { Range }
 import ./span { Fraction, Side }
 
@@ -13,41 +13,52 @@ pub type Mark {
 }
   claim @table.value.image(@marks.span()) == some(@points.span())
 
+// Why a second report can't be added to a mark. A correction holds the number that it would
+// replace.
+pub type Conflict = correction(Number) | contradiction
+
 // Returns none if all the marks are off the table's scale.
-pub fn convert(table: Frozen<Table>, marks: Range, rounding: Rounding? = none) -> Mark? {
+pub fn convert(table: Frozen<Table>, reported: ReportedMark) -> Mark? {
   claim every truth: Truth {
-    truth.fits(table.value, marks) == (result is some(mark) and mark.allows(truth))
+    truth.fits(table.value, reported.marks) == (result is some(mark) and mark.allows(truth))
   }
 
+  marks = reported.marks
   prove every truth: Truth {
     if truth.fits(table.value, marks) { table.value.image(marks.span()) is not none }
   } by {
     conversion.image_holds(table.value, marks.span(), truth.mark, truth.ticks)
   }
 
-  roundings: List<Rounding> = if rounding is some(first) { [first] } else { [] }
+  roundings: List<Rounding> = if reported.rounding is some(first) { [first] } else { [] }
   Mark { table, marks, points: try table.value.convert(marks), roundings }
-}
-
-// An earlier report that was rounded to the same step, but is another number. The later one is then
-// a correction, and combining the two could leave just the tie between them.
-pub fn Mark.corrected_by(self, later: Rounding) -> Number? {
-  @roundings.first_where(earlier => earlier.step == later.step and earlier.mark != later.mark)?.mark
 }
 
 // Adds a second report of the same mark. Both are true, so the mark lies where they overlap. Taking
 // the new one alone could widen the range: 89.5 to one place reaches past where 89 ends.
-// Returns none if the two contradict each other.
-pub fn Mark.refined(self, marks: Range, rounding: Rounding? = none) -> Mark? {
-  claim if result is some(refined) { refined.is_as_precise_as(self) }
-  claim every truth: Truth {
-    (@allows(truth) and marks.span().holds(truth.mark.top, truth.mark.bottom))
-      == (result is some(refined) and refined.allows(truth))
+pub fn Mark.refined(self, later: ReportedMark) -> Mark {
+  claim if succeeds { result.is_as_precise_as(self) }
+  claim if @is_corrected_by(later) {
+    fails
+  } else {
+    every truth: Truth {
+      (@allows(truth) and later.marks.span().holds(truth.mark.top, truth.mark.bottom))
+        == (succeeds and result.allows(truth))
+    }
   }
 
-  var both = try convert(@table, try @marks.overlap(marks), rounding)
-  both.roundings.append(@roundings.filter(earlier => earlier != rounding))
+  if @corrected_by(later) is some(earlier) { fail Conflict.correction(earlier) }
+  marks = @marks.overlap(later.marks) else fail Conflict.contradiction
+  var both = convert(@table, ReportedMark { ..later, marks }) else fail Conflict.contradiction
+  both.roundings.append(@roundings.filter(earlier => earlier != later.rounding))
   both
+}
+
+// An earlier report that was rounded to the same step, but is another number. The later one is then
+// a correction, and combining the two could leave just the tie between them.
+fn Mark.corrected_by(self, later: ReportedMark) -> Number? {
+  own = try later.rounding
+  @roundings.first_where(earlier => earlier.step == own.step and earlier.mark != own.mark)?.mark
 }
 
 // The true marks that are still possible. A rounded mark may reach past the end of its table.
@@ -71,6 +82,11 @@ pub spec fn Mark.allows(self, truth: Truth) -> Bool { truth.fits(@table.value, @
 
 spec fn Mark.may_be(self, mark: Fraction) -> Bool {
   any truth: Truth { truth.mark == mark and @allows(truth) }
+}
+
+spec fn Mark.is_corrected_by(self, later: ReportedMark) -> Bool {
+  later.rounding is some(own)
+    and any earlier in @roundings { earlier.step == own.step and earlier.mark != own.mark }
 }
 
 pub spec fn Mark.is_exact(self) -> Bool { @marks.span().width() == 0 }

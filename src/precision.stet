@@ -17,6 +17,9 @@ pub type Precision =
 // A mark that a school rounded to this step, half up or not.
 pub data Rounding { step: Step, mark: Number }
 
+// One report of a mark: the true marks that may lie behind it, and its rounding, if it was rounded.
+pub data ReportedMark { marks: Range, rounding: Rounding? }
+
 // Reads words such as "exact" or "rounded to 0.5".
 pub fn parse(text: Str) -> Precision? {
   if text == "exact" { return :exact }
@@ -66,6 +69,14 @@ pub fn Precision.true_marks(self, mark: Number) -> Range? {
     :rounded(step) => around(mark, step, tenths_below: 5, is_high_open: false)
     :rounded_half_up(step) => around(mark, step, tenths_below: 5, is_high_open: true)
     :truncated(step) => around(mark, step, tenths_below: 0, is_high_open: true)
+  }
+}
+
+// Returns none unless a school that works this way rounded the mark.
+pub fn Precision.rounding(self, mark: Number) -> Rounding? {
+  match self {
+    :rounded(step) | :rounded_half_up(step) => Rounding { step, mark }
+    :exact | :truncated(_) => none
   }
 }
 

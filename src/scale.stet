@@ -2,7 +2,7 @@
 import ./conversion { Table, Truth }
 import ./mark { Mark }
 import ./number
-import ./precision { Precision, Rounding }
+import ./precision { Precision, ReportedMark }
 import ./range { Range }
 import ./span { Fraction }
 
@@ -32,21 +32,17 @@ pub fn parse_reporting(words: Str) -> Reporting? {
 
 // The digits that are written don't say how precise a mark is, since a spreadsheet may have turned
 // 89 into 89.00. Only `kept` does.
-pub fn read_number(written: Str, kept: Precision) -> Range {
+pub fn read_number(written: Str, kept: Precision) -> ReportedMark {
   claim every truth: Fraction {
     if truth.bottom > 0 {
-      may_write(kept, truth, written) == (succeeds and result.span().holds(truth.top, truth.bottom))
+      may_write(kept, truth, written)
+        == (succeeds and result.marks.span().holds(truth.top, truth.bottom))
     }
   }
 
-  reported = number.parse(written) else fail Misfit.not_a_number
-  kept.true_marks(reported) else fail Misfit.off_step
-}
-
-// Returns none unless this is a number that was rounded.
-pub fn read_rounding(written: Str, reporting: Reporting) -> Rounding? {
-  :number(:rounded(step) | :rounded_half_up(step)) = reporting else return none
-  Rounding { step, mark: try number.parse(written) }
+  value = number.parse(written) else fail Misfit.not_a_number
+  marks = kept.true_marks(value) else fail Misfit.off_step
+  ReportedMark { marks, rounding: kept.rounding(value) }
 }
 
 pub fn Scale.read_mark(self, written: Str, reporting: Reporting) -> Mark {
@@ -58,12 +54,15 @@ pub fn Scale.read_mark(self, written: Str, reporting: Reporting) -> Mark {
         and @table.value.gives(truth.mark, truth.ticks))
   }
 
-  marks = match reporting {
-    :band => @bands.get(written) else fail Misfit.unknown_band
+  reported = match reporting {
+    :band => ReportedMark {
+      marks: @bands.get(written) else fail Misfit.unknown_band,
+      rounding: none,
+    }
     :number(kept) => read_number(written, kept)
   }
 
-  mark.convert(@table, marks, read_rounding(written, reporting)) else fail Misfit.off_scale
+  mark.convert(@table, reported) else fail Misfit.off_scale
 }
 
 // Whether a school on this scale may write this for a true mark.
