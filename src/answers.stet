@@ -1,7 +1,7 @@
 // Applies the answers that schools send later, in a sheet of more precise marks.
 import ./average
 import ./columns { bad_mark, read_attempt_number, read_file_id, read_name, read_reporting }
-import ./course { Attempt, Course }
+import ./course { Attempt, Course, Listing }
 import ./mark { Conflict }
 import ./number
 import ./precision { Precision, ReportedMark }
@@ -78,7 +78,7 @@ fn refine_course(edit course: Course, cells: Cells) {
   }
 
   at = attempt_meant(read_attempt_number(cells), course)
-  check_school(cells.optional("school"), course.attempts[at], course.name)
+  check_school(cells.optional("school"), course.attempts[at].listing, course.name)
   match read_answer(cells, course.attempts[at].ungraded_labels) {
     :not_yet => {}
     :unavailable => course.set_unavailable(at)
@@ -90,7 +90,10 @@ fn refine_course(edit course: Course, cells: Cells) {
 
 // Returns the position of a graded attempt. `named` is none if the cell is blank.
 fn attempt_meant(named: Int?, course: Course) -> Size {
-  claim if succeeds { course.attempts.get(result)?.number == (named else 1) }
+  claim if succeeds {
+    course.attempts.get(result)?.listing.number == (named else 1)
+  }
+
   claim if course.is_ungraded(named else 1) { fails }
 
   is_repeated = course.attempts.size + course.ungraded.size > 1
@@ -103,17 +106,17 @@ fn attempt_meant(named: Int?, course: Course) -> Size {
     fail bad_row("attempt {order} at {course.name} is ungraded, so it was left out")
   }
 
-  course.attempts.find_where(attempt => attempt.number == order)
+  course.attempts.find_where(attempt => attempt.listing.number == order)
     else fail bad_row("there's no attempt {order} at {course.name}")
 }
 
 // A spreadsheet may have turned the row's id into that of a file at another school.
-fn check_school(named: Str, attempt: Attempt, course_name: Str) {
-  own = attempt.school else return
+fn check_school(named: Str, listing: Listing, course_name: Str) {
+  own = listing.school else return
   if named.is_empty() or protection.names_school(named, own.value) { return }
   fail bad_row(
     "the school is \"{named}\", but the transcripts have \"{own.name}\" "
-      + "for attempt {attempt.number} at {course_name}"
+      + "for attempt {listing.number} at {course_name}"
   )
 }
 
@@ -154,7 +157,9 @@ fn conflicting_mark(written: Str, conflict: Conflict) -> BadRow {
 }
 
 spec fn is_at_another_school(attempt: Attempt, named: Str) -> Bool {
-  named != "" and attempt.school is some(own) and not protection.names_school(named, own.value)
+  named != ""
+    and attempt.listing.school is some(own)
+    and not protection.names_school(named, own.value)
 }
 
 spec fn is_no_number(written: Str) -> Bool {

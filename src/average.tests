@@ -1,10 +1,15 @@
-import ./course { Attempt }
+import ./course { Attempt, Listing }
 import ./helpers { mark_of }
 
 fn courses_of(rows: [(Number, Str)]) -> List<Course> {
   rows.map(((credits, marks)) => {
     var taken = Course("a course", :all)
-    taken.add(Attempt { number: 1, line: 2, credits, mark: Frozen.of(mark_of(marks)) })
+    taken.add(Attempt {
+      listing: Listing { number: 1, line: 2 },
+      credits,
+      mark: Frozen.of(mark_of(marks)),
+    })
+
     taken
   })
 }

@@ -16,19 +16,18 @@ pub type RepeatRule =
   | latest
   | best  // The attempt with the most points counts, though we may not know which that is.
 
-// A later attempt has a higher number. `line` is where its row is in the transcripts.
+// Where the transcripts list an attempt. It's all that's kept of a pass or a withdrawal. A later
+// attempt has a higher number, and `line` is where its row is.
+pub data Listing { number: Int, line: Size, school: Frozen<School>? = none }
+
+// A graded attempt.
 pub data Attempt {
-  number: Int,
-  line: Size,
+  listing: Listing,
   credits: Number,
   mark: Frozen<Mark>,
   ungraded_labels: Frozen<List<Text>> = Frozen.of([]),  // Its scale's, which can't be an answer.
-  school: Frozen<School>? = none,
   is_unavailable: Bool = false,  // Whether its school has said that it has no more digits.
 }
-
-// Where the transcripts list an attempt. It's all that's kept of a pass or a withdrawal.
-pub data Listing { number: Int, line: Size, school: Frozen<School>? = none }
 
 // The rule only sees `attempts`, which are the graded ones. There may be none.
 pub type Course {
@@ -38,20 +37,20 @@ pub type Course {
   pub readonly ungraded: List<Listing>,
 }
   claim every i in 0..@attempts.size {
-    every j in 0..i { @attempts[j].number < @attempts[i].number }
+    every j in 0..i { @attempts[j].listing.number < @attempts[i].listing.number }
   }
   claim every i in 0..@ungraded.size {
     every j in 0..i { @ungraded[j].number != @ungraded[i].number }
   }
   claim every listing in @ungraded {
-    every attempt in @attempts { attempt.number != listing.number }
+    every attempt in @attempts { attempt.listing.number != listing.number }
   }
   // Otherwise the credits would depend on which attempt turned out to be best.
   claim if @rule is :best {
     every attempt in @attempts { attempt.credits == @attempts[0].credits }
   }
 
-pub type Clash = attempt_listed_twice | credits_differ
+pub type Clash = attempt_listed_twice(Int) | credits_differ
 
 pub fn Course.new(take name: Text, rule: RepeatRule) -> Course {
   Course { name, rule, attempts: [], ungraded: [] }
@@ -68,14 +67,15 @@ pub fn Course.add(edit self, take attempt: Attempt) {
     }
   }
 
-  if @has_attempt(attempt.number) { fail Clash.attempt_listed_twice }
+  @check_is_new(attempt.listing)
   if @attempts.is_empty() {
     @attempts = [attempt]  // Most courses are taken once, so this leaves no room for more.
     return
   }
 
   if @rule is :best and attempt.credits != @attempts[0].credits { fail Clash.credits_differ }
-  at = @attempts.find_where(other => other.number > attempt.number) else @attempts.size
+  at = @attempts.find_where(other => other.listing.number > attempt.listing.number)
+    else @attempts.size
   @attempts.insert(at, attempt)
 }
 
@@ -84,12 +84,15 @@ pub fn Course.add_ungraded(edit self, take listing: Listing) {
   claim fails == (old self).is_listed(old listing.number)
   claim @ungraded == if fails { old @ungraded } else { old @ungraded + [old listing] }
 
-  if @has_attempt(listing.number) { fail Clash.attempt_listed_twice }
+  @check_is_new(listing)
   @ungraded.push(listing)
 }
 
-fn Course.has_attempt(self, order: Int) -> Bool {
-  @attempts.any(attempt => attempt.number == order) or @is_ungraded(order)
+fn Course.check_is_new(self, listing: Listing) {
+  order = listing.number
+  if @attempts.any(attempt => attempt.listing.number == order) or @is_ungraded(order) {
+    fail Clash.attempt_listed_twice(order)
+  }
 }
 
 pub fn Course.is_ungraded(self, order: Int) -> Bool {
@@ -98,7 +101,7 @@ pub fn Course.is_ungraded(self, order: Int) -> Bool {
 
 // Whether the course's name alone tells a school which attempt is meant.
 pub fn Course.has_only_first_graded(self) -> Bool {
-  @attempts.size == 1 and @attempts[0].number == 1
+  @attempts.size == 1 and @attempts[0].listing.number == 1
 }
 
 // Every attempt, graded or not, from the first to the latest.
@@ -111,10 +114,7 @@ pub fn Course.listings(self) -> List<Listing> {
     every j in 0..i { result[j].number <= result[i].number }
   }
 
-  var all = @attempts.map(attempt => {
-    Listing { number: attempt.number, line: attempt.line, school: attempt.school }
-  })
-
+  var all = @attempts.map(attempt => attempt.listing)
   all.extend(@ungraded)
   all.sort_by_int(listing => listing.number)
   all
@@ -202,7 +202,7 @@ pub fn Course.attempts_in_doubt(self) -> List<Int> {
       :best => part.high.at.compare(floor) > 0
     }
 
-    if may_count and not part.width().is_zero() { in_doubt.push(attempt.number) }
+    if may_count and not part.width().is_zero() { in_doubt.push(attempt.listing.number) }
   }
 
   in_doubt
@@ -210,9 +210,9 @@ pub fn Course.attempts_in_doubt(self) -> List<Int> {
 
 // proofs/doubt shows that these are enough to ask about, and that each of them is needed.
 pub spec fn Course.numbers_in_doubt(self) -> [Int] {
-  claim every at, attempt in @attempts { result.has(attempt.number) == @is_in_doubt(at) }
+  claim every at, attempt in @attempts { result.has(attempt.listing.number) == @is_in_doubt(at) }
   claim every order in result {
-    any attempt in @attempts { attempt.number == order }
+    any attempt in @attempts { attempt.listing.number == order }
   }
 
   @doubts_before(@attempts.size)
@@ -220,16 +220,16 @@ pub spec fn Course.numbers_in_doubt(self) -> [Int] {
 
 spec fn Course.doubts_before(self, end: Int) -> [Int] {
   claim every at, attempt in @attempts {
-    result.has(attempt.number) == (at < end and @is_in_doubt(at))
+    result.has(attempt.listing.number) == (at < end and @is_in_doubt(at))
   }
 
   claim every order in result {
-    any attempt in @attempts { attempt.number == order }
+    any attempt in @attempts { attempt.listing.number == order }
   }
 
   if end <= 0 { return [] }
   earlier = @doubts_before(end - 1)
-  if @is_in_doubt(end - 1) { earlier + [@attempts[end - 1].number] } else { earlier }
+  if @is_in_doubt(end - 1) { earlier + [@attempts[end - 1].listing.number] } else { earlier }
 }
 
 spec fn Course.is_in_doubt(self, at: Int) -> Bool {
@@ -244,7 +244,7 @@ spec fn Course.is_in_doubt(self, at: Int) -> Bool {
 
 // Whether this attempt belongs on the request list, if its file is unresolved.
 pub spec fn Course.is_to_ask(self, attempt: Attempt) -> Bool {
-  @numbers_in_doubt().has(attempt.number) and not attempt.is_unavailable
+  @numbers_in_doubt().has(attempt.listing.number) and not attempt.is_unavailable
 }
 
 // No number is used twice, so this means that they're 1, 2, 3 and so on.
@@ -255,7 +255,7 @@ pub spec fn Course.has_every_attempt(self) -> Bool {
 }
 
 pub spec fn Course.is_listed(self, order: Int) -> Bool {
-  (any attempt in @attempts { attempt.number == order })
+  (any attempt in @attempts { attempt.listing.number == order })
     or any listing in @ungraded { listing.number == order }
 }
 
@@ -303,7 +303,7 @@ pub spec fn Course.is_as_precise_as(self, other: Course) -> Bool {
     and @ungraded == other.ungraded
     and @attempts.size == other.attempts.size
     and every at, attempt in @attempts {
-      attempt.number == other.attempts[at].number
+      attempt.listing.number == other.attempts[at].listing.number
         and attempt.credits == other.attempts[at].credits
         and attempt.mark.is_as_precise_as(other.attempts[at].mark)
     }

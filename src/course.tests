@@ -1,7 +1,7 @@
 import ./helpers { mark_of, range_of }
 
 fn attempt(order: Int, credits: Number, marks: Str) -> Attempt {
-  Attempt { number: order, line: 2, credits, mark: Frozen.of(mark_of(marks)) }
+  Attempt { listing: Listing { number: order, line: 2 }, credits, mark: Frozen.of(mark_of(marks)) }
 }
 
 // The attempts come out of order, and the best of them may be either of the first two.
@@ -34,7 +34,7 @@ test "an attempt brings its own credits" {
 
 test "an attempt can't be counted twice" {
   var course = taken_three_times(each(:all, :first, :latest, :best))
-  expect course.add(attempt(2, 2, "[85, 86)")) fails :attempt_listed_twice
+  expect course.add(attempt(2, 2, "[85, 86)")) fails :attempt_listed_twice(2)
 }
 
 test "the best attempt can't be chosen among different credits" {

@@ -66,9 +66,10 @@ fn erased_courses(file: Str, transcript: Transcript) -> List<Problem> {
   var problems = List<Problem>()
   for _, course in transcript.courses {
     attempt = course.erasing_attempt() else continue
-    message = "the file {file} would lose {course.name}, since attempt {attempt.number} counts "
-      + "and has 0 credits; give the credits attempted, or an ungraded label"
-    problems.push(Problem { line: attempt.line, message })
+    message =
+      "the file {file} would lose {course.name}, since attempt {attempt.listing.number} counts "
+        + "and has 0 credits; give the credits attempted, or an ungraded label"
+    problems.push(Problem { line: attempt.listing.line, message })
   }
 
   problems
@@ -117,7 +118,7 @@ pub spec fn Finding.describes(self, file: Str, courses: [Course], ticks: Integer
 spec fn Question.is_about(self, course: Course, step: Int) -> Bool {
   error = @narrows_by.value() * step - course.span().width()
   @course == course.name
-    and (if course.attempts.size == 1 and course.attempts[0].number == 1 {
+    and (if course.attempts.size == 1 and course.attempts[0].listing.number == 1 {
       @attempts.size == 0
     } else {
       @attempts == course.numbers_in_doubt()

@@ -26,7 +26,7 @@ pub fn gather(
   claim result.is_for(files, findings, cutoffs)
 
   var list = by_file(files, findings, cutoffs)
-  list.rows.sort_by_int(row => row.attempt.school?.place else Int.max_value())
+  list.rows.sort_by_int(row => row.attempt.listing.school?.place else Int.max_value())
   list
 }
 
@@ -85,7 +85,7 @@ fn for_course(file: Str, course: Course) -> List<Request> {
 
   in_doubt = Set.of(course.attempts_in_doubt())
   course.attempts
-    .filter(attempt => in_doubt.has(attempt.number) and not attempt.is_unavailable)
+    .filter(attempt => in_doubt.has(attempt.listing.number) and not attempt.is_unavailable)
     .map(attempt => Request { file, course: course.name, attempt })
 }
 
@@ -98,9 +98,9 @@ pub fn has_school(files: Map<Text, Transcript>, key: Str) -> Bool {
 
 pub fn keep_school(edit rows: List<Request>, key: Str) {
   // A school gets all of its own rows, and never sees any others.
-  claim rows == (old rows).filter(row => row.attempt.school is some(own) and own.key == key)
+  claim rows == (old rows).filter(row => row.attempt.listing.school is some(own) and own.key == key)
 
-  rows.retain(row => is_from(row.attempt.school, key))
+  rows.retain(row => is_from(row.attempt.listing.school, key))
 }
 
 fn is_from(source: Frozen<School>?, school_key: Str) -> Bool {
@@ -119,5 +119,13 @@ pub fn as_csv(rows: [Request]) -> Text {
 
 fn Request.cells(self) -> List<Text> {
   known = policy.in_words(@attempt.mark.possible())
-  [@attempt.school?.name else "", @file, @course, "{@attempt.number}", known, "", ""]
+  [
+    @attempt.listing.school?.name else "",
+    @file,
+    @course,
+    "{@attempt.listing.number}",
+    known,
+    "",
+    "",
+  ]
 }

@@ -87,14 +87,7 @@ fn read_entry(
   }
 
   listing = read_listing(cells, edit schools)
-  :graded(Attempt {
-    number: listing.number,
-    line: listing.line,
-    credits,
-    mark,
-    ungraded_labels: marking.ungraded,
-    school: listing.school,
-  })
+  :graded(Attempt { listing, credits, mark, ungraded_labels: marking.ungraded })
 }
 
 fn read_listing(cells: Cells, edit schools: Schools) -> Listing {
@@ -115,19 +108,16 @@ fn Transcript.add(edit self, name: Str, take entry: Entry, rules: Policy) {
   key = spelling.course_key(name)
   edit course = @courses.get_or_insert_by(key, () => Course(name, rules.rule_for(name)))
   match take entry {
-    :graded(attempt) => {
-      order = attempt.number
-      course.add(attempt) catch clash { fail clashing_row(name, order, clash) }
-    }
-    :ungraded(listing) => {
-      course.add_ungraded(listing) catch clash { fail clashing_row(name, listing.number, clash) }
-    }
+    :graded(attempt) => course.add(attempt)
+    :ungraded(listing) => course.add_ungraded(listing)
+  } catch clash {
+    fail clashing_row(name, clash)
   }
 }
 
-fn clashing_row(name: Str, order: Int, clash: Clash) -> BadRow {
+fn clashing_row(name: Str, clash: Clash) -> BadRow {
   bad_row(match clash {
-    :attempt_listed_twice =>
+    :attempt_listed_twice(order) =>
       "attempt {order} at {name} is listed twice; number repeats in the column \"attempt\""
     :credits_differ => "the attempts at {name} need the same credits for the best one to count"
   })

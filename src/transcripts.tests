@@ -396,7 +396,8 @@ test "a school keeps its first spelling, however it's retyped" (name: Name) {
   (first, retyped) = (as_cell(name.plain()), as_cell(name.retyped(may_change_case: true)))
   rows = "A,Art,1,plain,70,{first}\nB,Art,1,plain,70,{retyped}\n"
   for _, transcript in parse(school_header + rows, policy.parse(policy_text)) {
-    own = transcript.courses.values()[0].attempts[0].school else panic("each row has a school")
+    own = transcript.courses.values()[0].attempts[0].listing.school
+      else panic("each row has a school")
     expect own.name == name.plain() and own.place == 0
   }
 }

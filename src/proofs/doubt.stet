@@ -6,7 +6,7 @@ part of course
 pub proof fn named_attempts_are_enough(course: Course, one: [Truth], other: [Truth], bottom: Int) {
   require course.allows(one, bottom), course.allows(other, bottom)
   require every at, attempt in course.attempts {
-    if course.numbers_in_doubt().has(attempt.number) { one[at].mark == other[at].mark }
+    if course.numbers_in_doubt().has(attempt.listing.number) { one[at].mark == other[at].mark }
   }
 
   claim course.true_weighted(one) == course.true_weighted(other)
@@ -38,7 +38,8 @@ spec data Alternatives { truths: List<Truth>, other: Truth, bottom: Int }
 
 // No attempt is named in vain. Its true mark alone can change what the course adds.
 pub proof fn named_attempts_are_needed(course: Course, at: Int) {
-  require 0 <= at < course.attempts.size, course.numbers_in_doubt().has(course.attempts[at].number)
+  require 0 <= at < course.attempts.size,
+    course.numbers_in_doubt().has(course.attempts[at].listing.number)
   claim any case: Alternatives { case.differ(course, at) }
 
   // Every attempt is at its worst, and then this one is at its best.
@@ -64,7 +65,7 @@ spec fn Alternatives.differ(self, course: Course, at: Int) -> Bool {
 // Whether this is `asked` with an exact mark for each of the attempts that were named.
 pub spec fn Course.answers(self, asked: Course) -> Bool {
   @is_as_precise_as(asked) and every at, attempt in asked.attempts {
-    if asked.numbers_in_doubt().has(attempt.number) { @attempts[at].mark.is_exact() }
+    if asked.numbers_in_doubt().has(attempt.listing.number) { @attempts[at].mark.is_exact() }
   }
 }
 

@@ -54,7 +54,7 @@ spec fn Request.is_needed(self, file: Str, courses: [Course]) -> Bool {
   any course in courses {
     (any attempt in course.attempts {
       course.is_to_ask(attempt) and @is_for(file, course, attempt)
-    }) and every listing in course.ungraded { listing.number != @attempt.number }
+    }) and every listing in course.ungraded { listing.number != @attempt.listing.number }
   }
 }
 
@@ -106,7 +106,7 @@ pub proof fn one_round_is_enough(
 spec fn lacks_a_mark(courses: [Course]) -> Bool {
   any course in courses {
     any attempt in course.attempts {
-      attempt.is_unavailable and course.numbers_in_doubt().has(attempt.number)
+      attempt.is_unavailable and course.numbers_in_doubt().has(attempt.listing.number)
     }
   }
 }
