@@ -6,7 +6,7 @@ import ./mark { Conflict }
 import ./number
 import ./precision { Precision, ReportedMark }
 import ./protection
-import ./scale
+import ./scale { Scale }
 import ./sheet { BadRow, Cells, Columns, bad_row }
 import ./spelling
 import ./transcripts { Transcript, have_every_attempt }
@@ -79,7 +79,7 @@ fn refine_course(edit course: Course, cells: Cells) {
 
   at = attempt_meant(read_attempt_number(cells), course)
   check_school(cells.optional("school"), course.attempts[at].listing, course.name)
-  match read_answer(cells, course.attempts[at].ungraded_labels) {
+  match read_answer(cells, course.attempts[at].mark.scale) {
     :not_yet => {}
     :unavailable => course.set_unavailable(at)
     :number(later) => course.refine(at, later) catch conflict {
@@ -120,9 +120,9 @@ fn check_school(named: Str, listing: Listing, course_name: Str) {
   )
 }
 
-fn read_answer(cells: Cells, ungraded_labels: [Text]) -> Answer {
+fn read_answer(cells: Cells, marking: Scale) -> Answer {
   written = cells.optional("mark")
-  if ungraded_labels.has(written) {
+  if marking.ungraded.has(written) {
     fail bad_row("the mark \"{written}\" is ungraded, which only the transcripts can say")
   }
 

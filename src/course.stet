@@ -25,7 +25,6 @@ pub data Attempt {
   listing: Listing,
   credits: Number,
   mark: Frozen<Mark>,
-  ungraded_labels: Frozen<List<Text>> = Frozen.of([]),  // Its scale's, which can't be an answer.
   is_unavailable: Bool = false,  // Whether its school has said that it has no more digits.
 }
 
@@ -312,7 +311,8 @@ pub spec fn Course.is_as_precise_as(self, other: Course) -> Bool {
 // Whether the courses only differ in their ungraded attempts, and so in how the rest are numbered.
 pub spec fn Course.has_same_grades(self, other: Course) -> Bool {
   @rule == other.rule and @attempts.size == other.attempts.size and every at, attempt in @attempts {
-    attempt.credits == other.attempts[at].credits and attempt.mark == other.attempts[at].mark
+    attempt.credits == other.attempts[at].credits
+      and attempt.mark.points == other.attempts[at].mark.points
   }
 }
 

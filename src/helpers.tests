@@ -4,6 +4,7 @@ import ./mark { Mark }
 import ./number
 import ./precision { ReportedMark }
 import ./range { End, Range }
+import ./scale { Scale }
 
 // Reads a range as mathematicians write it, such as "[80, 90)". It counts in billionths.
 pub fn range_of(text: Str) -> Range {
@@ -25,7 +26,8 @@ pub fn unrounded(text: Str) -> ReportedMark {
 pub fn mark_of(text: Str) -> Mark {
   row = Row { marks: range_of("[0, 100]"), points_at_low: 0, points_at_high: 100 }
   table = Table([row], Integer.from_int(1)) catch _ { panic("the table is sound") }
-  mark.convert(Frozen.of(table), unrounded(text)) else panic("the mark is on the scale")
+  plain = Scale { table, reporting: :number(:exact), bands: Map(), ungraded: [] }
+  mark.convert(Frozen.of(plain), unrounded(text)) else panic("the mark is on the scale")
 }
 
 // On the scale "plain" a mark is worth as many points. The scale "steps" jumps at 90.

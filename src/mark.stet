@@ -1,37 +1,51 @@
 // What's known about one true mark, and the points that it may earn.
-import ./conversion { Table, Truth }
+import ./conversion { Truth }
 import ./number { Number }
 import ./precision { ReportedMark, Rounding }
 import ./range { Range }
+import ./scale { Misfit, Reporting, Scale }
 import ./span { Fraction, Side }
 
 pub type Mark {
-  table: Frozen<Table>,
+  pub readonly scale: Frozen<Scale>,
   marks: Range,
   pub readonly points: Range,
   roundings: List<Rounding>,  // Those of its reports that were rounded.
 }
-  claim @table.value.image(@marks.span()) == some(@points.span())
+  claim @scale.table.image(@marks.span()) == some(@points.span())
 
 // Why a second report can't be added to a mark. A correction holds the number that it would
 // replace.
 pub type Conflict = correction(Number) | contradiction
 
-// Returns none if all the marks are off the table's scale.
-pub fn convert(table: Frozen<Table>, reported: ReportedMark) -> Mark? {
+// Reads the mark on a row of the transcripts.
+pub fn parse(scale: Frozen<Scale>, written: Str, reporting: Reporting) -> Mark {
+  // No true mark that could lie behind the cell is left out, and no other is let in.
   claim every truth: Truth {
-    truth.fits(table.value, reported.marks) == (result is some(mark) and mark.allows(truth))
+    (succeeds and result.allows(truth))
+      == (truth.mark.bottom > 0
+        and scale.may_write(reporting, truth.mark, written)
+        and scale.table.gives(truth.mark, truth.ticks))
+  }
+
+  convert(scale, scale.read_mark(written, reporting)) else fail Misfit.off_scale
+}
+
+// Returns none if all the marks are off the scale's table.
+pub fn convert(scale: Frozen<Scale>, reported: ReportedMark) -> Mark? {
+  claim every truth: Truth {
+    truth.fits(scale.table, reported.marks) == (result is some(mark) and mark.allows(truth))
   }
 
   marks = reported.marks
   prove every truth: Truth {
-    if truth.fits(table.value, marks) { table.value.image(marks.span()) is not none }
+    if truth.fits(scale.table, marks) { scale.table.image(marks.span()) is not none }
   } by {
-    conversion.image_holds(table.value, marks.span(), truth.mark, truth.ticks)
+    conversion.image_holds(scale.table, marks.span(), truth.mark, truth.ticks)
   }
 
   roundings: List<Rounding> = if reported.rounding is some(first) { [first] } else { [] }
-  Mark { table, marks, points: try table.value.convert(marks), roundings }
+  Mark { scale, marks, points: try scale.table.convert(marks), roundings }
 }
 
 // Adds a second report of the same mark. Both are true, so the mark lies where they overlap. Taking
@@ -49,7 +63,7 @@ pub fn Mark.refined(self, later: ReportedMark) -> Mark {
 
   if @corrected_by(later) is some(earlier) { fail Conflict.correction(earlier) }
   marks = @marks.overlap(later.marks) else fail Conflict.contradiction
-  var both = convert(@table, ReportedMark { ..later, marks }) else fail Conflict.contradiction
+  var both = convert(@scale, ReportedMark { ..later, marks }) else fail Conflict.contradiction
   both.roundings.append(@roundings.filter(earlier => earlier != later.rounding))
   both
 }
@@ -68,17 +82,17 @@ pub fn Mark.possible(self) -> Range {
   }
 
   prove every mark: Fraction {
-    if mark.bottom > 0 and @marks.span().holds(mark.top, mark.bottom) and @table.value.spans(mark) {
+    if mark.bottom > 0 and @marks.span().holds(mark.top, mark.bottom) and @scale.table.spans(mark) {
       @may_be(mark)
     }
   } by {
-    conversion.every_mark_has_a_value(@table.value, mark)
+    conversion.every_mark_has_a_value(@scale.table, mark)
   }
 
-  @table.on_scale(@marks) else panic("a mark that earns points is on its scale")
+  @scale.table.on_scale(@marks) else panic("a mark that earns points is on its scale")
 }
 
-pub spec fn Mark.allows(self, truth: Truth) -> Bool { truth.fits(@table.value, @marks) }
+pub spec fn Mark.allows(self, truth: Truth) -> Bool { truth.fits(@scale.table, @marks) }
 
 spec fn Mark.may_be(self, mark: Fraction) -> Bool {
   any truth: Truth { truth.mark == mark and @allows(truth) }
@@ -92,32 +106,32 @@ spec fn Mark.is_corrected_by(self, later: ReportedMark) -> Bool {
 pub spec fn Mark.is_exact(self) -> Bool { @marks.span().width() == 0 }
 
 pub spec fn Mark.is_as_precise_as(self, other: Mark) -> Bool {
-  @table == other.table and @marks.span().is_within(other.marks.span())
+  @scale.table == other.scale.table and @marks.span().is_within(other.marks.span())
 }
 
 pub proof fn points_hold(mark: Mark, truth: Truth) {
   require mark.allows(truth)
   claim mark.points.span().holds(truth.ticks, truth.mark.bottom)
 
-  conversion.image_holds(mark.table.value, mark.marks.span(), truth.mark, truth.ticks)
+  conversion.image_holds(mark.scale.table, mark.marks.span(), truth.mark, truth.ticks)
 }
 
 pub proof fn points_narrow(precise: Mark, rough: Mark) {
   require precise.is_as_precise_as(rough)
   claim precise.points.span().is_within(rough.points.span())
 
-  conversion.image_narrows(rough.table.value, precise.marks.span(), rough.marks.span())
+  conversion.image_narrows(rough.scale.table, precise.marks.span(), rough.marks.span())
 }
 
 // A true mark that earns the least or the most that this one may, to within `slack() / bottom`.
 pub spec fn Mark.extreme(self, side: Side, bottom: Int) -> Truth {
-  @table.value.extreme(@marks.span(), side, bottom)
+  @scale.table.extreme(@marks.span(), side, bottom)
 }
 
 pub spec fn Mark.slack(self) -> Int {
   claim result >= 0
 
-  @table.value.slack()
+  @scale.table.slack()
 }
 
 pub proof fn extreme_is_near(mark: Mark, side: Side, bottom: Int) {
@@ -127,14 +141,14 @@ pub proof fn extreme_is_near(mark: Mark, side: Side, bottom: Int) {
   claim mark.allows(truth) and truth.mark.bottom == bottom
   claim mark.points.span().is_near(side, truth.ticks, bottom, mark.slack())
 
-  conversion.extreme_is_near(mark.table.value, mark.marks.span(), side, bottom)
+  conversion.extreme_is_near(mark.scale.table, mark.marks.span(), side, bottom)
 }
 
 pub proof fn one_mark_earns_one_value(mark: Mark, one: Truth, other: Truth) {
   require mark.allows(one), mark.allows(other), one.mark == other.mark
   claim one.ticks == other.ticks
 
-  conversion.no_mark_has_two_values(mark.table.value, one.mark, one.ticks, other.ticks)
+  conversion.no_mark_has_two_values(mark.scale.table, one.mark, one.ticks, other.ticks)
 }
 
 pub proof fn exact_mark_earns_exact_points(mark: Mark) {

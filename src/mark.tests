@@ -1,5 +1,4 @@
 import ./helpers { mark_of, range_of, unrounded }
-import ./scale
 
 fn reported(written: Str, words: Str) -> ReportedMark {
   scale.read_number(written, precision.parse(words) else panic("that's a precision"))

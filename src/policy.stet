@@ -12,7 +12,7 @@ import ./spelling
 
 pub type Policy {
   pub readonly cutoffs: Map<Text, Number>,
-  pub readonly scales: Map<Text, Scale>,
+  pub readonly scales: Map<Text, Frozen<Scale>>,
   pub readonly ticks: Integer,  // How many ticks every table counts to a billionth of a point.
   repeats: RepeatRule,
   pub readonly repeats_by_course: Map<Text, CourseRule>,  // By the courses' keys.
@@ -54,8 +54,10 @@ pub fn parse(source: [u8]) -> Policy {
   for name, written_scale in written.scales { all_rows.append(written_scale.rows(name)) }
   ticks = conversion.ticks_per_unit(all_rows)
 
-  var scales = Map<Text, Scale>()
-  for name, written_scale in written.scales { scales[name] = written_scale.scale(name, ticks) }
+  var scales = Map<Text, Frozen<Scale>>()
+  for name, written_scale in written.scales {
+    scales[name] = Frozen.of(written_scale.scale(name, ticks))
+  }
 
   var repeats_by_course = Map<Text, CourseRule>()
   for name, rule in written.repeats_by_course {
@@ -105,7 +107,7 @@ fn WrittenScale.scale(self, name: Str, ticks: Integer) -> Scale {
 
   for label in @ungraded { @check_ungraded(label, "{path}.ungraded") }
 
-  Scale { table: Frozen.of(table), reporting, bands, ungraded: Frozen.of(@ungraded) }
+  Scale { table, reporting, bands, ungraded: @ungraded }
 }
 
 // A label that could also be a graded mark, or a missing one, would drop rows that should count.

@@ -1,4 +1,5 @@
 import ./helpers { range_of }
+import ./mark
 
 const sound = `
   {
@@ -24,14 +25,14 @@ fn complaint(before: Str, after: Str) -> Text {
 test "a scale reads numbers and bands" {
   policy = parse(sound)
   north = policy.scales.get("north") else panic("the scale was read")
-  expect north.read_mark("90", north.reporting).points
+  expect mark.parse(north, "90", north.reporting).points
     == range_of("[3.5, 3.55)").times(policy.ticks)
-  expect north.read_mark("90.00", north.reporting) == north.read_mark("90", north.reporting)
-  expect north.read_mark("B", :band).points == range_of("[2, 3.5)").times(policy.ticks)
-  expect north.read_mark("B", north.reporting) fails :not_a_number
-  expect north.read_mark("90.5", north.reporting) fails :off_step
-  expect north.read_mark("101", north.reporting) fails :off_scale
-  expect north.read_mark(each("C", "b"), :band) fails :unknown_band
+  expect mark.parse(north, "90.00", north.reporting) == mark.parse(north, "90", north.reporting)
+  expect mark.parse(north, "B", :band).points == range_of("[2, 3.5)").times(policy.ticks)
+  expect mark.parse(north, "B", north.reporting) fails :not_a_number
+  expect mark.parse(north, "90.5", north.reporting) fails :off_step
+  expect mark.parse(north, "101", north.reporting) fails :off_scale
+  expect mark.parse(north, each("C", "b"), :band) fails :unknown_band
 }
 
 test "a course can have its own repeat rule, however its name is typed" {

@@ -1,6 +1,5 @@
 // A school's scale: how it reports marks, and the table that converts them.
-import ./conversion { Table, Truth }
-import ./mark { Mark }
+import ./conversion { Table }
 import ./number
 import ./precision { Precision, ReportedMark }
 import ./range { Range }
@@ -9,10 +8,10 @@ import ./span { Fraction }
 pub type Reporting = number(Precision) | band
 
 pub data Scale {
-  table: Frozen<Table>,
+  table: Table,
   reporting: Reporting,
   bands: Map<Text, Range>,
-  ungraded: Frozen<List<Text>>,  // The labels, such as P and W, of marks that are left out.
+  ungraded: List<Text>,  // The labels, such as P and W, of marks that are left out.
 }
 
 // Each message finishes a sentence that starts with the mark.
@@ -45,28 +44,18 @@ pub fn read_number(written: Str, kept: Precision) -> ReportedMark {
   ReportedMark { marks, rounding: kept.rounding(value) }
 }
 
-pub fn Scale.read_mark(self, written: Str, reporting: Reporting) -> Mark {
-  // No true mark that could lie behind the cell is left out, and no other is let in.
-  claim every truth: Truth {
-    (succeeds and result.allows(truth))
-      == (truth.mark.bottom > 0
-        and @may_write(reporting, truth.mark, written)
-        and @table.value.gives(truth.mark, truth.ticks))
-  }
-
-  reported = match reporting {
-    :band => ReportedMark {
-      marks: @bands.get(written) else fail Misfit.unknown_band,
-      rounding: none,
-    }
+pub fn Scale.read_mark(self, written: Str, reporting: Reporting) -> ReportedMark {
+  match reporting {
     :number(kept) => read_number(written, kept)
+    :band => {
+      marks = @bands.get(written) else fail Misfit.unknown_band
+      ReportedMark { marks, rounding: none }
+    }
   }
-
-  mark.convert(@table, reported) else fail Misfit.off_scale
 }
 
 // Whether a school on this scale may write this for a true mark.
-spec fn Scale.may_write(self, reporting: Reporting, truth: Fraction, written: Str) -> Bool {
+pub spec fn Scale.may_write(self, reporting: Reporting, truth: Fraction, written: Str) -> Bool {
   match reporting {
     :band => @bands.get(written) is some(marks) and marks.span().holds(truth.top, truth.bottom)
     :number(kept) => may_write(kept, truth, written)

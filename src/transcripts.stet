@@ -80,14 +80,14 @@ fn read_entry(
     else fail bad_row("credits {Misfit.not_a_number.message}")
   written = cells.required("mark")
   reporting = read_reporting(cells) else marking.reporting
-  mark = conversions.get_or_insert_by(WrittenMark { scale_name, reporting, written }, () => {
-    Frozen.of(marking.read_mark(written, reporting))
+  converted = conversions.get_or_insert_by(WrittenMark { scale_name, reporting, written }, () => {
+    Frozen.of(mark.parse(marking, written, reporting))
   }) catch misfit {
     fail bad_mark(written, misfit)
   }
 
   listing = read_listing(cells, edit schools)
-  :graded(Attempt { listing, credits, mark, ungraded_labels: marking.ungraded })
+  :graded(Attempt { listing, credits, mark: converted })
 }
 
 fn read_listing(cells: Cells, edit schools: Schools) -> Listing {
