@@ -55,7 +55,7 @@ fn id_meant(cell: Str, files: Map<Text, Transcript>) -> Text {
 
 // Returns the course's key.
 fn course_meant(cell: Str, courses: Map<Text, Course>) -> Text {
-  key = spelling.course_key(cell)
+  key = spelling.name_key(cell)
   other = protection.course_behind(cell, key, courses) else return key
   if courses.get(key) is some(course) {
     fail could_be_either("course", courses[other].name, course.name)

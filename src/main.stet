@@ -8,8 +8,8 @@ import ./number { Number }
 import ./policy { Policy }
 import ./report
 import ./requests { RequestList }
-import ./school
 import ./sheet
+import ./spelling
 import ./transcripts { Transcript }
 import ./unused_rules { UnusedRule }
 
@@ -93,7 +93,7 @@ fn request_list(
 ) -> RequestList {
   var list = requests.gather(files, findings, cutoffs)
   if options.school is some(name) {
-    key = school.key_of(name)
+    key = spelling.name_key(name)
     if not requests.has_school(files, key) {
       fail BadInput { messages: ["{options.transcripts.text()}: no row has the school \"{name}\""] }
     }

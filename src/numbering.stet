@@ -12,7 +12,7 @@ pub data RowKey { file: Text?, course: Text?, number: Int? }
 pub fn RowKey.new(id: Str?, name: Str?, number: Int?) -> RowKey {
   RowKey {
     file: id.map(typed => look_alikes.key(typed)),
-    course: name.map(typed => spelling.course_key(typed)),
+    course: name.map(typed => spelling.name_key(typed)),
     number,
   }
 }

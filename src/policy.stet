@@ -61,7 +61,7 @@ pub fn parse(source: [u8]) -> Policy {
 
   var repeats_by_course = Map<Text, CourseRule>()
   for name, rule in written.repeats_by_course {
-    key = spelling.course_key(name)
+    key = spelling.name_key(name)
     if repeats_by_course.has(key) { fail invalid("repeats_by_course", "names {name} twice") }
     repeats_by_course[key] = CourseRule { name, rule }
   }
@@ -70,7 +70,7 @@ pub fn parse(source: [u8]) -> Policy {
 }
 
 pub fn Policy.rule_for(self, course_name: Str) -> RepeatRule {
-  @repeats_by_course.get(spelling.course_key(course_name))?.rule else @repeats
+  @repeats_by_course.get(spelling.name_key(course_name))?.rule else @repeats
 }
 
 fn WrittenScale.rows(self, name: Str) -> List<Row> {

@@ -1,9 +1,17 @@
 // CSV output puts a ' before anything that a spreadsheet would run as a formula. When the sheet is
 // sent back, that may be there or not, depending on the spreadsheet.
+//
+// So a cell names a file, a course or a school if it matches it either as it's spelled or as it's
+// printed. The three differ in just two ways:
+// - An id has to match exactly, so only a straight ' will do. The name of a course or a school is
+//   matched by its key, in which every quote is a '.
+// - A file or a course has to be found among others, so the cell's ' is taken off to look it up,
+//   and the caller refuses a cell that could name two. A school is only compared with its attempt's
+//   own, so '@Home names both the school @Home and the school '@Home.
 import csv
 import ./course { Course }
 import ./school { School }
-import ./spelling
+import ./spelling { name_key }
 
 pub fn writer() -> csv.Writer { csv.Writer.for_people(',', line_ending: :lf) }
 
@@ -18,11 +26,12 @@ pub fn id_behind(cell: Str) -> Text? {
 pub fn course_behind(cell: Str, cell_key: Str, courses: Map<Text, Course>) -> Text? {
   if not cell_key.has('\'') { return none }
 
-  // The cell has the spaces that decide where a ' goes, and its key has a curly ' made straight.
+  // Only a straight ' can be taken off, and spaces may decide where one goes. The cell still has
+  // its spaces, and its key has every quote made straight, so both are tried.
   for typed in [cell, cell_key] {
-    key = spelling.course_key(csv.unescape_formula(typed))
+    key = name_key(csv.unescape_formula(typed))
     course = courses.get(key) else continue
-    if key != cell_key and spelling.course_key(as_printed(course.name)) == cell_key { return key }
+    if key != cell_key and printed_key(course.name) == cell_key { return key }
   }
 
   none
@@ -31,9 +40,11 @@ pub fn course_behind(cell: Str, cell_key: Str, courses: Map<Text, Course>) -> Te
 // Whether the cell matches this school's name, as it's spelled or as it's printed.
 pub fn names_school(cell: Str, own: School) -> Bool {
   if cell == own.name { return true }
-  key = school.key_of(cell)
-  key == own.key or key == school.key_of(as_printed(own.name))
+  cell_key = name_key(cell)
+  own.key == cell_key or printed_key(own.name) == cell_key
 }
+
+fn printed_key(name: Str) -> Text { name_key(as_printed(name)) }
 
 fn as_printed(name: Str) -> Text {
   var out = writer()

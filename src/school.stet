@@ -10,9 +10,7 @@ pub fn Schools.new() -> Schools { Schools { by_key: Map() } }
 
 // Adds the school if it's new.
 pub fn Schools.named(edit self, name: Str) -> Frozen<School> {
-  key = key_of(name)
+  key = spelling.name_key(name)
   place = @by_key.size
   @by_key.get_or_insert_by(key, () => Frozen.of(School { name, key, place }))
 }
-
-pub fn key_of(name: Str) -> Text { spelling.course_key(name) }

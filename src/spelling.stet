@@ -1,8 +1,10 @@
 // Which names are the same to a person who reads them, however they were typed or pasted.
 import unicode
 
-// Names with the same key are the same course, so a slip in typing one can't hide a repeat.
-pub fn course_key(name: Str) -> Text {
+// Names with the same key are the same course, or the same school. So a slip in typing one can't
+// hide a repeat, or split a school's requests. File ids have no key, since they have to match
+// exactly.
+pub fn name_key(name: Str) -> Text {
   seen = look(name)
   if seen.is_ascii() { return seen.lower_ascii() }
 
@@ -34,10 +36,12 @@ pub fn has_invisible(name: Str) -> Bool {
   not is_plain(name) and name.chars.any(c => is_invisible(c))
 }
 
+// The ASCII characters that are visible, or a space, and already in their plainest form.
+const plain_ascii =
+  ascii_set_where(byte => byte is ' '..='~' and plain_punctuation(Char(byte)) == Char(byte))
+
 // Most names are plain, which saves looking up each character on every row.
-fn is_plain(name: Str) -> Bool {
-  name.bytes.all(byte => byte is ' '..='~' and byte is not '`' | '"')
-}
+fn is_plain(name: Str) -> Bool { name.bytes.all(byte => plain_ascii.has(byte)) }
 
 // U+2800 is the blank in Braille, which Unicode counts as a symbol.
 fn is_invisible(c: Char) -> Bool {

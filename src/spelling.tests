@@ -1,15 +1,22 @@
 test "a plain name gets the same key as it would with an invisible character" (name: Text) {
-  expect course_key(name) == course_key("\u{200b}{name}")
+  expect name_key(name) == name_key("\u{200b}{name}")
+}
+
+test "no ASCII character gets another key for being in a plain name" {
+  for code in 0..128 {
+    name = "x{Char(u8(code))}"
+    expect name_key(name) == name_key("\u{200b}{name}")
+  }
 }
 
 test "Turkish names match whatever their case" {
-  expect course_key("IŞIK VE İKLİM") == course_key("Işık ve İklim")
+  expect name_key("IŞIK VE İKLİM") == name_key("Işık ve İklim")
 }
 
 test "numbers, accents and signs tell courses apart" {
   names = ["Algebra 12", "Algebra 1 2", "Algebra 1.2", "Algebra 1-2", "Algébra 12", "C", "C+", "C#"]
-  expect Set.of(names.map(name => course_key(name))).size == names.size
-  expect course_key("Algebra 1 \t 2") == course_key("algebra1 2")
+  expect Set.of(names.map(name => name_key(name))).size == names.size
+  expect name_key("Algebra 1 \t 2") == name_key("algebra1 2")
 }
 
 // Every character that Unicode gives this property or category.
@@ -32,17 +39,17 @@ fn quotes() -> List<Char> {
 
 test "every quote matches every other, and no other character does" {
   start = each("Art", "Été")
-  key = course_key("{start} 'I'")
-  matching = chars_with("Assigned").filter(c => course_key("{start} {c}I{c}") == key)
+  key = name_key("{start} 'I'")
+  matching = chars_with("Assigned").filter(c => name_key("{start} {c}I{c}") == key)
   expect matching == quotes().sorted()
-  expect course_key("{start} I") != key
+  expect name_key("{start} I") != key
 }
 
 test "a space counts between any two of Unicode's digits, and not beside a letter" {
   for digit in chars_with("Nd") {
     for other in [digit, '1', '२'] {
-      expect course_key("x{digit} {other}") != course_key("x{digit}{other}")
-      expect course_key("x {other}  {digit} y") == course_key("x{other} {digit}y")
+      expect name_key("x{digit} {other}") != name_key("x{digit}{other}")
+      expect name_key("x {other}  {digit} y") == name_key("x{other} {digit}y")
     }
   }
 }

@@ -105,7 +105,7 @@ fn read_school(cells: Cells, edit schools: Schools) -> Frozen<School>? {
 }
 
 fn Transcript.add(edit self, name: Str, take entry: Entry, rules: Policy) {
-  key = spelling.course_key(name)
+  key = spelling.name_key(name)
   edit course = @courses.get_or_insert_by(key, () => Course(name, rules.rule_for(name)))
   match take entry {
     :graded(attempt) => course.add(attempt)
