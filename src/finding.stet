@@ -21,6 +21,8 @@ pub const printed_places = 4
 const billionths_in_last_place = 100_000
 
 pub fn assess(files: Map<Text, Transcript>, ticks: Integer) -> List<Finding> {
+  // A course that has a graded attempt with credits never drops out of an average. The files are
+  // refused just when one would, or a file has no credits that count.
   claim fails == any _, transcript in files {
     average.divisor_of(transcript.courses.values(), ticks) <= 0
       or any _, course in transcript.courses { not course.is_kept() }
@@ -29,13 +31,6 @@ pub fn assess(files: Map<Text, Transcript>, ticks: Integer) -> List<Finding> {
   claim if succeeds {
     result.size == files.size and every at, entry in files.entry_list() {
       result[at].describes(entry.key, entry.value.courses.values(), ticks)
-    }
-  }
-
-  // A course that has a graded attempt with credits never drops out of an average.
-  claim if succeeds {
-    every _, transcript in files {
-      every _, course in transcript.courses { course.is_kept() }
     }
   }
 

@@ -19,23 +19,6 @@ spec fn TrueMarks.qualify(self, courses: [Course], ticks: Integer, cutoff: Numbe
   @weighted(courses).sum() >= cutoff.units * divisor_of(courses, ticks) * @bottom
 }
 
-// Nobody is ruled ineligible while any consistent marks would qualify, or eligible while any would
-// fall short.
-pub proof fn verdict_is_never_wrong(
-  courses: [Course],
-  ticks: Integer,
-  cutoff: Number,
-  truth: TrueMarks,
-) {
-  require truth.are_consistent_with(courses)
-  claim if of(courses, ticks) is some(average) {
-    wrong: Verdict = if truth.qualify(courses, ticks, cutoff) { :ineligible } else { :eligible }
-    average.verdict(cutoff) != wrong
-  }
-
-  true_total_is_in_range(courses, truth)
-}
-
 // What each verdict tells staff. It speaks only of true marks, and not of ranges.
 pub spec fn is_true(verdict: Verdict, courses: [Course], ticks: Integer, cutoff: Number) -> Bool {
   match verdict {
@@ -49,7 +32,9 @@ pub spec fn is_true(verdict: Verdict, courses: [Course], ticks: Integer, cutoff:
   }
 }
 
-// In particular, a file is only left unresolved if the missing digits could change the answer.
+// Nobody is ruled ineligible while consistent marks would qualify, or eligible while any would fall
+// short. A file is only unresolved if some consistent marks qualify and others don't.
+// `of` and `Average.verdict` claim the two things that this requires.
 pub proof fn verdict_is_true(
   average: Average,
   verdict: Verdict,
@@ -166,18 +151,9 @@ pub spec fn are_as_precise(precise: [Course], rough: [Course]) -> Bool {
     and every at in 0..rough.size { precise[at].is_as_precise_as(rough[at]) }
 }
 
+// More precise marks never widen a file's range. `answers.refine` claims what this requires of
+// every sheet of marks, and `of` makes the average from just this span and this divisor.
 pub proof fn precision_never_widens(precise: [Course], rough: [Course], ticks: Integer) {
-  require are_as_precise(precise, rough)
-  claim if of(rough, ticks) is some(wide) {
-    of(precise, ticks) is some(narrow)
-      and narrow.divisor.value() == wide.divisor.value()
-      and narrow.total.span().is_within(wide.total.span())
-  }
-
-  total_narrows(precise, rough, ticks)
-}
-
-pub proof fn total_narrows(precise: [Course], rough: [Course], ticks: Integer) {
   require are_as_precise(precise, rough)
   claim span_of(precise).is_within(span_of(rough))
   claim divisor_of(precise, ticks) == divisor_of(rough, ticks)

@@ -14,6 +14,7 @@ pub proof fn true_average_is_in_printed_range(
   average.true_total_is_in_range(courses, truth)
 }
 
+// More precise marks never widen a file's range as it's printed, either.
 pub proof fn precision_never_widens_printed_range(
   narrow: Finding,
   precise: [Course],
@@ -25,7 +26,7 @@ pub proof fn precision_never_widens_printed_range(
   require average.are_as_precise(precise, rough)
   claim narrow.printed.span().is_within(wide.printed.span())
 
-  average.total_narrows(precise, rough, ticks)
+  average.precision_never_widens(precise, rough, ticks)
   span.rounding_narrows(
     narrow.average.total.span(),
     narrow.printed.span(),
@@ -52,8 +53,8 @@ pub proof fn same_precision_changes_no_range_or_verdict(
   claim later.printed.span() == earlier.printed.span()
   claim later.average.verdict(cutoff) == earlier.average.verdict(cutoff)
 
-  average.total_narrows(answered, asked, ticks)
-  average.total_narrows(asked, answered, ticks)
+  average.precision_never_widens(answered, asked, ticks)
+  average.precision_never_widens(asked, answered, ticks)
   precision_never_widens_printed_range(later, answered, earlier, asked, ticks)
   precision_never_widens_printed_range(earlier, asked, later, answered, ticks)
 }

@@ -89,7 +89,7 @@ pub proof fn one_round_is_enough(
     is_stuck(later, answered, cutoffs) and lacks_a_mark(asked)
   }
 
-  average.total_narrows(answered, asked, ticks)
+  average.precision_never_widens(answered, asked, ticks)
   if is_unresolved(earlier, cutoffs) {
     prove every at in 0..asked.size {
       every attempt in answered[at].attempts { not answered[at].is_to_ask(attempt) }
