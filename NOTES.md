@@ -35,8 +35,9 @@
 - A file id or a course name needs a letter or a digit, so a ditto mark is refused.
 - In CSV output, a name that a spreadsheet would run as a formula gets a protective `'`. A sheet of
   marks may have it only where the command prints one, so `'007` isn't the file 007. A school or a
-  course may have any quote in its place, but a file id may not. If the transcripts have both `@Home`
-  and `'@Home` as schools, an answer from `'@Home` names either one.
+  course may have any quote in its place, but a file id may not. Nor may a course whose `'` is only
+  there because of its spacing, as after a line break. If the transcripts have both `@Home` and
+  `'@Home` as schools, an answer from `'@Home` names either one.
 
 ### Numbers and marks
 - Numbers are 0 or more and below about 9 billion, with at most 9 decimal places, or 8 for a step.

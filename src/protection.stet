@@ -27,7 +27,8 @@ pub fn course_behind(cell: Str, cell_key: Str, courses: Map<Text, Course>) -> Te
   if not cell_key.has('\'') { return none }
 
   // Only a straight ' can be taken off, and spaces may decide where one goes. The cell still has
-  // its spaces, and its key has every quote made straight, so both are tried.
+  // its spaces, and its key has every quote made straight, so both are tried. A course that needs
+  // both, as when its ' follows a line break, is only found with a straight one.
   for typed in [cell, cell_key] {
     key = name_key(csv.unescape_formula(typed))
     course = courses.get(key) else continue

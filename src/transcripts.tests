@@ -474,6 +474,12 @@ test "a ' is only dropped if it was printed, and can mean just one file or cours
   ]
 }
 
+test "a course's ' has to be straight if it follows a line break" {
+  var files = parse(header + "A,\"Art\n=I\",,1,plain,70,\n", policy.parse(policy_text))
+  marks = "file,course,mark,reported\nA,\"Art\n'=I\",,\nA,\"Art\n’=I\",,\n"
+  expect problems_in_marks(edit files, marks) == ["4: the file A has no course Art\n’=I"]
+}
+
 test "two stray quotes can't swallow an answer" {
   var files = parse(header + "A,Art,,1,plain,70,\nA,Law,,1,plain,70,\n", policy.parse(policy_text))
   marks = each(
