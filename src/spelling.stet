@@ -1,4 +1,5 @@
 // Which names are the same to a person who reads them, however they were typed or pasted.
+import arrays
 import unicode
 
 // Names with the same key are the same course, or the same school. So a slip in typing one can't
@@ -36,12 +37,14 @@ pub fn has_invisible(name: Str) -> Bool {
   not is_plain(name) and name.chars.any(c => is_invisible(c))
 }
 
-// The ASCII characters that are visible, or a space, and already in their plainest form.
-const plain_ascii =
-  ascii_set_where(byte => byte is ' '..='~' and plain_punctuation(Char(byte)) == Char(byte))
-
 // Most names are plain, which saves looking up each character on every row.
-fn is_plain(name: Str) -> Bool { name.bytes.all(byte => plain_ascii.has(byte)) }
+fn is_plain(name: Str) -> Bool { name.bytes.all(byte => plain_bytes[byte]) }
+
+// Whether each byte is a plain character. With an AsciiSet, a whole run takes 4% longer.
+const plain_bytes: [Bool; 256] = arrays.filled_by(byte => is_plain_char(Char(u8(byte))))
+
+// Printable ASCII, apart from the quotes that `look` would change.
+fn is_plain_char(c: Char) -> Bool { c is ' '..='~' and plain_punctuation(c) == c }
 
 // U+2800 is the blank in Braille, which Unicode counts as a symbol.
 fn is_invisible(c: Char) -> Bool {
