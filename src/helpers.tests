@@ -50,3 +50,37 @@ pub const policy_text = `
     }
   }
   `
+
+const jumping_table = `
+  [
+    {"from": 0, "below": 60, "points": 0}, {"from": 60, "below": 80, "points": 2},
+    {"from": 80, "below": 90, "points": 3}, {"from": 90, "to": 100, "points": 4}
+  ]
+  `
+
+// On g a mark is worth that many points, and on de low marks are best. The tables of pct and
+// letters jump at 60, 80 and 90. P is ungraded on pct, but a band on letters.
+const scales_out_of_four = `
+  {
+    "g": {
+      "reported": "rounded to 0.1", "ungraded": ["W"], "bands": {"B": {"above": 2.5, "to": 3.5}},
+      "table": [{"from": 0, "to": 4, "points": 0, "points_to": 4}]
+    },
+    "de": {
+      "reported": "truncated to 0.1", "table": [{"from": 1, "to": 4, "points": 4, "points_to": 1}]
+    },
+    "pct": {"reported": "rounded half up to 1", "ungraded": ["P", "W"], "table": JUMPING},
+    "letters": {
+      "reported": "band", "ungraded": ["WD"], "table": JUMPING,
+      "bands": {"P": {"from": 60, "to": 100}, "F": {"from": 0, "below": 60}}
+    }
+  }
+  `
+
+// A policy with those scales. `cutoffs` and `by_course` are the members of JSON objects.
+pub fn out_of_four(cutoffs: Str = `"S": 3`, repeats: Str = "best", by_course: Str = "") -> Text {
+  scales = scales_out_of_four.replace("JUMPING", jumping_table)
+  var fields = "\"cutoffs\": \{{cutoffs}}, \"repeats\": \"{repeats}\", \"scales\": {scales}"
+  if not by_course.is_empty() { fields.add(", \"repeats_by_course\": \{{by_course}}") }
+  "\{{fields}}"
+}

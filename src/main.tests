@@ -1,7 +1,7 @@
 // These tests run the real main on a simulated machine.
 import json
 import server/scenarios { CommandResult, run_command, start_command, write_file }
-import ./helpers { policy_text }
+import ./helpers { out_of_four, policy_text }
 import ./model
 
 const applicants = """
@@ -18,22 +18,11 @@ const applicants = """
 
 const header = "file,course,attempt,credits,scale,mark,note\n"
 
-fn with_tool(scene: fn()) {
-  scenarios.run(main, autostart: false, files: [("p", policy_text), ("t", applicants)], scene)
-}
+const short_header = "file,course,attempt,credits,scale,mark\n"
 
-// A mark is rounded to 0.1 and worth that many points. `repeats` is the JSON for the repeat rules.
-fn run_out_of_four(repeats: Str, rows: Str) -> CommandResult {
-  scales = `
-    "scales": {"g": {
-      "reported": "rounded to 0.1", "ungraded": ["W"],
-      "table": [{"from": 0, "to": 4, "points": 0, "points_to": 4}]
-    }}
-    `
-
-  write_file("p", "\{\"cutoffs\": \{\"S\": 3}, {repeats}, {scales}}")
-  write_file("t", "file,course,attempt,credits,scale,mark\n{rows}")
-  run_command("p t --csv")
+// The machine starts with the policy in the file p, and the transcripts in t.
+fn with_tool(policy_file: [u8], transcripts_file: [u8], scene: fn()) {
+  scenarios.run(main, autostart: false, files: [("p", policy_file), ("t", transcripts_file)], scene)
 }
 
 fn csv_report(rows: Str) -> Text {
@@ -67,14 +56,13 @@ test "files are sorted by verdict, each with the course to ask about" with scena
 
     """
 
-  with_tool(() => {
+  with_tool(policy_text, applicants, () => {
     expect run_command("p t") == CommandResult { stdout: expected }
   })
 }
 
 test "one bad row stops every verdict" with scenarios {
-  with_tool(() => {
-    write_file("t", applicants + "Safe,Art,,1,plain,7O,\n")
+  with_tool(policy_text, applicants + "Safe,Art,,1,plain,7O,\n", () => {
     expect run_command("p t")
       == refusal(`t:9: the mark "7O" isn't a number of 0 or more, with at most 9 decimal places`)
 
@@ -85,7 +73,7 @@ test "one bad row stops every verdict" with scenarios {
 }
 
 test "a bad policy, a missing file and a wrong command line are told apart" with scenarios {
-  with_tool(() => {
+  with_tool(policy_text, applicants, () => {
     expect run_command("p x")
       == CommandResult { exit_code: 2, stderr: "cutoff-bounds: \"x\": no such file or folder\n" }
     expect run_command("p").exit_code == 2
@@ -97,7 +85,7 @@ test "a bad policy, a missing file and a wrong command line are told apart" with
 }
 
 test "more precise marks settle a file, and a rougher one undoes nothing" with scenarios {
-  with_tool(() => {
+  with_tool(policy_text, applicants, () => {
     write_file("m", "file,course,mark,reported\nJump,physics,90.2,truncated to 0.1\n")
     write_file("n", "file,course,mark,reported\nJump,Physics,90,rounded to 10\n")
     printed =
@@ -108,7 +96,7 @@ test "more precise marks settle a file, and a rougher one undoes nothing" with s
 }
 
 test "a mark that contradicts the transcript stops every verdict" with scenarios {
-  with_tool(() => {
+  with_tool(policy_text, applicants, () => {
     write_file("m", "file,course,mark,reported\nNear,Algebra,85,exact\n")
     expect run_command("p t --marks m")
       == refusal(`m:2: the mark "85" contradicts its scale or what was reported before`)
@@ -129,15 +117,13 @@ test "CSV has a row for each scholarship and file" with scenarios {
 
     """
 
-  with_tool(() => {
-    write_file("p", policy_text.replace(`"Merit": 85`, `"Merit": 85, "Entry": 75`))
+  with_tool(policy_text.replace(`"Merit": 85`, `"Merit": 85, "Entry": 75`), applicants, () => {
     expect run_command("p t --csv") == CommandResult { stdout: expected }
   })
 }
 
 test "a course's name can't run as a formula, or steer the terminal" with scenarios {
-  with_tool(() => {
-    write_file("t", "file,course,credits,scale,mark\nA,=1+1\u{1b}[2J,1,plain,70\n")
+  with_tool(policy_text, "file,course,credits,scale,mark\nA,=1+1\u{1b}[2J,1,plain,70\n", () => {
     expect run_command("p t --csv").stdout.contains("'=1+1")
     expect not run_command("p t").stdout.contains("\u{1b}")
   })
@@ -145,43 +131,42 @@ test "a course's name can't run as a formula, or steer the terminal" with scenar
 
 const with_all_sheets = "p t --marks m --marks u --marks n"
 
-fn write_inputs(case: model.Case) {
-  write_file("p", case.policy_json())
-  write_file("t", case.transcripts_csv())
-  write_file("m", case.marks_csv())
-  write_file("n", case.second_marks_csv())
-  write_file("u", case.no_numbers_csv())
-}
-
 fn rule_warnings(case: model.Case) -> List<Text> {
   case.unused_rules().map(((name, is_taken)) => {
     if is_taken { ungraded_rule(name) } else { unused_rule(name) }
   })
 }
 
-fn expect_as_modeled(drawn: model.Case) {
+fn with_case(case: model.Case, scene: fn()) {
+  with_tool(case.policy_json(), case.transcripts_csv(), () => {
+    write_file("m", case.marks_csv())
+    write_file("n", case.second_marks_csv())
+    write_file("u", case.no_numbers_csv())
+    scene()
+  })
+}
+
+test "verdicts, ranges and questions match a model that tries every mark" (drawn: model.Case)
+    with scenarios {
   corrections = drawn.expected_corrections()
   refusals = if corrections.is_empty() { drawn.expected_refusals() } else { corrections }
   if not refusals.is_empty() {
-    write_inputs(drawn)
-    expect run_command(with_all_sheets) == CommandResult { exit_code: 1, stderr: refusals }
+    with_case(drawn, () => {
+      expect run_command(with_all_sheets) == CommandResult { exit_code: 1, stderr: refusals }
+    })
   }
 
   case = drawn.without_refused_files()
-  write_inputs(case)
-  printed = run_command("{with_all_sheets} --csv")
-  warnings = rule_warnings(case).join("")
-  expect printed.stderr == warnings and printed.exit_code == 0
-  rows = case.expected_rows()
-  expect printed.stdout.lines()[1..].map(row => Text(row)) == rows
-  tables = run_command(with_all_sheets)
-  expect tables.stderr == warnings and tables.exit_code == 0
-  expect tables.stdout.lines().map(line => line.words().list().join(" ")) == model.as_tables(rows)
-}
-
-test "verdicts, ranges and questions match a model that tries every mark" (case: model.Case)
-    with scenarios {
-  with_tool(() => expect_as_modeled(case))
+  with_case(case, () => {
+    printed = run_command("{with_all_sheets} --csv")
+    warnings = rule_warnings(case).join("")
+    expect printed.stderr == warnings and printed.exit_code == 0
+    rows = case.expected_rows()
+    expect printed.stdout.lines()[1..].map(row => Text(row)) == rows
+    tables = run_command(with_all_sheets)
+    expect tables.stderr == warnings and tables.exit_code == 0
+    expect tables.stdout.lines().map(line => line.words().list().join(" ")) == model.as_tables(rows)
+  })
 }
 
 test "the request list and its warnings match the model" (drawn: model.Case, only: model.Campus?)
@@ -189,8 +174,7 @@ test "the request list and its warnings match the model" (drawn: model.Case, onl
   case = drawn.without_refused_files()
   option = only.map(campus => " --school {campus.name}") else ""
   warnings = rule_warnings(case) + case.stuck_files().map(id => stuck_file(id))
-  with_tool(() => {
-    write_inputs(case)
+  with_case(case, () => {
     printed = run_command("{with_all_sheets} --requests{option}")
     if only is some(campus) and not case.campuses().has(campus) {
       expect printed == refusal("t: no row has the school \"{campus.name}\"")
@@ -206,8 +190,7 @@ test "the request list and its warnings match the model" (drawn: model.Case, onl
 test "one round of exact answers settles every file that isn't warned of" (drawn: model.Case)
     with scenarios {
   case = drawn.without_refused_files()
-  with_tool(() => {
-    write_inputs(case)
+  with_case(case, () => {
     write_file("a", case.filled_in(run_command("{with_all_sheets} --requests").stdout))
     next = run_command("{with_all_sheets} --marks a --requests")
     expect next.stdout == list_header and next.exit_code == 0
@@ -219,8 +202,7 @@ test "one round of exact answers settles every file that isn't warned of" (drawn
 }
 
 test "answers with no number change nothing in the report" (drawn: model.Case) with scenarios {
-  with_tool(() => {
-    write_inputs(drawn.without_refused_files())
+  with_case(drawn.without_refused_files(), () => {
     list = run_command("p t --requests")
     write_file("a", list.stdout)
     expect run_command("p t --marks a --requests") == list
@@ -254,8 +236,9 @@ test "damaged input is judged or refused, and never crashes" (
   var input = copy (if is_policy { policy_text } else { applicants }).bytes
   at = Int(position) % input.size
   if new_byte is some(byte) { input[at] = byte } else { input.truncate(at) }
-  with_tool(() => {
-    write_file(if is_policy { "p" } else { "t" }, input)
+  policy_file = if is_policy { input[..] } else { policy_text.bytes }
+  transcripts_file = if is_policy { applicants.bytes } else { input[..] }
+  with_tool(policy_file, transcripts_file, () => {
     printed = run_command("p t")
     if printed.exit_code == 0 {
       expect printed.stdout.contains("verdict")
@@ -267,8 +250,7 @@ test "damaged input is judged or refused, and never crashes" (
 }
 
 test "a sheet in another encoding is a mistake in the input" with scenarios {
-  with_tool(() => {
-    write_file("t", concat([[u8(128)], applicants.bytes]))
+  with_tool(policy_text, concat([[u8(128)], applicants.bytes]), () => {
     expect run_command("p t") == refusal("t: must be saved as UTF-8")
   })
 }
@@ -276,15 +258,13 @@ test "a sheet in another encoding is a mistake in the input" with scenarios {
 test "no kind of space or invisible character hides a repeat" with scenarios {
   name =
     each("Art\u{202f}I", "Art \u{2003}I", "Art\u{3000}I", "Art I\u{200b}", "A\u{ad}rt \u{feff} I")
-  with_tool(() => {
-    write_file("t", "{header}A,Art I,1,1,plain,50,\nA,{name},2,1,plain,95,\n")
+  with_tool(policy_text, "{header}A,Art I,1,1,plain,50,\nA,{name},2,1,plain,95,\n", () => {
     expect run_command("p t").stdout.contains("\neligible  A     95.0000  <96.0000")
   })
 }
 
 test "two stray quotes can't swallow a row" with scenarios {
-  with_tool(() => {
-    write_file("t", header + "A,Art,,1,plain,50,\"\nA,Math,,9,plain,95,\"\n")
+  with_tool(policy_text, header + "A,Art,,1,plain,50,\"\nA,Math,,9,plain,95,\"\n", () => {
     expect run_command("p t") == refusal(
       "t:2: a quote runs over what may be another row; remove it, or the cell's line breaks"
     )
@@ -299,15 +279,14 @@ test "two stray quotes can't swallow a row" with scenarios {
 }
 
 test "a scholarship's name can't steer the terminal" with scenarios {
-  with_tool(() => {
-    write_file("p", policy_text.replace("Merit", `Me\u001brit`))
+  with_tool(policy_text.replace("Merit", `Me\u001brit`), applicants, () => {
     printed = run_command("p t").stdout
     expect printed.contains("rit, cutoff 85") and not printed.contains("\u{1b}")
   })
 }
 
 test "a report that was lost doesn't count as a success" with scenarios {
-  with_tool(() => {
+  with_tool(policy_text, applicants, () => {
     tool = start_command("p t", has_piped_output: true)
     tool.close_output()
     expect tool.wait_for_exit(5s) == 3
@@ -324,8 +303,7 @@ test "a repeat counts as one, whichever keyboard its name was typed on" with sce
     ("FİZİK", "Fizik"),
   )
 
-  with_tool(() => {
-    write_file("t", "{header}A,{first},1,1,plain,50,\nA,{second},2,1,plain,95,\n")
+  with_tool(policy_text, "{header}A,{first},1,1,plain,50,\nA,{second},2,1,plain,95,\n", () => {
     expect run_command("p t").stdout.contains("\neligible  A     95.0000  <96.0000")
   })
 }
@@ -339,8 +317,7 @@ test "an id that only looks like another doesn't get a verdict of its own" with 
     ("A'1", "A»1"),
   )
 
-  with_tool(() => {
-    write_file("t", "{header}{first},Art,,1,plain,50,\n{second},Math,,9,plain,95,\n")
+  with_tool(policy_text, "{header}{first},Art,,1,plain,50,\n{second},Math,,9,plain,95,\n", () => {
     printed = run_command("p t")
     expect printed.stdout == "" and printed.exit_code == 1 and printed.stderr.contains("t:3: ")
   })
@@ -356,8 +333,7 @@ test "ditto marks can't take a row out of its transcript" with scenarios {
     "A,Art,,1,plain,50,\"\rA,Math,,9,plain,95,\"\n",
   )
 
-  with_tool(() => {
-    write_file("t", header + rows)
+  with_tool(policy_text, header + rows, () => {
     printed = run_command("p t")
     expect printed.stdout == "" and printed.exit_code == 1
   })
@@ -381,14 +357,14 @@ test "a course whose attempts aren't numbered 1, 2, 3 stops every verdict" with 
     ("A,Drama,0,1,g,1.0\nA,Drama,2,1,g,3.5\n", "t:2: the file A has attempt 0 at Drama"),
   )
 
-  with_tool(() => {
-    expect run_out_of_four("\"repeats\": \"{rule}\"", rows)
+  with_tool(out_of_four(repeats: rule), short_header + rows, () => {
+    expect run_command("p t --csv")
       == refusal("{message}; number each course's attempts 1, 2, 3 and so on, under one spelling")
   })
 }
 
 test "attempts may come in any order, and a blank one is the first" with scenarios {
-  repeats = `"repeats": "all", "repeats_by_course": {"CHEM 101": "best"}`
+  rules = out_of_four(repeats: "all", by_course: `"CHEM 101": "best"`)
   rows = "A,Chem101,3,1,g,3.5\nB,Chem 101,,1,g,2.0\nA,Chem 101,,1,g,1.0\nA,chem 101,2,1,g,2.0\n"
   expected = """
     S,eligible,A,3.4500,yes,3.5500,yes,0.1000,Chem101,3
@@ -396,34 +372,32 @@ test "attempts may come in any order, and a blank one is the first" with scenari
 
     """
 
-  with_tool(() => {
-    expect run_out_of_four(repeats, rows) == CommandResult { stdout: csv_report(expected) }
+  with_tool(rules, short_header + rows, () => {
+    expect run_command("p t --csv") == CommandResult { stdout: csv_report(expected) }
   })
 }
 
 test "a course that's misspelled in the policy gets a warning, and the same report" with scenarios {
-  repeats = `"repeats": "all", "repeats_by_course": {"Chemsitry": "best"}`
-  with_tool(() => {
-    expect run_out_of_four(repeats, "A,Chemistry,1,1,g,1.0\nA,Chemistry,2,1,g,3.5\n")
-      == CommandResult {
-        stdout: csv_report("S,ineligible,A,2.2000,yes,2.3000,yes,0.1000,Chemistry,1 and 2\n"),
-        stderr: unused_rule("Chemsitry"),
-      }
+  rules = out_of_four(repeats: "all", by_course: `"Chemsitry": "best"`)
+  with_tool(rules, short_header + "A,Chemistry,1,1,g,1.0\nA,Chemistry,2,1,g,3.5\n", () => {
+    expect run_command("p t --csv") == CommandResult {
+      stdout: csv_report("S,ineligible,A,2.2000,yes,2.3000,yes,0.1000,Chemistry,1 and 2\n"),
+      stderr: unused_rule("Chemsitry"),
+    }
   })
 }
 
 test "each unused rule gets one line, as the policy spells it and in its order" with scenarios {
   rules = `{"Zoo  II": "all", "b AND": "all", "Law\nand \u001border": "first", "ÉTÉ": "best"}`
-  with_tool(() => {
-    write_file("p", policy_text.replace(`{"Band": "all"}`, rules))
+  with_tool(policy_text.replace(`{"Band": "all"}`, rules), applicants, () => {
     expect run_command(each("p t", "p t --csv")).stderr
       == unused_rule("Zoo  II") + unused_rule(`Law\x0aand \x1border`) + unused_rule("ÉTÉ")
   })
 }
 
 test "an id that lost its leading zeros doesn't get a verdict of its own" with scenarios {
-  with_tool(() => {
-    expect run_out_of_four(`"repeats": "best"`, "007,Art,,1,g,2.8\n7,Music,,1,g,3.5\n")
+  with_tool(out_of_four(), short_header + "007,Art,,1,g,2.8\n7,Music,,1,g,3.5\n", () => {
+    expect run_command("p t --csv")
       == refusal(`t:3: the file "7" looks like "007" above, but is typed differently`)
   })
 }
@@ -448,28 +422,9 @@ test "ids that differ in other zeros, or in case, are different files" with scen
 
     """
 
-  with_tool(() => {
-    expect run_out_of_four(`"repeats": "best"`, rows)
-      == CommandResult { stdout: csv_report(expected) }
+  with_tool(out_of_four(), short_header + rows, () => {
+    expect run_command("p t --csv") == CommandResult { stdout: csv_report(expected) }
   })
-}
-
-// The scale p jumps at 60, 80 and 90. On g, a mark is worth that many points.
-fn write_policy(cutoffs: Str, repeats: Str = `"repeats": "best"`) {
-  scales = `
-    "scales": {
-      "p": {"reported": "rounded half up to 1", "table": [
-        {"from": 0, "below": 60, "points": 0}, {"from": 60, "below": 80, "points": 2},
-        {"from": 80, "below": 90, "points": 3}, {"from": 90, "to": 100, "points": 4}
-      ]},
-      "g": {
-        "reported": "rounded to 0.1", "bands": {"B": {"above": 2.5, "to": 3.5}},
-        "table": [{"from": 0, "to": 4, "points": 0, "points_to": 4}]
-      }
-    }
-    `
-
-  write_file("p", "\{\"cutoffs\": \{{cutoffs}}, {repeats}, {scales}}")
 }
 
 const list_header = "school,file,course,attempt,known,mark,reported\n"
@@ -478,8 +433,8 @@ test "the list has each mark in doubt in each unresolved file, widest first" wit
   rows = """
     file,course,credits,scale,mark,reported
     A,Art,1,g,4.0,
-    A,History,1,p,85,
-    A,Calculus,1,p,90,
+    A,History,1,pct,85,
+    A,Calculus,1,pct,90,
     A,"Physics, Lab",2,g,3.5,
     B,Art,1,g,3.2,
     C,Music,1,g,B,band
@@ -499,18 +454,16 @@ test "the list has each mark in doubt in each unresolved file, widest first" wit
 
     """
 
-  with_tool(() => {
-    write_policy(`"High": 3.5, "Low": 3`)
-    write_file("t", rows)
+  with_tool(out_of_four(`"High": 3.5, "Low": 3`), rows, () => {
     expect run_command("p t --requests") == CommandResult { stdout: list_header + expected }
 
-    write_policy(`"Any": 1`)
+    write_file("p", out_of_four(`"Any": 1`))
     expect run_command("p t --requests") == CommandResult { stdout: list_header }
   })
 }
 
 test "the list has just the attempts that each repeat rule may count" with scenarios {
-  by_course = `"repeats_by_course": {"Band": "all", "Drama": "first", "Latin": "latest"}`
+  by_course = `"Band": "all", "Drama": "first", "Latin": "latest"`
   rows = """
     file,course,attempt,credits,scale,mark
     A,Drama,1,1,g,3.0
@@ -535,9 +488,7 @@ test "the list has just the attempts that each repeat rule may count" with scena
 
     """
 
-  with_tool(() => {
-    write_policy(`"S": 3`, "\"repeats\": \"best\", {by_course}")
-    write_file("t", rows)
+  with_tool(out_of_four(by_course: by_course), rows, () => {
     expect run_command("p t --requests --csv") == CommandResult { stdout: list_header + expected }
   })
 }
@@ -553,14 +504,6 @@ const at_schools = """
 
   """
 
-fn with_schools(scene: fn()) {
-  with_tool(() => {
-    write_policy(`"S": 3`, `"repeats": "all"`)
-    write_file("t", at_schools)
-    scene()
-  })
-}
-
 test "the list goes by school, as each was first spelled, with blank last" with scenarios {
   expected = """
     West High,A,Music,1,from 2.95 to 3.05,,
@@ -571,14 +514,14 @@ test "the list goes by school, as each was first spelled, with blank last" with 
 
     """
 
-  with_schools(() => {
+  with_tool(out_of_four(repeats: "all"), at_schools, () => {
     expect run_command("p t --requests") == CommandResult { stdout: list_header + expected }
   })
 }
 
 test "a school is sent only its own rows, if it has any" with scenarios {
   expected = "East High,B,Latin,1,from 2.45 to 2.55,,\nEast High,B,Art,1,from 2.95 to 3.05,,\n"
-  with_schools(() => {
+  with_tool(out_of_four(repeats: "all"), at_schools, () => {
     expect run_command("p t --requests --school 'EAST high'")
       == CommandResult { stdout: list_header + expected }
 
@@ -588,7 +531,7 @@ test "a school is sent only its own rows, if it has any" with scenarios {
 }
 
 test "an unknown school is a mistake in the input, and a blank one in the command" with scenarios {
-  with_schools(() => {
+  with_tool(out_of_four(repeats: "all"), at_schools, () => {
     expect run_command("p t --requests --school 'North High'")
       == refusal(`t: no row has the school "North High"`)
 
@@ -607,7 +550,7 @@ test "an unknown school is a mistake in the input, and a blank one in the comman
 
 const asked = """
   file,course,credits,scale,mark,school
-  A-1,Calculus,1,p,90,East
+  A-1,Calculus,1,pct,90,East
   A-1,Art,1,g,3.5,East
   B-2,Art,1,g,3.5,East
   B-2,Music,1,g,3.5,East
@@ -615,16 +558,6 @@ const asked = """
   C-3,Art,1,g,3.5,West
 
   """
-
-// The answers are in the sheet m.
-fn with_answers(rows: Str, scene: fn()) {
-  with_tool(() => {
-    write_policy(`"S": 3.5`)
-    write_file("t", asked)
-    write_file("m", list_header + rows)
-    scene()
-  })
-}
 
 test "what's unanswered or still in doubt is asked again, unless it's unavailable" with scenarios {
   answers = """
@@ -638,7 +571,8 @@ test "what's unanswered or still in doubt is asked again, unless it's unavailabl
     """
 
   expected = "East,B-2,Music,1,from 3.45 to 3.55,,\nEast,B-2,Art,1,from 3.545 to 3.55,,\n"
-  with_answers(answers, () => {
+  with_tool(out_of_four(`"S": 3.5`), asked, () => {
+    write_file("m", list_header + answers)
     write_file("n", "file,course,mark,reported\nC-3,Art,3.50,rounded to 0.01\n")
     command = each("p t --marks m --marks n", "p t --marks n --marks m")
     expect run_command("{command} --requests")
@@ -648,7 +582,8 @@ test "what's unanswered or still in doubt is asked again, unless it's unavailabl
 }
 
 test "a row with no number still has to name a course" with scenarios {
-  with_answers("East,B-2,Lattin,1,from 3.45 to 3.55,unavailable,\n", () => {
+  with_tool(out_of_four(`"S": 3.5`), asked, () => {
+    write_file("m", list_header + "East,B-2,Lattin,1,from 3.45 to 3.55,unavailable,\n")
     expect run_command("p t --marks m --requests")
       == refusal("m:2: the file B-2 has no course Lattin")
   })
@@ -664,8 +599,8 @@ test "each file with nothing left to ask gets one warning, whichever school is k
     """
 
   warnings = unused_rule("Law") + stuck_file("A-1") + stuck_file("C-3")
-  with_answers(answers, () => {
-    write_policy(`"S": 3.5, "T": 3.51`, `"repeats": "best", "repeats_by_course": {"Law": "all"}`)
+  with_tool(out_of_four(`"S": 3.5, "T": 3.51`, by_course: `"Law": "all"`), asked, () => {
+    write_file("m", list_header + answers)
     printed = run_command("p t --marks m --requests {each("", "--school East", "--school West")}")
     expect printed.stderr == warnings and printed.exit_code == 0
     expect run_command("p t --marks m") == run_command("p t")
@@ -677,7 +612,7 @@ test "each file with nothing left to ask gets one warning, whichever school is k
 test "a course that was printed with a protective ' is understood" with scenarios {
   rows = """
     file,course,credits,scale,mark,school
-    A,@Home Study,1,p,90,East
+    A,@Home Study,1,pct,90,East
     A,Art,1,g,3.5,East
     B,Art,1,g,3.5,West
 
@@ -697,38 +632,14 @@ test "a course that was printed with a protective ' is understood" with scenario
 
     """
 
-  with_answers(answers, () => {
-    write_file("t", rows)
+  with_tool(out_of_four(`"S": 3.5`), rows, () => {
+    write_file("m", list_header + answers)
     expect run_command("p t --requests").stdout.contains("'@Home Study")
     expect run_command("p t --marks m --csv") == CommandResult { stdout: csv_report(expected) }
   })
 }
 
-// P is ungraded on the scale pct, but a band on letters. Both jump at 60, 80 and 90.
-const ungraded_policy = `
-  {"cutoffs": {"Merit": 3.5}, "repeats": "latest", "scales": {
-    "pct": {"reported": "rounded half up to 1", "ungraded": ["P", "W"], "table": [
-      {"from": 0, "below": 60, "points": 0}, {"from": 60, "below": 80, "points": 2},
-      {"from": 80, "below": 90, "points": 3}, {"from": 90, "to": 100, "points": 4}
-    ]},
-    "letters": {
-      "reported": "band", "ungraded": ["WD"],
-      "bands": {"P": {"from": 60, "to": 100}, "F": {"from": 0, "below": 60}},
-      "table": [
-        {"from": 0, "below": 60, "points": 0}, {"from": 60, "below": 80, "points": 2},
-        {"from": 80, "below": 90, "points": 3}, {"from": 90, "to": 100, "points": 4}
-      ]
-    }
-  }}
-  `
-
-fn with_ungraded(rows: Str, scene: fn()) {
-  scenarios.run(main, autostart: false, files: [("p", ungraded_policy), ("t", rows)], scene)
-}
-
-fn write_course_rules(rules: Str) {
-  write_file("p", ungraded_policy.replace(`"scales"`, "\"repeats_by_course\": {rules}, \"scales\""))
-}
+fn merit_policy(by_course: Str = "") -> Text { out_of_four(`"Merit": 3.5`, "latest", by_course) }
 
 test "a pass or a withdrawal adds no credits and no points" with scenarios {
   rows = """
@@ -747,7 +658,7 @@ test "a pass or a withdrawal adds no credits and no points" with scenarios {
 
     """
 
-  with_ungraded(rows, () => {
+  with_tool(merit_policy(), rows, () => {
     expect run_command("p t --csv") == CommandResult { stdout: csv_report(expected) }
   })
 }
@@ -769,10 +680,10 @@ test "a label is only ungraded on its own scale, whatever its row's other cells"
 
     """
 
-  with_ungraded(rows, () => {
+  with_tool(merit_policy(), rows, () => {
     expect run_command("p t --csv") == CommandResult { stdout: csv_report(expected) }
 
-    write_file("p", ungraded_policy.replace(`["WD"]`, `["WD", "P"]`))
+    write_file("p", merit_policy().replace(`["WD"]`, `["WD", "P"]`))
     expect run_command("p t --csv")
       == refusal(`p: "scales.letters.ungraded": "P" is also one of the scale's bands`)
   })
@@ -780,7 +691,7 @@ test "a label is only ungraded on its own scale, whatever its row's other cells"
 
 test "a label in another case, or a file with nothing graded, stops every verdict" with scenarios {
   start = "file,course,credits,scale,mark\nA-1,Art,1,pct,95\n"
-  with_ungraded(start + "A-1,Gym,1,pct,P\nA-1,Latin,1,pct,w\n", () => {
+  with_tool(merit_policy(), start + "A-1,Gym,1,pct,P\nA-1,Latin,1,pct,w\n", () => {
     expect run_command("p t --csv")
       == refusal(`t:4: the mark "w" isn't a number of 0 or more, with at most 9 decimal places`)
 
@@ -820,8 +731,7 @@ test "each repeat rule chooses among the graded attempts, which keep their numbe
 
     """
 
-  with_ungraded(rows, () => {
-    write_course_rules(`{"Biology": "first", "Chemistry": "best", "Drama": "all"}`)
+  with_tool(merit_policy(`"Biology": "first", "Chemistry": "best", "Drama": "all"`), rows, () => {
     expect run_command("p t --csv") == CommandResult { stdout: csv_report(expected) }
   })
 }
@@ -844,28 +754,32 @@ test "an ungraded row isn't asked about, but gives its names their order and spe
 
     """
 
-  with_ungraded(rows, () => {
+  with_tool(merit_policy(), rows, () => {
     expect run_command("p t --requests") == CommandResult { stdout: list_header + expected }
   })
 }
 
 test "a tie goes to the course that appears first, even on an ungraded row" with scenarios {
-  with_ungraded(header + "A,Latin,1,,pct,W,\nA,Art,1,1,pct,90,\nA,LATIN,2,1,pct,90,\n", () => {
-    expect run_command("p t").stdout.ends_with("  Latin (attempt 2)\n")
-    expect run_command("p t --requests").stdout
-      == list_header + ",A,Latin,2,from 89.5 below 90.5,,\n,A,Art,1,from 89.5 below 90.5,,\n"
-  })
+  with_tool(
+    merit_policy(),
+    header + "A,Latin,1,,pct,W,\nA,Art,1,1,pct,90,\nA,LATIN,2,1,pct,90,\n",
+    () => {
+      expect run_command("p t").stdout.ends_with("  Latin (attempt 2)\n")
+      expect run_command("p t --requests").stdout
+        == list_header + ",A,Latin,2,from 89.5 below 90.5,,\n,A,Art,1,from 89.5 below 90.5,,\n"
+    },
+  )
 }
 
 test "a school that only has ungraded rows gets a list with just the header" with scenarios {
   rows = "file,course,credits,scale,mark,school\nA,Art,1,pct,90,East\nA,Gym,,pct,P,West\n"
-  with_ungraded(rows, () => {
+  with_tool(merit_policy(), rows, () => {
     expect run_command("p t --requests --school west") == CommandResult { stdout: list_header }
   })
 }
 
 test "a mark for a withdrawal stops every verdict" with scenarios {
-  with_ungraded(header + "A-1,Art,1,3,pct,90,\nA-1,Art,2,3,pct,W,\n", () => {
+  with_tool(merit_policy(), header + "A-1,Art,1,3,pct,90,\nA-1,Art,2,3,pct,W,\n", () => {
     write_file("m", "file,course,attempt,mark,reported\nA-1,Art,1,89.7,exact\nA-1,Art,2,95,exact\n")
     expect run_command("p t --marks m --csv")
       == refusal("m:3: attempt 2 at Art is ungraded, so it was left out")
@@ -874,8 +788,7 @@ test "a mark for a withdrawal stops every verdict" with scenarios {
 
 test "a rule is unused if no file has a graded attempt at its course" with scenarios {
   rows = "A,Art,,1,pct,90,\nA,Gym,,,pct,P,\nA,Law,,,pct,W,\nB,Law,,1,pct,90,\n"
-  with_ungraded(header + rows, () => {
-    write_course_rules(`{"GYM": "all", "Law": "all", "Zoo": "all"}`)
+  with_tool(merit_policy(`"GYM": "all", "Law": "all", "Zoo": "all"`), header + rows, () => {
     printed = run_command("p t")
     expect printed.stderr == ungraded_rule("GYM") + unused_rule("Zoo") and printed.exit_code == 0
   })
@@ -889,8 +802,8 @@ test "an attempt with 0 credits can't erase its course" with scenarios {
     ("first", "A,Math,1,4,g,W\nA,Math,3,4,g,3.8\nA,Math,2,0,g,3.9\nA,Art,1,1,g,2.0\n", 2),
   )
 
-  with_tool(() => {
-    expect run_out_of_four("\"repeats\": \"{rule}\"", rows) == refusal(
+  with_tool(out_of_four(repeats: rule), short_header + rows, () => {
+    expect run_command("p t --csv") == refusal(
       "t:4: the file A would lose Math, since attempt {order} counts and has 0 credits; "
         + "give the credits attempted, or an ungraded label"
     )
@@ -898,7 +811,7 @@ test "an attempt with 0 credits can't erase its course" with scenarios {
 }
 
 test "0 credits are accepted wherever they erase nothing" with scenarios {
-  repeats = `"repeats": "latest", "repeats_by_course": {"Latin": "first", "Band": "all"}`
+  rules = out_of_four(repeats: "latest", by_course: `"Latin": "first", "Band": "all"`)
   rows = """
     A,Math,1,0,g,1.0
     A,Math,2,4,g,3.8
@@ -922,13 +835,13 @@ test "0 credits are accepted wherever they erase nothing" with scenarios {
 
     """
 
-  with_tool(() => {
-    expect run_out_of_four(repeats, rows) == CommandResult { stdout: csv_report(expected) }
+  with_tool(rules, short_header + rows, () => {
+    expect run_command("p t --csv") == CommandResult { stdout: csv_report(expected) }
   })
 }
 
 test "a course gets its rule and its repeats in any style of quote" with scenarios {
-  repeats = `"repeats": "all", "repeats_by_course": {"Seminar “Faust”": "best"}`
+  rules = out_of_four(repeats: "all", by_course: `"Seminar “Faust”": "best"`)
   rows = """
     A,Seminar “Faust”,1,1,g,1.0
     A,Seminar “Faust”,2,1,g,3.5
@@ -950,8 +863,8 @@ test "a course gets its rule and its repeats in any style of quote" with scenari
 
     """
 
-  with_tool(() => {
-    expect run_out_of_four(repeats, rows) == CommandResult { stdout: csv_report(expected) }
+  with_tool(rules, short_header + rows, () => {
+    expect run_command("p t --csv") == CommandResult { stdout: csv_report(expected) }
   })
 }
 
@@ -964,8 +877,7 @@ test "a school is sent its rows in any style of quote" with scenarios {
     """
 
   expected = "Lycée “Hugo”,A,Art,1,from 2.95 to 3.05,,\nLycée “Hugo”,B,Art,1,from 2.95 to 3.05,,\n"
-  with_schools(() => {
-    write_file("t", rows)
+  with_tool(out_of_four(repeats: "all"), rows, () => {
     expect run_command(`p t --requests --school 'Lycée "Hugo"'`)
       == CommandResult { stdout: list_header + expected }
   })
@@ -973,9 +885,7 @@ test "a school is sent its rows in any style of quote" with scenarios {
 
 test "a correction isn't taken for a tie" with scenarios {
   (mark, reported) = (each("3.0", "2.8", "3.5"), each("rounded", "rounded half up"))
-  with_tool(() => {
-    write_policy(`"S": 3`)
-    write_file("t", header + "A,Art,1,1,g,2.9,\n")
+  with_tool(out_of_four(), header + "A,Art,1,1,g,2.9,\n", () => {
     write_file("m", "file,course,mark,reported\nA,Art,{mark},{reported} to 0.1\n")
     expect run_command("p t --marks m --csv") == refusal(
       "m:2: the mark \"{mark}\" differs from an earlier 2.9, rounded to the same step; "
@@ -986,12 +896,9 @@ test "a correction isn't taken for a tie" with scenarios {
 
 test "one school's answer can't decide another school's row" with scenarios {
   answer = each("2.96,exact", ",", "unavailable,")
-  with_answers("East,1.1,Art,1,from 2.95 to 3.05,{answer}\n", () => {
-    write_policy(`"S": 3`)
-    write_file(
-      "t",
-      "file,course,credits,scale,mark,school\n1.10,Art,1,g,3.0,East\n1.1,Art,1,g,3.0,West\n",
-    )
+  rows = "file,course,credits,scale,mark,school\n1.10,Art,1,g,3.0,East\n1.1,Art,1,g,3.0,West\n"
+  with_tool(out_of_four(), rows, () => {
+    write_file("m", list_header + "East,1.1,Art,1,from 2.95 to 3.05,{answer}\n")
     expect run_command("p t --marks m --csv")
       == refusal(`m:2: the school is "East", but the transcripts have "West" for attempt 1 at Art`)
   })
@@ -1022,9 +929,8 @@ test "an answer's school may be retyped, protected or blank" with scenarios {
 
     """
 
-  with_answers(answers, () => {
-    write_policy(`"S": 3`)
-    write_file("t", rows)
+  with_tool(out_of_four(), rows, () => {
+    write_file("m", list_header + answers)
     expect run_command("p t --marks m --csv") == CommandResult { stdout: csv_report(expected) }
   })
 }
@@ -1044,14 +950,12 @@ test "a space between two digits makes another course, in any script" with scena
 
     """
 
-  with_tool(() => {
-    expect run_out_of_four(`"repeats": "best"`, rows)
-      == CommandResult { stdout: csv_report(expected) }
+  with_tool(out_of_four(), short_header + rows, () => {
+    expect run_command("p t --csv") == CommandResult { stdout: csv_report(expected) }
   })
 }
 
 test "each scholarship gets its own table, with a blank line between them" with scenarios {
-  falling = `"de": {"reported": "truncated to 0.1", "table": [{"from": 1, "to": 4, "points": 4, "points_to": 1}]},`
   rows = """
     A,Art,,1,pct,90,
     A,Math,,2,de,1.2,
@@ -1075,22 +979,9 @@ test "each scholarship gets its own table, with a blank line between them" with 
 
     """
 
-  policy = ungraded_policy
-    .replace(`"Merit": 3.5`, `"Top": 3.5, "Entry": 3`)
-    .replace("latest", "best")
-    .replace(`"letters"`, falling + `"letters"`)
-  with_ungraded(header + rows, () => {
-    write_file("p", policy)
+  with_tool(out_of_four(`"Top": 3.5, "Entry": 3`), header + rows, () => {
     expect run_command("p t") == CommandResult { stdout: expected }
   })
-}
-
-// Runs these transcripts and this sheet of marks, with a cutoff of 3.
-fn run_answered(rows: Str, marks: Str, options: Str = "--csv") -> CommandResult {
-  write_policy(`"S": 3`, `"repeats": "all"`)
-  write_file("t", rows)
-  write_file("m", marks)
-  run_command("p t --marks m {options}")
 }
 
 test "a mark that was truncated, or rounded to another step, isn't being corrected" with scenarios {
@@ -1102,16 +993,18 @@ test "a mark that was truncated, or rounded to another step, isn't being correct
 
     """
 
-  with_tool(() => {
-    expect run_answered(rows, marks) == CommandResult { stdout: csv_report(expected) }
+  with_tool(out_of_four(repeats: "all"), rows, () => {
+    write_file("m", marks)
+    expect run_command("p t --marks m --csv") == CommandResult { stdout: csv_report(expected) }
   })
 }
 
 test "a correction of an earlier sheet is refused, whatever came between" with scenarios {
   marks = "file,course,mark,reported\nA,Art,2.99,rounded to 0.01\nA,Art,2.9,truncated to 0.1\n"
-  with_tool(() => {
+  with_tool(out_of_four(repeats: "all"), header + "A,Art,,1,g,3.0,\n", () => {
+    write_file("m", marks)
     write_file("n", "file,course,mark,reported\nA,Art,3.00,rounded half up to 0.010\n")
-    expect run_answered(header + "A,Art,,1,g,3.0,\n", marks, "--marks n --csv") == refusal(
+    expect run_command("p t --marks m --marks n --csv") == refusal(
       `n:2: the mark "3.00" differs from an earlier 2.99, rounded to the same step; `
         + "correct the earlier mark where it stands"
     )
@@ -1140,24 +1033,25 @@ test "an answer from '@Home names that school, or the one that's printed so" wit
 
     """
 
-  with_tool(() => {
-    expect run_answered(rows, marks) == CommandResult { stdout: csv_report(expected) }
+  with_tool(out_of_four(repeats: "all"), rows, () => {
+    write_file("m", marks)
+    expect run_command("p t --marks m --csv") == CommandResult { stdout: csv_report(expected) }
   })
 }
 
 test "a file id can't have another quote in place of its protective '" with scenarios {
-  with_tool(() => {
-    expect run_answered(
-      header + "=C,Art,,1,g,3.0,\n",
-      "file,course,mark,reported\n’=C,Art,3,exact\n",
-    ) == refusal("m:2: there's no file ’=C in the transcripts")
+  with_tool(out_of_four(repeats: "all"), header + "=C,Art,,1,g,3.0,\n", () => {
+    write_file("m", "file,course,mark,reported\n’=C,Art,3,exact\n")
+    expect run_command("p t --marks m --csv")
+      == refusal("m:2: there's no file ’=C in the transcripts")
   })
 }
 
 test "an answer can't be reported as a band, even with no mark" with scenarios {
   marks = "file,course,mark,reported\nA,Art,,band\n"
-  with_tool(() => {
-    expect run_answered(header + "A,Art,,1,g,3.0,\n", marks, "--requests")
+  with_tool(out_of_four(repeats: "all"), header + "A,Art,,1,g,3.0,\n", () => {
+    write_file("m", marks)
+    expect run_command("p t --marks m --requests")
       == refusal(`m:2: reported must say how precise the number is, as "exact" does`)
   })
 }
