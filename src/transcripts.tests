@@ -6,17 +6,31 @@ import ./typing { Name, as_cell }
 
 const header = "file,course,attempt,credits,scale,mark,reported\n"
 
-fn problems_in(text: Str) -> List<Text> {
-  _ = parse(text, policy.parse(policy_text)) catch sheet.Refused(refused) {
-    return refused.problems.map(problem => "{problem.line}: {problem.message}")
-  }
+fn files_in(text: Str, policy_json: Str = policy_text) -> Map<Text, Transcript> {
+  parse(text, policy.parse(policy_json))
+}
 
+fn problems_in(text: Str) -> List<Problem> {
+  _ = files_in(text) catch Refused(refused) { return refused.problems }
   []
+}
+
+fn problems_in_marks(edit files: Map<Text, Transcript>, text: Str) -> List<Problem> {
+  refine(edit files, text) catch refused { return refused.problems }
+  []
+}
+
+fn lines_refused_in(rows: Str) -> List<Int> {
+  problems_in(header + rows).map(problem => problem.line)
+}
+
+fn in_words(problems: [Problem]) -> List<Text> {
+  problems.map(problem => "{problem.line}: {problem.message}")
 }
 
 test "rows are gathered by file and course, wherever they are" {
   rows = "A,Algebra,2,3,plain,B,band\nB,Algebra,,3,plain,70,\nA, ALGEBRA ,1,3,plain,60,\n"
-  files = parse(header + rows, policy.parse(policy_text))
+  files = files_in(header + rows)
   expect files.keys() == ["A", "B"]
   [algebra] = files.values()[0].courses.values() else panic("A has one course")
   expect algebra.name == "Algebra"
@@ -46,7 +60,7 @@ test "every bad row is reported" {
     A,Art,4
     """
 
-  expect problems_in(header + rows) == [
+  expect in_words(problems_in(header + rows)) == [
     "2: file is blank",
     "3: the policy has no scale \"moon\"",
     "4: credits isn't a number of 0 or more, with at most 9 decimal places",
@@ -62,7 +76,7 @@ test "every bad row is reported" {
 }
 
 test "a misspelled or missing column is refused" {
-  expect problems_in("file,course,credits,scale,reproted\n")
+  expect in_words(problems_in("file,course,credits,scale,reproted\n"))
     == ["1: the column \"mark\" is missing", "1: the column \"reproted\" is unknown"]
   expect problems_in("file,course,credits,scale,mark,Mark\n").size == 1
   expect problems_in("").size == 5
@@ -70,7 +84,7 @@ test "a misspelled or missing column is refused" {
 
 test "a more precise mark has to match one attempt, and agree with it" {
   rows = "A,Art,,1,plain,70,\nA,Band,1,1,plain,70,\nA,Band,2,1,plain,80,\n"
-  var files = parse(header + rows, policy.parse(policy_text))
+  var files = files_in(header + rows)
   marks = """
     file,course,attempt,mark,reported
     B,Art,,70.5,exact
@@ -85,46 +99,41 @@ test "a more precise mark has to match one attempt, and agree with it" {
     A,Art,,70.5,rounded to 1
     """
 
-  refine(edit files, marks) catch refused {
-    expect refused.problems.map(problem => "{problem.line}: {problem.message}") == [
-      "2: there's no file B in the transcripts",
-      "3: the file A has no course Math",
-      "4: there's no attempt 2 at Art",
-      "5: Band was repeated, so attempt can't be blank",
-      `6: reported must say how precise the number is, as "exact" does`,
-      `7: reported must say how precise the number is, as "exact" does`,
-      `8: the mark "71" contradicts its scale or what was reported before`,
-      `10: the mark "80.6" contradicts its scale or what was reported before`,
-      `11: the mark "70.5" isn't a multiple of the step that it's reported to`,
-    ]
-    return
-  }
-
-  panic("the marks weren't refused")
+  expect in_words(problems_in_marks(edit files, marks)) == [
+    "2: there's no file B in the transcripts",
+    "3: the file A has no course Math",
+    "4: there's no attempt 2 at Art",
+    "5: Band was repeated, so attempt can't be blank",
+    `6: reported must say how precise the number is, as "exact" does`,
+    `7: reported must say how precise the number is, as "exact" does`,
+    `8: the mark "71" contradicts its scale or what was reported before`,
+    `10: the mark "80.6" contradicts its scale or what was reported before`,
+    `11: the mark "70.5" isn't a multiple of the step that it's reported to`,
+  ]
 }
 
 test "an invisible character can't split a file in two" {
   id = each("\u{feff}A", "A\u{200b}", "A\u{200e}")
-  expect problems_in(header + "A,Art,,1,plain,70,\n{id},Math,,1,plain,70,\n")
+  expect in_words(problems_in(header + "A,Art,,1,plain,70,\n{id},Math,,1,plain,70,\n"))
     == ["3: file has an invisible character in it"]
 }
 
 test "ids ignore any spaces around them, but not their case" {
   rows = "A,Art,,1,plain,70,\n\u{a0}A\u{2003},Math,,1,plain,70,\na,Art,,1,plain,70,\nÄ,Art,,1,plain,70,\n"
-  expect parse(header + rows, policy.parse(policy_text)).keys() == ["A", "a", "Ä"]
+  expect files_in(header + rows).keys() == ["A", "a", "Ä"]
 }
 
 test "a more precise mark may have a note, and needs no attempt if there was only one" {
-  var files = parse(header + "A,Art,1,1,plain,70,\n", policy.parse(policy_text))
+  var files = files_in(header + "A,Art,1,1,plain,70,\n")
   refine(edit files, "file,course,mark,reported,note\nA,Art,70.5,exact,by phone\n")
   expect files.values()[0].courses.values()[0].attempts[0].mark.points == range_of("[70.5, 70.5]")
 }
 
 test "a course's rows, rule and precise marks find it, however each is typed" (name: Name) {
   retyped = name.retyped(may_change_case: true)
-  rules = policy.parse(policy_text.replace(`"Band"`, json.encode(retyped)))
+  own_policy = policy_text.replace(`"Band"`, json.encode(retyped))
   rows = "A,{as_cell(name.plain())},1,1,plain,50,\nA,{as_cell(retyped)},2,1,plain,95,\n"
-  var files = parse(header + rows, rules)
+  var files = files_in(header + rows, own_policy)
   expect files.values()[0].courses.map((_, course) => (course.rule, course.attempts.size))
     == [(:all, 2)]
   expect refine(
@@ -136,14 +145,13 @@ test "a course's rows, rule and precise marks find it, however each is typed" (n
 test "courses that read differently are never taken for a repeat" (one: Name, other: Name) {
   if one.plain() == other.plain() { return }
   rows = [one, other].map(name => "A,{as_cell(name.retyped(may_change_case: true))},,1,plain,50,\n")
-  expect parse(header + rows.join(""), policy.parse(policy_text)).values()[0].courses.size == 2
+  expect files_in(header + rows.join("")).values()[0].courses.size == 2
 }
 
 test "however an id is retyped, its transcript is kept whole or refused" (name: Name) {
   ids = [name.plain(), name.retyped(may_change_case: false)]
   rows = "{as_cell(ids[0])},Art,,1,plain,70,\n{as_cell(ids[1])},Math,,1,plain,70,\n"
-  rules = policy.parse(policy_text)
-  files = parse(header + rows, rules) catch refused {
+  files = files_in(header + rows) catch Refused(refused) {
     expect ids[0] != ids[1] and refused.problems.map(problem => problem.line) == [3]
     return
   }
@@ -154,14 +162,13 @@ test "however an id is retyped, its transcript is kept whole or refused" (name: 
 test "ids that read differently are different files" (one: Name, other: Name) {
   if one.plain() == other.plain() { return }
   rows = [one, other].map(name => "{as_cell(name.plain())},Art,,1,plain,70,\n")
-  expect parse(header + rows.join(""), policy.parse(policy_text)).keys()
-    == [one.plain(), other.plain()]
+  expect files_in(header + rows.join("")).keys() == [one.plain(), other.plain()]
 }
 
 test "an id that looks like another is refused on each of its rows" {
   rows = "A 1,Art,,1,plain,70,\nA1,Math,,1,plain,70,\nA 1,Band,,1,plain,70,\nA1,Law,,1,plain,70,\n"
   message = `the file "A1" looks like "A 1" above, but is typed differently`
-  expect problems_in(header + rows) == ["3: {message}", "5: {message}"]
+  expect in_words(problems_in(header + rows)) == ["3: {message}", "5: {message}"]
 }
 
 // As it stands in the CSV, whether it was typed there or saved by a spreadsheet.
@@ -189,9 +196,8 @@ fn expect_whole_or_refused(typed_rows: [TypedRow]) {
     typed.add(cells.join(",") + if row.ends_in_cr { "\r" } else { "\n" })
   }
 
-  rules = policy.parse(policy_text)
-  files = parse(typed, rules) catch _ { return }
-  expect files == parse(clean, rules)
+  files = files_in(typed) catch Refused(_) { return }
+  expect files == files_in(clean)
 }
 
 test "wherever ditto marks are, the sheet is read whole or refused" (rows: [TypedRow; 3]) {
@@ -212,7 +218,7 @@ test "wherever two stray quotes are, the sheet is read whole or refused" {
 
 test "a name needs a letter or a digit, in any script" {
   expect problems_in(header + "7,数学,,1,plain,70,\n٧,Ⅱ,,1,plain,70,\n") == []
-  expect problems_in(header + "-,Art,,1,plain,70,\nA,\u{200b},,1,plain,70,\n") == [
+  expect in_words(problems_in(header + "-,Art,,1,plain,70,\nA,\u{200b},,1,plain,70,\n")) == [
     "2: file has no letter or digit; write it out in full",
     "3: course has no letter or digit; write it out in full",
   ]
@@ -226,8 +232,7 @@ test "the same digits are another mark on another scale or step, and in another 
     B,Art,,1,plain,90,
     """
 
-  rules = policy.parse(policy_text)
-  var files = parse(header + rows, rules)
+  var files = files_in(header + rows)
   refine(edit files, "file,course,mark,reported\nB,Art,90.5,exact\n")
   courses = files.values().flat_map(transcript => transcript.courses.values())
   expect courses.map(course => course.attempts[0].mark.points)
@@ -235,7 +240,8 @@ test "the same digits are another mark on another scale or step, and in another 
 }
 
 test "a bad header is reported on its own line, even below blank ones" {
-  expect problems_in("\n\nfile,course,credits,scale\n") == ["3: the column \"mark\" is missing"]
+  expect in_words(problems_in("\n\nfile,course,credits,scale\n"))
+    == ["3: the column \"mark\" is missing"]
 }
 
 type Applicant = ann | bob
@@ -270,18 +276,13 @@ test "just the courses that aren't numbered 1, 2, 3 are refused, once each" (
 
   var blamed = List<(Applicant, Subject)>()
   for problem in problems_in(header + rows.map(row => row.written()).join("")) {
-    line = problem.cut(':').0.to_int() else panic("a problem starts with its line")
-    row = rows[line - 2]
-    expect problem.contains("file {row.applicant.name} ")
-    expect problem.contains(" at {row.subject.name}")
+    row = rows[problem.line - 2]
+    expect problem.message.contains("file {row.applicant.name} ")
+    expect problem.message.contains(" at {row.subject.name}")
     blamed.push(row.place())
   }
 
   expect blamed.size == misnumbered.size and Set.of(blamed) == misnumbered
-}
-
-fn lines_refused_in(rows: Str) -> List<Int> {
-  problems_in(header + rows).filter_map(problem => problem.cut(':').0.to_int())
 }
 
 test "a row that's refused for another reason isn't also reported as missing" {
@@ -316,7 +317,7 @@ test "a refused row doesn't hide a missing attempt that it can't be" {
   )
 
   expect lines_refused_in("A,Art,1,1,plain,70,\nA,Art,3,1,plain,70,\n{other}\n") == [3, 4]
-  expect problems_in(header + "A,Art,1,1,plain,7O,\nA,Art,3,1,plain,70,\n")[1]
+  expect in_words(problems_in(header + "A,Art,1,1,plain,7O,\nA,Art,3,1,plain,70,\n"))[1]
     .starts_with("3: the file A has attempt 3 at Art, but no attempt 2;")
 }
 
@@ -370,12 +371,12 @@ test "a number is refused if it's an earlier id with other leading zeros" (ids: 
 
   expect lines_refused_in(rows) == refused
   if refused.is_empty() {
-    expect parse(header + rows, policy.parse(policy_text)).keys() == kept.map(id => id.written())
+    expect files_in(header + rows).keys() == kept.map(id => id.written())
   }
 }
 
 test "leading zeros don't merge a more precise mark into a file, or make an attempt missing" {
-  var files = parse(header + "007,Art,,1,plain,70,\n", policy.parse(policy_text))
+  var files = files_in(header + "007,Art,,1,plain,70,\n")
   expect refine(edit files, "file,course,mark,reported\n7,Art,70.5,exact\n") fails Refused { .. }
   expect lines_refused_in("007,Art,2,1,plain,70,\n7,Art,1,1,plain,70,\n") == [3]
 }
@@ -387,32 +388,26 @@ test "an id with a space in it isn't a number, in any script" {
 const school_header = "file,course,credits,scale,mark,school\n"
 
 test "a school may be blank, but not a ditto mark" {
-  expect problems_in(
-    school_header + "A,Art,1,plain,70, \nA,Law,1,plain,70,{each(Ditto.all[1..]).written}\n"
+  expect in_words(
+    problems_in(
+      school_header + "A,Art,1,plain,70, \nA,Law,1,plain,70,{each(Ditto.all[1..]).written}\n"
+    )
   ) == ["3: school has no letter or digit; write it out in full"]
 }
 
 test "a school keeps its first spelling, however it's retyped" (name: Name) {
   (first, retyped) = (as_cell(name.plain()), as_cell(name.retyped(may_change_case: true)))
   rows = "A,Art,1,plain,70,{first}\nB,Art,1,plain,70,{retyped}\n"
-  for _, transcript in parse(school_header + rows, policy.parse(policy_text)) {
+  for _, transcript in files_in(school_header + rows) {
     own = transcript.courses.values()[0].attempts[0].listing.school
       else panic("each row has a school")
     expect own.name == name.plain() and own.place == 0
   }
 }
 
-fn problems_in_marks(edit files: Map<Text, Transcript>, text: Str) -> List<Text> {
-  refine(edit files, text) catch refused {
-    return refused.problems.map(problem => "{problem.line}: {problem.message}")
-  }
-
-  []
-}
-
 test "a row with no number is checked like any other, but needs no precision" {
   rows = "A,Art,,1,plain,70,\nA,Band,1,1,plain,70,\nA,Band,2,1,plain,80,\n"
-  var files = parse(header + rows, policy.parse(policy_text))
+  var files = files_in(header + rows)
   answer = each("", " ", "unavailable", " UnAvailable ")
   marks = """
     file,course,attempt,mark,reported,school,known
@@ -427,7 +422,7 @@ test "a row with no number is checked like any other, but needs no precision" {
     A,Art,,not available,exact,,
     """
 
-  expect problems_in_marks(edit files, marks) == [
+  expect in_words(problems_in_marks(edit files, marks)) == [
     "2: there's no file B in the transcripts",
     "3: the file A has no course Math",
     "4: there's no attempt 2 at Art",
@@ -449,7 +444,7 @@ test "a ' is only dropped if it was printed, and can mean just one file or cours
     008,101,,1,plain,70,
     """
 
-  var files = parse(header + rows, policy.parse(policy_text))
+  var files = files_in(header + rows)
   marks = """
     file,course,mark,reported
     '=A,Art,,
@@ -465,7 +460,7 @@ test "a ' is only dropped if it was printed, and can mean just one file or cours
     '007,Art,80.5,exact
     """
 
-  expect problems_in_marks(edit files, marks) == [
+  expect in_words(problems_in_marks(edit files, marks)) == [
     `2: the file could be "=A" with a protective ', or "'=A" without one`,
     `3: the course could be "@Art" with a protective ', or "'@ART" without one`,
     "4: there's no file '008 in the transcripts",
@@ -475,20 +470,20 @@ test "a ' is only dropped if it was printed, and can mean just one file or cours
 }
 
 test "a course's ' has to be straight if it follows a line break" {
-  var files = parse(header + "A,\"Art\n=I\",,1,plain,70,\n", policy.parse(policy_text))
+  var files = files_in(header + "A,\"Art\n=I\",,1,plain,70,\n")
   marks = "file,course,mark,reported\nA,\"Art\n'=I\",,\nA,\"Art\n’=I\",,\n"
-  expect problems_in_marks(edit files, marks) == ["4: the file A has no course Art\n’=I"]
+  expect in_words(problems_in_marks(edit files, marks)) == ["4: the file A has no course Art\n’=I"]
 }
 
 test "two stray quotes can't swallow an answer" {
-  var files = parse(header + "A,Art,,1,plain,70,\nA,Law,,1,plain,70,\n", policy.parse(policy_text))
+  var files = files_in(header + "A,Art,,1,plain,70,\nA,Law,,1,plain,70,\n")
   marks = each(
     "file,course,mark,reported,note\nA,Art,,,\"\nA,Law,unavailable,\"\n",
     "school,file,course,attempt,known,mark,reported\n\",A,Art,1,?,70.5,exact\n\",A,Law,1,?,,\n",
     "school,file,course,attempt,known,mark,reported\n\",A,Art,?,unavailable\n\",A,Law,1,?,,\n",
   )
 
-  expect problems_in_marks(edit files, marks)
+  expect in_words(problems_in_marks(edit files, marks))
     == ["2: a quote runs over what may be another row; remove it, or the cell's line breaks"]
 }
 
@@ -507,7 +502,7 @@ test "an ungraded row is checked like any other, apart from its credits and repo
     """
 
   twice = `at Art is listed twice; number repeats in the column "attempt"`
-  expect problems_in(header + rows) == [
+  expect in_words(problems_in(header + rows)) == [
     "3: attempt 1 {twice}",
     "4: attempt 1 {twice}",
     "6: attempt 2 {twice}",
@@ -531,7 +526,7 @@ test "an answer can't be for an ungraded row, and needs an attempt where the rep
     A,Law,2,1,plain,70,
     """
 
-  var files = parse(header + rows, policy.parse(policy_text))
+  var files = files_in(header + rows)
   answer = each("70.5,exact", ",", "unavailable,")
   marks = """
     file,course,attempt,mark,reported
@@ -544,7 +539,7 @@ test "an answer can't be for an ungraded row, and needs an attempt where the rep
     A,Law,2,{answer}
     """
 
-  expect problems_in_marks(edit files, marks) == [
+  expect in_words(problems_in_marks(edit files, marks)) == [
     "2: attempt 1 at Gym is ungraded, so it was left out",
     "3: attempt 2 at Art is ungraded, so it was left out",
     "4: attempt 1 at Law is ungraded, so it was left out",
@@ -554,8 +549,8 @@ test "an answer can't be for an ungraded row, and needs an attempt where the rep
 }
 
 test "an answer can't be an ungraded label, even one that would mean no more digits" {
-  rules = policy.parse(policy_text.replace(`"P"`, `"Unavailable"`))
-  var files = parse(header + "A,Art,,1,plain,70,\nA,Law,,1,steps,70,\n", rules)
+  own_policy = policy_text.replace(`"P"`, `"Unavailable"`)
+  var files = files_in(header + "A,Art,,1,plain,70,\nA,Law,,1,steps,70,\n", own_policy)
   label = each("W", "Unavailable")
   marks = """
     file,course,mark,reported
@@ -565,7 +560,7 @@ test "an answer can't be an ungraded label, even one that would mean no more dig
     A,Law,Unavailable,
     """
 
-  expect problems_in_marks(edit files, marks) == [
+  expect in_words(problems_in_marks(edit files, marks)) == [
     "2: the mark \"{label}\" is ungraded, which only the transcripts can say",
     `3: the mark "W" isn't a number of 0 or more, with at most 9 decimal places`,
   ]
@@ -597,21 +592,23 @@ test "just the marks that differ from one rounded to the same step are refused, 
 ) {
   var accepted = Applicant.all.map(applicant => (applicant, first))
   rows = Applicant.all.map(applicant => "{applicant.name},Art,,1,plain,{first.cells}\n")
-  var files = parse(header + rows.join(""), policy.parse(policy_text))
+  var files = files_in(header + rows.join(""))
   for reports in sheets {
-    var marks = "file,course,mark,reported\n", corrections = List<Text>()
+    var marks = "file,course,mark,reported\n", corrections = List<Int>()
     for at, (applicant, report) in reports {
       marks.add("{applicant.name},Art,{report.cells}\n")
       if accepted.any(((owner, earlier)) => owner == applicant and report.corrects(earlier)) {
-        corrections.push("{at + 2}")
+        corrections.push(at + 2)
       } else {
         accepted.push((applicant, report))
       }
     }
 
     problems = problems_in_marks(edit files, marks)
-    expect problems.map(problem => Text(problem.cut(':').0)) == corrections
-    expect problems.all(problem => problem.ends_with("correct the earlier mark where it stands"))
+    expect problems.map(problem => problem.line) == corrections
+    expect problems.all(
+      problem => problem.message.ends_with("correct the earlier mark where it stands")
+    )
   }
 }
 
@@ -633,7 +630,7 @@ test "an answer is applied only if its school is its attempt's, or either is bla
 ) {
   rows = "file,course,attempt,credits,scale,mark,school\n"
     + "A,Band,1,1,plain,70,{sources[0].spelled}\nA,Band,2,1,plain,70,{sources[1].spelled}\n"
-  asked = parse(rows, policy.parse(policy_text))
+  asked = files_in(rows)
   (order, own) = if is_second { (2, sources[1]) } else { (1, sources[0]) }
   for sender in Source.all {
     for cell in sender.answers_as.split('|') {
@@ -645,7 +642,8 @@ test "an answer is applied only if its school is its attempt's, or either is bla
           expect problems == [] and (files == asked) == (answer == ",")
         } else {
           expect files == asked and problems.size == 1
-          expect problems[0].contains("\"{cell}\"") and problems[0].contains("\"{own.spelled}\"")
+          expect problems[0].message.contains("\"{cell}\"")
+            and problems[0].message.contains("\"{own.spelled}\"")
         }
       }
     }
