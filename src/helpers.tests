@@ -6,6 +6,9 @@ import ./precision { ReportedMark }
 import ./range { End, Range }
 import ./scale { Scale }
 
+// With only two, drawn rows often belong to the same file.
+pub type Applicant = ann | bob
+
 // Reads a range as mathematicians write it, such as "[80, 90)". It counts in billionths.
 pub fn range_of(text: Str) -> Range {
   (low, some(high)) = text[1..text.size - 1].cut(',') else panic("a range has two ends")
