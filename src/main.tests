@@ -169,15 +169,15 @@ test "verdicts, ranges and questions match a model that tries every mark" (drawn
   })
 }
 
-test "the request list and its warnings match the model" (drawn: model.Case, only: model.Campus?)
+test "the request list and its warnings match the model" (drawn: model.Case, only: model.School?)
     with scenarios {
   case = drawn.without_refused_files()
-  option = only.map(campus => " --school {campus.name}") else ""
+  option = only.map(school => " --school {school.name}") else ""
   warnings = rule_warnings(case) + case.stuck_files().map(id => stuck_file(id))
   with_case(case, () => {
     printed = run_command("{with_all_sheets} --requests{option}")
-    if only is some(campus) and not case.campuses().has(campus) {
-      expect printed == refusal("t: no row has the school \"{campus.name}\"")
+    if only is some(school) and not case.schools().has(school) {
+      expect printed == refusal("t: no row has the school \"{school.name}\"")
     } else {
       expect printed == CommandResult {
         stdout: list_header + case.expected_requests(only),

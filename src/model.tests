@@ -36,7 +36,7 @@ type Run = Int where 1 <= it <= 3
 data Piece { run: Run, holds_high_end: Bool, at_low: Points, at_high: Points }
 type Pieces = List<Piece> where 1 <= it.size <= 3
 
-type School = drawn | up | down
+type Scale = drawn | up | down
 type Subject = art | biology | chemistry
 
 table Rule  | word: Str {
@@ -66,8 +66,7 @@ table Credits | halves: Int {
 
 type NumberMethod = Method where it is not :band
 
-// What the column "school" names.
-pub type Campus = east | west
+pub type School = east | west
 
 table NoNumber | cell: Str {
   blank        | ""
@@ -78,28 +77,28 @@ table NoNumber | cell: Str {
 // on a second sheet, reported as `resent_as` says, and on a third with no number.
 data Taken {
   subject: Subject,
-  school: School,
+  scale: Scale,
   quarters: Quarters,
   method: Method,
   credits: Credits,
   is_refined: Bool,
   resent_as: NumberMethod?,
   no_number: NoNumber?,
-  campus: Campus?,
+  school: School?,
 }
 
 // The attempts are in the order that they were made.
 type Attempts = List<Taken> where 1 <= it.size <= 4
 
 // A pass or a withdrawal, which follows this many of its file's graded attempts, or all of them.
-data Ungraded { follows: Count, subject: Subject, school: School, is_pass: Bool, campus: Campus? }
+data Ungraded { follows: Count, subject: Subject, scale: Scale, is_pass: Bool, school: School? }
 type Count = Int where 0 <= it <= 4
 type UngradedAttempts = List<Ungraded> where it.size <= 3
 
 type Files = List<(Attempts, UngradedAttempts)> where it.size <= 3
 
 // `at` is the position of a graded attempt, and `cells` runs from its credits to `reported`.
-data Row { subject: Subject, campus: Campus?, at: Int?, cells: Text }
+data Row { subject: Subject, school: School?, at: Int?, cells: Text }
 
 // `by_subject` is in the order of Subject's cases.
 data Rules { usual: Rule, by_subject: [Rule?; 3], pieces: Pieces }
@@ -111,9 +110,9 @@ data File { id: Text, rules: Rules, attempts: Attempts, ungraded: UngradedAttemp
 
 fn Rules.of(self, subject: Subject) -> Rule { @by_subject[Int(subject)] else @usual }
 
-fn Rules.points(self, school: School, mark: Int) -> Int {
+fn Rules.points(self, scale: Scale, mark: Int) -> Int {
   third = fine / 3
-  match school {
+  match scale {
     :drawn => @drawn_points(mark)
     :up if mark < 3 * one => third * mark
     :up if mark < 5 * one => fine * 3 * one
@@ -205,14 +204,14 @@ fn File.rows(self) -> List<Row> {
   for at in 0..=@attempts.size {
     for other in @ungraded {
       if min(other.follows, @attempts.size) != at { continue }
-      scale = other.school.name
+      scale = other.scale.name
       cells = if other.is_pass { "3,{scale},P,band" } else { ",{scale},W," }
-      rows.push(Row { subject: other.subject, campus: other.campus, at: none, cells })
+      rows.push(Row { subject: other.subject, school: other.school, at: none, cells })
     }
 
     taken = @attempts.get(at) else continue
-    cells = "{F64(@credits(at)) / 2.0},{taken.school.name},{taken.cells(taken.method)}"
-    rows.push(Row { subject: taken.subject, campus: taken.campus, at, cells })
+    cells = "{F64(@credits(at)) / 2.0},{taken.scale.name},{taken.cells(taken.method)}"
+    rows.push(Row { subject: taken.subject, school: taken.school, at, cells })
   }
 
   rows
@@ -247,7 +246,7 @@ fn File.counted_credits(self) -> Int { @totals(@attempts.map(taken => taken.trut
 fn File.totals(self, marks: [Int]) -> (Int, Int) {
   var total = 0, credits = 0
   for at, taken in @attempts {
-    earned = @rules.points(taken.school, marks[at])
+    earned = @rules.points(taken.scale, marks[at])
     var is_displaced = false
     for other_at, other in @attempts {
       if other.subject != taken.subject { continue }
@@ -255,7 +254,7 @@ fn File.totals(self, marks: [Int]) -> (Int, Int) {
         :every_one => false
         :first => other_at < at
         :latest => other_at > at
-        :best => (@rules.points(other.school, marks[other_at]), other_at) > (earned, at)
+        :best => (@rules.points(other.scale, marks[other_at]), other_at) > (earned, at)
       }
 
       if displaces { is_displaced = true }
@@ -400,40 +399,40 @@ fn Taken.known(self) -> Text {
 
 fn without_nudge(mark: Int) -> F64 { F64((mark + 1) / 10 * 10) / F64(one) }
 
-// Each of the file's rows on the request list: its campus, and the cells after that.
-fn File.requests(self) -> List<(Campus?, Text)> {
+// Each of the file's rows on the request list: its school, and the cells after that.
+fn File.requests(self) -> List<(School?, Text)> {
   @subjects()
     .sorted_by(subject => @width(subject))
     .flat_map(subject => @attempts_that_matter(subject))
     .filter(at => @attempts[at].no_number != :unavailable)
     .map(at => {
       taken = @attempts[at]
-      (taken.campus, "{@id},{taken.subject.name},{@attempt_number(at)},{taken.known()},,")
+      (taken.school, "{@id},{taken.subject.name},{@attempt_number(at)},{taken.known()},,")
     })
 }
 
-// Each campus's first spelling, in the order of the transcripts' rows.
-pub fn Case.campuses(self) -> Map<Campus, Text> {
-  var names = Map<Campus, Text>()
+// Each school's first spelling, in the order of the transcripts' rows.
+pub fn Case.schools(self) -> Map<School, Text> {
+  var names = Map<School, Text>()
   for row in @transcripts_csv().lines()[1..] {
     (_, some(name)) = row.cut_last(',') else panic("a row has commas")
-    if Campus.from_name(name.lower_ascii()) is some(campus) and not names.has(campus) {
-      names[campus] = name
+    if School.from_name(name.lower_ascii()) is some(school) and not names.has(school) {
+      names[school] = name
     }
   }
 
   names
 }
 
-// The request list apart from its header, for one campus or for all.
-pub fn Case.expected_requests(self, only: Campus?) -> Text {
+// The request list apart from its header, for one school or for all.
+pub fn Case.expected_requests(self, only: School?) -> Text {
   rows = @listed_files().filter(file => file.is_unresolved()).flat_map(file => file.requests())
-  var groups: List<(Campus?, Text)> = [], text = ""
-  for campus, name in @campuses() { groups.push((campus, name)) }
+  var groups: List<(School?, Text)> = [], text = ""
+  for school, name in @schools() { groups.push((school, name)) }
   groups.push((none, ""))
-  for (campus, name) in groups {
+  for (school, name) in groups {
     for (own, rest) in rows {
-      if own == campus and (only is none or only == campus) { text.add("{name},{rest}\n") }
+      if own == school and (only is none or only == school) { text.add("{name},{rest}\n") }
     }
   }
 
@@ -608,14 +607,14 @@ pub fn Case.policy_json(self) -> Text {
     "\"{subject.name.upper_ascii()}\": \"{rule.word}\""
   })
 
-  scales = School.all.map(school => {
-    rows = match school {
+  scales = Scale.all.map(scale => {
+    rows = match scale {
       :drawn => @rules.drawn_rows()
       :up => Text(up_rows)
       :down => Text(down_rows)
     }
 
-    "\"{school.name}\": \{{bands}, \"table\": [{rows}]}"
+    "\"{scale.name}\": \{{bands}, \"table\": [{rows}]}"
   })
 
   "\{\"cutoffs\": \{{scholarships}}, \"repeats\": \"{@rules.usual.word}\", "
@@ -632,8 +631,8 @@ pub fn Case.transcripts_csv(self) -> Text {
       rows = file.rows()
       row = rows.get(at) else continue
       text.add("{file.id},{row.subject.name},{row_number(rows, at)},{row.cells},")
-      campus = row.campus?.name else ""
-      text.add("{if at % 2 == 0 { campus.upper_ascii() } else { Text(campus) }}\n")
+      school = row.school?.name else ""
+      text.add("{if at % 2 == 0 { school.upper_ascii() } else { Text(school) }}\n")
     }
   }
 
