@@ -1,10 +1,10 @@
-// These tests run the real main on a simulated machine.
+// These tests run the real main on a simulated machine. This file has those of the command line and
+// of bad input, and the helpers for the rest, which are in command/, by topic.
 import json
 import server/scenarios { CommandResult, run_command, start_command, write_file }
 import ./helpers { out_of_four, policy_text }
-import ./model
 
-const applicants = """
+pub const applicants = """
   file,course,attempt,credits,scale,mark,reported
   Near,Algebra,,3,plain,84,
   Jump,Art,,1,plain,85,
@@ -16,49 +16,37 @@ const applicants = """
 
   """
 
-const header = "file,course,attempt,credits,scale,mark,note\n"
+pub const header = "file,course,attempt,credits,scale,mark,note\n"
 
-const short_header = "file,course,attempt,credits,scale,mark\n"
+pub const short_header = "file,course,attempt,credits,scale,mark\n"
+
+pub const list_header = "school,file,course,attempt,known,mark,reported\n"
 
 // The machine starts with the policy in the file p, and the transcripts in t.
-fn with_tool(policy_file: [u8], transcripts_file: [u8], scene: fn()) {
+pub fn with_tool(policy_file: [u8], transcripts_file: [u8], scene: fn()) {
   scenarios.run(main, autostart: false, files: [("p", policy_file), ("t", transcripts_file)], scene)
 }
 
-fn csv_report(rows: Str) -> Text {
+pub fn csv_report(rows: Str) -> Text {
   "scholarship,verdict,file,lowest,lowest_included,highest,highest_included,narrows_by,ask_about,"
     + "attempts\n{rows}"
 }
 
-fn unused_rule(name: Str) -> Text {
+pub fn unused_rule(name: Str) -> Text {
   "cutoff-bounds: p: warning: no file has the course \"{name}\", so its repeat rule wasn't used\n"
 }
 
-fn ungraded_rule(name: Str) -> Text { unused_rule(name).replace(", so", " with a graded mark, so") }
+pub fn ungraded_rule(name: Str) -> Text {
+  unused_rule(name).replace(", so", " with a graded mark, so")
+}
 
-fn stuck_file(id: Str) -> Text {
+pub fn stuck_file(id: Str) -> Text {
   "cutoff-bounds: t: warning: the file {id} is unresolved with nothing left to ask, "
     + "so decide it by hand\n"
 }
 
-fn refusal(message: Str) -> CommandResult {
+pub fn refusal(message: Str) -> CommandResult {
   CommandResult { exit_code: 1, stderr: "cutoff-bounds: {message}\n" }
-}
-
-test "files are sorted by verdict, each with the course to ask about" with scenarios {
-  expected = """
-    Merit, cutoff 85: 1 eligible, 2 ineligible, 1 unresolved
-    verdict     file     lowest   highest  narrows by  ask about
-    eligible    Safe    85.0000  <86.0000      1.0000  Algebra (attempt 2)
-    ineligible  Near    84.0000  <85.0000      1.0000  Algebra
-    ineligible  Third  >83.3333  <83.3334
-    unresolved  Jump    75.0000  <95.3334     20.0000  Physics
-
-    """
-
-  with_tool(policy_text, applicants, () => {
-    expect run_command("p t") == CommandResult { stdout: expected }
-  })
 }
 
 test "one bad row stops every verdict" with scenarios {
@@ -100,113 +88,6 @@ test "a mark that contradicts the transcript stops every verdict" with scenarios
     write_file("m", "file,course,mark,reported\nNear,Algebra,85,exact\n")
     expect run_command("p t --marks m")
       == refusal(`m:2: the mark "85" contradicts its scale or what was reported before`)
-  })
-}
-
-test "CSV has a row for each scholarship and file" with scenarios {
-  expected = """
-    scholarship,verdict,file,lowest,lowest_included,highest,highest_included,narrows_by,ask_about,attempts
-    Merit,eligible,Safe,85.0000,yes,86.0000,no,1.0000,Algebra,2
-    Merit,ineligible,Near,84.0000,yes,85.0000,no,1.0000,Algebra,
-    Merit,ineligible,Third,83.3333,no,83.3334,no,,,
-    Merit,unresolved,Jump,75.0000,yes,95.3334,no,20.0000,Physics,
-    Entry,eligible,Near,84.0000,yes,85.0000,no,1.0000,Algebra,
-    Entry,eligible,Jump,75.0000,yes,95.3334,no,20.0000,Physics,
-    Entry,eligible,Safe,85.0000,yes,86.0000,no,1.0000,Algebra,2
-    Entry,eligible,Third,83.3333,no,83.3334,no,,,
-
-    """
-
-  with_tool(policy_text.replace(`"Merit": 85`, `"Merit": 85, "Entry": 75`), applicants, () => {
-    expect run_command("p t --csv") == CommandResult { stdout: expected }
-  })
-}
-
-test "a course's name can't run as a formula, or steer the terminal" with scenarios {
-  with_tool(policy_text, "file,course,credits,scale,mark\nA,=1+1\u{1b}[2J,1,plain,70\n", () => {
-    expect run_command("p t --csv").stdout.contains("'=1+1")
-    expect not run_command("p t").stdout.contains("\u{1b}")
-  })
-}
-
-const with_all_sheets = "p t --marks m --marks u --marks n"
-
-fn rule_warnings(case: model.Case) -> List<Text> {
-  case.unused_rules().map(((name, is_taken)) => {
-    if is_taken { ungraded_rule(name) } else { unused_rule(name) }
-  })
-}
-
-fn with_case(case: model.Case, scene: fn()) {
-  with_tool(case.policy_json(), case.transcripts_csv(), () => {
-    write_file("m", case.marks_csv())
-    write_file("n", case.second_marks_csv())
-    write_file("u", case.no_numbers_csv())
-    scene()
-  })
-}
-
-test "verdicts, ranges and questions match a model that tries every mark" (drawn: model.Case)
-    with scenarios {
-  corrections = drawn.expected_corrections()
-  refusals = if corrections.is_empty() { drawn.expected_refusals() } else { corrections }
-  if not refusals.is_empty() {
-    with_case(drawn, () => {
-      expect run_command(with_all_sheets) == CommandResult { exit_code: 1, stderr: refusals }
-    })
-  }
-
-  case = drawn.without_refused_files()
-  with_case(case, () => {
-    printed = run_command("{with_all_sheets} --csv")
-    warnings = rule_warnings(case).join("")
-    expect printed.stderr == warnings and printed.exit_code == 0
-    rows = case.expected_rows()
-    expect printed.stdout.lines()[1..].map(row => Text(row)) == rows
-    tables = run_command(with_all_sheets)
-    expect tables.stderr == warnings and tables.exit_code == 0
-    expect tables.stdout.lines().map(line => line.words().list().join(" ")) == model.as_tables(rows)
-  })
-}
-
-test "the request list and its warnings match the model" (drawn: model.Case, only: model.School?)
-    with scenarios {
-  case = drawn.without_refused_files()
-  option = only.map(school => " --school {school.name}") else ""
-  warnings = rule_warnings(case) + case.stuck_files().map(id => stuck_file(id))
-  with_case(case, () => {
-    printed = run_command("{with_all_sheets} --requests{option}")
-    if only is some(school) and not case.schools().has(school) {
-      expect printed == refusal("t: no row has the school \"{school.name}\"")
-    } else {
-      expect printed == CommandResult {
-        stdout: list_header + case.expected_requests(only),
-        stderr: warnings.join(""),
-      }
-    }
-  })
-}
-
-test "one round of exact answers settles every file that isn't warned of" (drawn: model.Case)
-    with scenarios {
-  case = drawn.without_refused_files()
-  with_case(case, () => {
-    write_file("a", case.filled_in(run_command("{with_all_sheets} --requests").stdout))
-    next = run_command("{with_all_sheets} --marks a --requests")
-    expect next.stdout == list_header and next.exit_code == 0
-    for row in run_command("{with_all_sheets} --marks a --csv").stdout.lines() {
-      [_, "unresolved", id, ..] = row.split(',').list() else continue
-      expect next.stderr.contains(stuck_file(id)) and case.incomplete_files().has(id)
-    }
-  })
-}
-
-test "answers with no number change nothing in the report" (drawn: model.Case) with scenarios {
-  with_case(drawn.without_refused_files(), () => {
-    list = run_command("p t --requests")
-    write_file("a", list.stdout)
-    expect run_command("p t --marks a --requests") == list
-    expect run_command("p t --marks a --marks u --csv") == run_command("p t --csv")
   })
 }
 
@@ -255,14 +136,6 @@ test "a sheet in another encoding is a mistake in the input" with scenarios {
   })
 }
 
-test "no kind of space or invisible character hides a repeat" with scenarios {
-  name =
-    each("Art\u{202f}I", "Art \u{2003}I", "Art\u{3000}I", "Art I\u{200b}", "A\u{ad}rt \u{feff} I")
-  with_tool(policy_text, "{header}A,Art I,1,1,plain,50,\nA,{name},2,1,plain,95,\n", () => {
-    expect run_command("p t").stdout.contains("\neligible  A     95.0000  <96.0000")
-  })
-}
-
 test "two stray quotes can't swallow a row" with scenarios {
   with_tool(policy_text, header + "A,Art,,1,plain,50,\"\nA,Math,,9,plain,95,\"\n", () => {
     expect run_command("p t") == refusal(
@@ -278,48 +151,11 @@ test "two stray quotes can't swallow a row" with scenarios {
   })
 }
 
-test "a scholarship's name can't steer the terminal" with scenarios {
-  with_tool(policy_text.replace("Merit", `Me\u001brit`), applicants, () => {
-    printed = run_command("p t").stdout
-    expect printed.contains("rit, cutoff 85") and not printed.contains("\u{1b}")
-  })
-}
-
 test "a report that was lost doesn't count as a success" with scenarios {
   with_tool(policy_text, applicants, () => {
     tool = start_command("p t", has_piped_output: true)
     tool.close_output()
     expect tool.wait_for_exit(5s) == 3
-  })
-}
-
-test "a repeat counts as one, whichever keyboard its name was typed on" with scenarios {
-  (first, second) = each(
-    ("MATH 101", "MATH101"),
-    ("Women's Studies", "Women\u{2019}s Studies"),
-    ("Art - I", "Art \u{2013} I"),
-    ("Art", "Art\u{7f}"),
-    ("数学1", "数学１"),
-    ("FİZİK", "Fizik"),
-  )
-
-  with_tool(policy_text, "{header}A,{first},1,1,plain,50,\nA,{second},2,1,plain,95,\n", () => {
-    expect run_command("p t").stdout.contains("\neligible  A     95.0000  <96.0000")
-  })
-}
-
-test "an id that only looks like another doesn't get a verdict of its own" with scenarios {
-  (first, second) = each(
-    ("A 1", "A\u{a0}1"),
-    ("A-1", "A\u{2011}1"),
-    ("É1", "E\u{301}1"),
-    ("A1", "A1\u{7f}"),
-    ("A'1", "A»1"),
-  )
-
-  with_tool(policy_text, "{header}{first},Art,,1,plain,50,\n{second},Math,,9,plain,95,\n", () => {
-    printed = run_command("p t")
-    expect printed.stdout == "" and printed.exit_code == 1 and printed.stderr.contains("t:3: ")
   })
 }
 
@@ -338,96 +174,6 @@ test "ditto marks can't take a row out of its transcript" with scenarios {
     expect printed.stdout == "" and printed.exit_code == 1
   })
 }
-
-test "a course whose attempts aren't numbered 1, 2, 3 stops every verdict" with scenarios {
-  rule = each("all", "first", "latest", "best")
-  (rows, message) = each(
-    (
-      "A,Chemistry,1,1,g,1.0\nA,Chemsitry,2,1,g,3.5\n",
-      "t:3: the file A has attempt 2 at Chemsitry, but no attempt 1",
-    ),
-    (
-      "A,Physics,1,1,g,1.0\nB,Physics,1,1,g,3.0\nB,Physics,2,1,g,3.0\nA,Physics,3,1,g,2.5\n",
-      "t:5: the file A has attempt 3 at Physics, but no attempt 2",
-    ),
-    (
-      "A,Biology,2025,1,g,1.0\nA,Biology,2026,1,g,3.5\n",
-      "t:2: the file A has attempt 2025 at Biology, but no attempt 1",
-    ),
-    ("A,Drama,0,1,g,1.0\nA,Drama,2,1,g,3.5\n", "t:2: the file A has attempt 0 at Drama"),
-  )
-
-  with_tool(out_of_four(repeats: rule), short_header + rows, () => {
-    expect run_command("p t --csv")
-      == refusal("{message}; number each course's attempts 1, 2, 3 and so on, under one spelling")
-  })
-}
-
-test "attempts may come in any order, and a blank one is the first" with scenarios {
-  rules = out_of_four(repeats: "all", by_course: `"CHEM 101": "best"`)
-  rows = "A,Chem101,3,1,g,3.5\nB,Chem 101,,1,g,2.0\nA,Chem 101,,1,g,1.0\nA,chem 101,2,1,g,2.0\n"
-  expected = """
-    S,eligible,A,3.4500,yes,3.5500,yes,0.1000,Chem101,3
-    S,ineligible,B,1.9500,yes,2.0500,yes,0.1000,Chem 101,
-
-    """
-
-  with_tool(rules, short_header + rows, () => {
-    expect run_command("p t --csv") == CommandResult { stdout: csv_report(expected) }
-  })
-}
-
-test "a course that's misspelled in the policy gets a warning, and the same report" with scenarios {
-  rules = out_of_four(repeats: "all", by_course: `"Chemsitry": "best"`)
-  with_tool(rules, short_header + "A,Chemistry,1,1,g,1.0\nA,Chemistry,2,1,g,3.5\n", () => {
-    expect run_command("p t --csv") == CommandResult {
-      stdout: csv_report("S,ineligible,A,2.2000,yes,2.3000,yes,0.1000,Chemistry,1 and 2\n"),
-      stderr: unused_rule("Chemsitry"),
-    }
-  })
-}
-
-test "each unused rule gets one line, as the policy spells it and in its order" with scenarios {
-  rules = `{"Zoo  II": "all", "b AND": "all", "Law\nand \u001border": "first", "ÉTÉ": "best"}`
-  with_tool(policy_text.replace(`{"Band": "all"}`, rules), applicants, () => {
-    expect run_command(each("p t", "p t --csv")).stderr
-      == unused_rule("Zoo  II") + unused_rule(`Law\x0aand \x1border`) + unused_rule("ÉTÉ")
-  })
-}
-
-test "an id that lost its leading zeros doesn't get a verdict of its own" with scenarios {
-  with_tool(out_of_four(), short_header + "007,Art,,1,g,2.8\n7,Music,,1,g,3.5\n", () => {
-    expect run_command("p t --csv")
-      == refusal(`t:3: the file "7" looks like "007" above, but is typed differently`)
-  })
-}
-
-test "ids that differ in other zeros, or in case, are different files" with scenarios {
-  rows = """
-    007,Art,,1,g,2.8
-    70,Art,,1,g,3.0
-    007,Music,,1,g,3.5
-    A07,Art,,1,g,2.0
-    A7,Art,,1,g,3.5
-    a7,Art,,1,g,1.0
-
-    """
-
-  expected = """
-    S,eligible,007,3.1000,yes,3.2000,yes,0.0500,Art,
-    S,eligible,A7,3.4500,yes,3.5500,yes,0.1000,Art,
-    S,ineligible,A07,1.9500,yes,2.0500,yes,0.1000,Art,
-    S,ineligible,a7,0.9500,yes,1.0500,yes,0.1000,Art,
-    S,unresolved,70,2.9500,yes,3.0500,yes,0.1000,Art,
-
-    """
-
-  with_tool(out_of_four(), short_header + rows, () => {
-    expect run_command("p t --csv") == CommandResult { stdout: csv_report(expected) }
-  })
-}
-
-const list_header = "school,file,course,attempt,known,mark,reported\n"
 
 test "the list has each mark in doubt in each unresolved file, widest first" with scenarios {
   rows = """
@@ -794,95 +540,6 @@ test "a rule is unused if no file has a graded attempt at its course" with scena
   })
 }
 
-test "an attempt with 0 credits can't erase its course" with scenarios {
-  (rule, rows, order) = each(
-    ("latest", "A,Math,1,4,g,3.8\nA,Art,1,1,g,2.0\nA,Math,2,0,g,3.9\n", 2),
-    ("first", "A,Math,2,4,g,3.8\nA,Art,1,1,g,2.0\nA,Math,1,0,g,3.9\n", 1),
-    ("latest", "A,Math,1,4,g,3.8\nA,Math,3,4,g,W\nA,Math,2,0,g,3.9\n", 2),
-    ("first", "A,Math,1,4,g,W\nA,Math,3,4,g,3.8\nA,Math,2,0,g,3.9\nA,Art,1,1,g,2.0\n", 2),
-  )
-
-  with_tool(out_of_four(repeats: rule), short_header + rows, () => {
-    expect run_command("p t --csv") == refusal(
-      "t:4: the file A would lose Math, since attempt {order} counts and has 0 credits; "
-        + "give the credits attempted, or an ungraded label"
-    )
-  })
-}
-
-test "0 credits are accepted wherever they erase nothing" with scenarios {
-  rules = out_of_four(repeats: "latest", by_course: `"Latin": "first", "Band": "all"`)
-  rows = """
-    A,Math,1,0,g,1.0
-    A,Math,2,4,g,3.8
-    A,Math,3,0,g,W
-    B,Latin,1,0,g,W
-    B,Latin,2,2,g,3.5
-    B,Latin,3,0,g,1.0
-    C,Band,1,1,g,3.2
-    C,Band,2,0,g,1.0
-    D,Gym,1,0,g,4.0
-    D,Gym,2,0,g,4.0
-    D,Gym,3,1,g,W
-    D,Art,1,1,g,2.0
-    """
-
-  expected = """
-    S,eligible,A,3.7500,yes,3.8500,yes,0.1000,Math,2
-    S,eligible,B,3.4500,yes,3.5500,yes,0.1000,Latin,2
-    S,eligible,C,3.1500,yes,3.2500,yes,0.1000,Band,1
-    S,ineligible,D,1.9500,yes,2.0500,yes,0.1000,Art,
-
-    """
-
-  with_tool(rules, short_header + rows, () => {
-    expect run_command("p t --csv") == CommandResult { stdout: csv_report(expected) }
-  })
-}
-
-test "a course gets its rule and its repeats in any style of quote" with scenarios {
-  rules = out_of_four(repeats: "all", by_course: `"Seminar “Faust”": "best"`)
-  rows = """
-    A,Seminar “Faust”,1,1,g,1.0
-    A,Seminar “Faust”,2,1,g,3.5
-    B,Seminar «Faust»,1,1,g,1.0
-    B,Seminar « Faust »,2,1,g,3.5
-    C,Seminar 「Faust」,1,1,g,1.0
-    C,Seminar ‚Faust‘,2,1,g,3.5
-    C,Seminar 'Faust',3,1,g,2.0
-    C,Seminar 《Faust》,4,1,g,2.0
-    D,Seminar Faust,1,1,g,1.0
-    D,Seminar ‹Faust›,1,1,g,3.5
-    """
-
-  expected = """
-    S,eligible,A,3.4500,yes,3.5500,yes,0.1000,Seminar “Faust”,2
-    S,eligible,B,3.4500,yes,3.5500,yes,0.1000,Seminar «Faust»,2
-    S,eligible,C,3.4500,yes,3.5500,yes,0.1000,Seminar 「Faust」,2
-    S,ineligible,D,2.2000,yes,2.3000,yes,0.0500,Seminar Faust,
-
-    """
-
-  with_tool(rules, short_header + rows, () => {
-    expect run_command("p t --csv") == CommandResult { stdout: csv_report(expected) }
-  })
-}
-
-test "a school is sent its rows in any style of quote" with scenarios {
-  rows = """
-    file,course,credits,scale,mark,school
-    A,Art,1,g,3.0,Lycée “Hugo”
-    B,Art,1,g,3.0,Lycée «Hugo»
-    C,Art,1,g,3.0,Lycée Hugo
-    """
-
-  expected = "Lycée “Hugo”,A,Art,1,from 2.95 to 3.05,,\nLycée “Hugo”,B,Art,1,from 2.95 to 3.05,,\n"
-  with_tool(out_of_four(repeats: "all"), rows, () => {
-    expect run_command(`p t --requests --school 'Lycée "Hugo"'`)
-      == CommandResult { stdout: list_header + expected }
-  })
-}
-
 test "a correction isn't taken for a tie" with scenarios {
   (mark, reported) = (each("3.0", "2.8", "3.5"), each("rounded", "rounded half up"))
   with_tool(out_of_four(), header + "A,Art,1,1,g,2.9,\n", () => {
@@ -932,55 +589,6 @@ test "an answer's school may be retyped, protected or blank" with scenarios {
   with_tool(out_of_four(), rows, () => {
     write_file("m", list_header + answers)
     expect run_command("p t --marks m --csv") == CommandResult { stdout: csv_report(expected) }
-  })
-}
-
-test "a space between two digits makes another course, in any script" with scenarios {
-  rows = """
-    A,Algebra ١ ٢,,1,g,3.0
-    A,Algebra ١٢,,1,g,3.6
-    B,Algebra १२,,1,g,2.0
-    B,Algebra १ २,1,3,g,1.0
-    B,Algebra१  २,2,3,g,3.0
-    """
-
-  expected = """
-    S,eligible,A,3.2500,yes,3.3500,yes,0.0500,Algebra ١ ٢,
-    S,ineligible,B,2.7000,yes,2.8000,yes,0.0750,Algebra १ २,2
-
-    """
-
-  with_tool(out_of_four(), short_header + rows, () => {
-    expect run_command("p t --csv") == CommandResult { stdout: csv_report(expected) }
-  })
-}
-
-test "each scholarship gets its own table, with a blank line between them" with scenarios {
-  rows = """
-    A,Art,,1,pct,90,
-    A,Math,,2,de,1.2,
-    B,Latin,1,1,de,2.0,
-    B,Latin,2,1,de,2.0,
-    C,Art,,1,pct,95,
-    """
-
-  expected = """
-    Top, cutoff 3.5: 1 eligible, 1 ineligible, 1 unresolved
-    verdict     file   lowest  highest  narrows by  ask about
-    eligible    C      4.0000   4.0000
-    ineligible  B     >2.9000   3.0000      0.1000  Latin (attempts 1 and 2)
-    unresolved  A     >3.4666  <3.8667      0.3333  Art
-
-    Entry, cutoff 3: 2 eligible, 0 ineligible, 1 unresolved
-    verdict     file   lowest  highest  narrows by  ask about
-    eligible    A     >3.4666  <3.8667      0.3333  Art
-    eligible    C      4.0000   4.0000
-    unresolved  B     >2.9000   3.0000      0.1000  Latin (attempts 1 and 2)
-
-    """
-
-  with_tool(out_of_four(`"Top": 3.5, "Entry": 3`), header + rows, () => {
-    expect run_command("p t") == CommandResult { stdout: expected }
   })
 }
 
