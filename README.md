@@ -1,13 +1,82 @@
 # Transcript Cutoff Bounds
 
-Turns rounded, truncated and banded school marks into a guaranteed range for each applicant's
-credit-weighted average, and compares that range with scholarship cutoffs. Each file is **eligible**
-(all marks consistent with the transcript qualify), **ineligible** (none do) or **unresolved**.
+This command is for admissions staff who award scholarships by a credit-weighted average. Schools
+round their marks, truncate them or report only a band, so an applicant's true average isn't known.
+The command works out the range that it has to lie in, and compares that with each scholarship's
+cutoff. An applicant's file is then one of three kinds:
+
+- It's **eligible** if all the marks that are consistent with its transcript qualify.
+- It's **ineligible** if none of them do.
+- It's **unresolved** if the missing digits could change the answer. The command names the course
+  whose exact mark would narrow the range most, and can list what to ask each school.
+
+## An example
+You supply two files. The policy, here [examples/policy.json](examples/policy.json), gives the
+cutoffs, the rule for repeated courses, and a table that converts each scale's marks to points:
+
+    {
+      "cutoffs": {"Regents": 3.75, "Merit": 3.25},
+      "repeats": "best",
+      "repeats_by_course": {"Orchestra": "all"},
+      "scales": {
+        "percent": {
+          "reported": "rounded half up to 1",
+          "ungraded": ["P", "W"],
+          "table": [
+            {"from": 0, "below": 60, "points": 0},
+            {"from": 60, "below": 90, "points": 1, "points_to": 3.5},
+            {"from": 90, "to": 100, "points": 4}
+          ]
+        },
+        "german": {
+          "reported": "truncated to 0.1",
+          "table": [
+            {"from": 1, "to": 4, "points": 4, "points_to": 2},
+            {"above": 4, "to": 6, "points": 0}
+          ]
+        },
+        "letters": {
+          "reported": "band",
+          "bands": {
+            "A": {"from": 90, "to": 100},
+            "B": {"from": 80, "below": 90},
+            "C": {"from": 70, "below": 80},
+            "D": {"from": 60, "below": 70},
+            "F": {"from": 0, "below": 60}
+          },
+          "table": [
+            {"from": 0, "below": 60, "points": 0},
+            {"from": 60, "below": 90, "points": 1, "points_to": 4},
+            {"from": 90, "to": 100, "points": 4}
+          ]
+        }
+      }
+    }
+
+The transcripts, here [examples/transcripts.csv](examples/transcripts.csv), have a row for each
+attempt at a course. The column `file` is the applicant's anonymous id:
+
+    file,course,attempt,credits,scale,mark,school
+    A-101,Calculus,,4,percent,90,East High
+    A-101,English,,3,percent,94,East High
+    A-101,History,1,3,percent,88,East High
+    A-101,History,2,,percent,W,East High
+    A-101,Gym,,1,percent,P,East High
+    A-102,Chemistry,1,4,letters,D,East High
+    A-102,Chemistry,2,4,letters,B,West High
+    A-102,English,,3,letters,A,West High
+    A-103,Mathematik,,4,german,1.2,Goethe-Gymnasium
+    A-103,Physik,,3,german,1.3,Goethe-Gymnasium
+    A-104,Biology,,4,percent,81,East High
+    A-104,Orchestra,1,1,percent,97,East High
+    A-104,Orchestra,2,1,percent,85,East High
+
+From the top of this project, build the command and run it on them:
 
     stet build -o tmp/cutoff-bounds
     tmp/cutoff-bounds examples/policy.json examples/transcripts.csv
 
-It prints a table for each scholarship, or with `--csv` the same for a spreadsheet:
+It prints a table for each scholarship:
 
     Regents, cutoff 3.75: 1 eligible, 1 ineligible, 2 unresolved
     verdict     file    lowest  highest  narrows by  ask about
@@ -16,31 +85,75 @@ It prints a table for each scholarship, or with `--csv` the same for a spreadshe
     unresolved  A-101  >3.5708  <3.8125      0.2167  Calculus
     unresolved  A-102  >3.4285  <4.0000      0.5714  Chemistry (attempt 2)
 
-`>` and `<` mean that the average can't equal that end. The arithmetic is exact, and only the
-printed range is rounded, outward. "Ask about" is the course whose exact mark would narrow the range
-most. When schools answer, leave the transcripts alone, and add the answers:
+    Merit, cutoff 3.25: 3 eligible, 1 ineligible, 0 unresolved
+    verdict     file    lowest  highest  narrows by  ask about
+    eligible    A-101  >3.5708  <3.8125      0.2167  Calculus
+    eligible    A-102  >3.4285  <4.0000      0.5714  Chemistry (attempt 2)
+    eligible    A-103  >3.7714  <3.8381      0.0381  Mathematik
+    ineligible  A-104  >2.9791  <3.0487      0.0556  Biology
+
+A-101's 90 in Calculus was rounded, so it may really be 89.5, which is below the table's jump at 90.
+That leaves the file unresolved for Regents, though it's eligible for Merit either way.
+
+`>` and `<` mean that the average can't equal that end. The arithmetic is exact, and only the printed
+range is rounded, outward. "Ask about" is the course whose exact mark would narrow the range most,
+and "narrows by" says how much. Add `--csv` to get the same rows for a spreadsheet.
+
+When you learn more precise marks, leave the transcripts alone, and put them in a sheet of their own,
+such as [examples/marks.csv](examples/marks.csv):
+
+    file,course,attempt,mark,reported
+    A-101,Calculus,,90.2,rounded half up to 0.1
+    A-102,Chemistry,2,83.25,exact
+
+With that sheet, A-101 is eligible for Regents, and A-102 is ineligible:
 
     tmp/cutoff-bounds examples/policy.json examples/transcripts.csv --marks examples/marks.csv
 
-The exit code is 0 for a report or a list, 1 for mistakes in the input (then nobody is judged), 2
-for a wrong command line or a file that can't be read, and 3 if output was lost. With the example's
-policy, 100,000 files of 30 marks each take about 3 seconds and 0.8 GB of memory. It takes about
-twice as long to list them all as requests, or if no two marks are alike, which also needs 2.3 GB.
-Long tables add little, but many unrelated slopes do: 2,000 tables whose rows end at marks with four
-decimal places took 24 seconds and 4 GB.
+The exit code is 0 for a report or a list. It's 1 for mistakes in the input, and then nobody is
+judged. It's 2 for a wrong command line or a file that can't be read, and 3 if output was lost.
 
-## Passes and withdrawals
-Leave these rows in the transcripts, and list their labels in the policy's scale:
+## The policy
+The policy is a JSON file with these fields.
 
-    "ungraded": ["P", "W"],
+- `cutoffs` gives the average that each scholarship needs.
+- `repeats` says which attempts at a course count: `all`, `first`, `latest` or `best` (the most
+  points). `repeats_by_course` may give some courses another rule. Each name there that matches no
+  course in any file gets a warning on standard error, which doesn't change the report or the exit
+  code. Check its spelling, since the course that was meant got the usual rule. A name whose course
+  has only ungraded rows gets a warning too, which says so.
+- `scales` describes each scale that the transcripts name.
+  - `reported` says how its marks were shortened. It's `exact`, `band`, `rounded to STEP`,
+    `rounded half up to STEP` or `truncated to STEP`.
+  - `table` converts marks to points. A row starts `from` a mark or just `above` it, and runs `to` a
+    mark or stops just `below` it. It's worth `points`, or with `points_to` it slopes from `points`
+    at its lowest mark to that at its highest. Rows may jump, but have to meet with no gap or
+    overlap. Cover the school's whole scale, since true marks are taken to lie inside the table.
+  - `bands` is optional, and gives the true marks behind each label, written as a row's ends are. If
+    89.6 is a B, then B runs to `"below": 90`, and not `"to": 89`.
+  - `ungraded` is optional, and lists the labels of marks to leave out. None may be blank, read as a
+    numeric mark, or be one of the scale's bands.
 
-A row whose mark is exactly one of its own scale's labels is left out of the average. So the last
-two of these rows make no difference to A-101 above:
+## The transcripts
+The transcripts are CSV in UTF-8, with a header. The last row needn't end with a line break.
 
-    file,course,attempt,credits,scale,mark,school
-    A-101,History,1,3,percent,88,East High
-    A-101,History,2,,percent,W,East High
-    A-101,Gym,,1,percent,P,East High
+- Every row needs `file`, `course`, `credits` (attempted, not earned), `scale` and `mark`. Write out
+  the file and the course on every row, and spell them the same way.
+- For repeats, add the column `attempt`. Whatever a course's rule, its attempts in a file have to be
+  numbered 1, 2, 3 and so on, with none missing, though the rows may come in any order.
+- A cell in the optional column `reported` overrides the scale's for that row.
+- The optional column `school` says whom to ask about each row. It may be blank, and otherwise needs
+  a letter or a digit.
+- The optional column `note` is ignored.
+- The names of courses and schools match whatever their case, spacing and style of quote, and are
+  printed as first spelled.
+- Under `first` and `latest`, a course is refused if the graded attempt that counts has 0 credits and
+  another graded attempt has more. Give the credits attempted, or an ungraded label.
+
+### Passes and withdrawals
+Leave these rows in the transcripts, and list their labels under `ungraded` in the policy's scale. A
+row whose mark is exactly one of its own scale's labels is left out of the average. So in the example,
+A-101's withdrawal from History and its pass in Gym make no difference.
 
 - The row adds no credits and no points, and is never asked about. Its `credits` and `reported` are
   ignored, and may be blank.
@@ -49,6 +162,21 @@ two of these rows make no difference to A-101 above:
 - Its file, course and school take their order and spelling from it, if it's their first row.
 - A file with no graded credits that count is refused.
 - A sheet of marks is refused if it names such a row, or gives an ungraded label as a mark.
+
+## Sheets of more precise marks
+Each sheet that `--marks` names is CSV too. It has the columns `file`, `course`, `mark` and
+`reported`, and needs `attempt` unless attempt 1 is the course's only graded one. It may also have
+`school`, and `known` and `note`, which are both ignored. So a request list is such a sheet.
+
+- Each mark is combined with what was known, and refused if it contradicts that.
+- Two marks for one attempt that are rounded to the same step, half up or not, have to be the same
+  number, in the transcripts and in every sheet. Otherwise the later row is refused, so make a
+  correction where the earlier mark stands.
+- A row is refused if its `school` doesn't match that of its attempt, even beside a blank or
+  `unavailable` mark. There's no check if either is blank, or has no such column.
+- A file, a course or a school that was printed with a protective `'`, such as `'@Home Study`, may
+  come back with or without it. The row is refused if that could mean two files, or two of a file's
+  courses.
 
 ## Asking the schools, in one round
 **1. Print the list.** With `--requests`, CSV takes the report's place. For each file that's
@@ -70,16 +198,24 @@ last. Within a file, the course that would narrow the range most comes first.
     tmp/cutoff-bounds examples/policy.json examples/transcripts.csv --requests \
       --school "East High" > east.csv
 
-**3. The school fills in `mark`,** as in [examples/east-answers.csv](examples/east-answers.csv) and
+**3. The school fills in `mark`.** East High sends back
+[examples/east-answers.csv](examples/east-answers.csv), and West High sends
 [examples/west-answers.csv](examples/west-answers.csv):
+
+    school,file,course,attempt,known,mark,reported
+    East High,A-101,Calculus,1,from 89.5 below 90.5,90.2,rounded half up to 0.1
+    East High,A-101,History,1,from 87.5 below 88.5,,
+
+    school,file,course,attempt,known,mark,reported
+    West High,A-102,Chemistry,2,from 80 below 90,unavailable,
 
 - A number also needs `reported`, such as `exact` or `rounded to 0.1`.
 - `unavailable`, in any case, means that there are no more digits. The attempt stays off the list,
   though a number for it in any row or sheet still counts.
 - A blank means that there's no answer yet.
 
-**4. Add the sheets that came back.** Here A-101 becomes eligible for Regents. Nothing is remembered
-between runs, so give all of the sheets each time.
+**4. Add the sheets that came back.** Leave the transcripts as they are. Nothing is remembered between
+runs, so give all of the sheets each time. Here A-101 becomes eligible for Regents.
 
     tmp/cutoff-bounds examples/policy.json examples/transcripts.csv \
       --marks examples/east-answers.csv --marks examples/west-answers.csv
@@ -92,50 +228,6 @@ a warning on standard error, with or without `--school`, and the exit code stays
 
 Don't skip this step. A file with an `unavailable` mark isn't warned of while it has other rows, and
 exact marks for those may not settle it.
-
-## The policy
-It's JSON, as in [examples/policy.json](examples/policy.json).
-
-- `cutoffs` gives the average that each scholarship needs.
-- `repeats` says which attempts at a course count: `all`, `first`, `latest` or `best` (the most
-  points). `repeats_by_course` may give some courses another rule. Each name there that matches no
-  course in any file gets a warning on standard error, which doesn't change the report or the exit
-  code. Check its spelling, since the course that was meant got the usual rule. A name whose course
-  has only ungraded rows gets a warning too, which says so.
-- Each of the `scales` has:
-  - `reported`: `exact`, `band`, `rounded to STEP`, `rounded half up to STEP` or `truncated to STEP`.
-  - `table`: rows of marks. A row starts `from` a mark or just `above` it, and runs `to` a mark or
-    stops just `below` it. It's worth `points`, or with `points_to` it slopes from `points` at its
-    lowest mark to that at its highest. Rows may jump, but have to meet with no gap or overlap. Cover
-    the school's whole scale, since true marks are taken to lie inside the table.
-  - `bands`, if it uses them: the true marks behind each label, written as a row's ends are. If 89.6
-    is a B, then B runs to `"below": 90`, and not `"to": 89`.
-  - `ungraded`, if it uses them: the labels of marks to leave out. None may be blank, read as a
-    numeric mark, or be one of the scale's bands.
-
-## The sheets
-They're CSV in UTF-8, with a header. Either kind may also have a `note` column, which is ignored.
-
-- **Transcripts** have a row for each attempt at a course, with `file`, `course`, `credits`
-  (attempted, not earned), `scale` and `mark`. For repeats, add `attempt`. Whatever a course's
-  rule, its attempts in a file have to be numbered 1, 2, 3 and so on, with none missing, though the
-  rows may come in any order. A `reported` cell overrides the scale's for that row. Write out the
-  file and the course on every row, and spell them the same way. A column `school` says whom to ask
-  about each row. It may be blank, and otherwise needs a letter or a digit. Schools' names match as
-  those of courses do, whatever their case, spacing and style of quote, and are printed as first
-  spelled. Under `first` and `latest`, a course is refused if the graded attempt that counts has 0
-  credits and another graded attempt has more. Give the credits attempted, or an ungraded label.
-- **More precise marks** have `file`, `course`, `mark` and `reported`, and `attempt` unless attempt 1
-  is the course's only graded one. Each is combined with what was known, and refused if it
-  contradicts that. A request list is such a sheet, and its column `known` is ignored.
-  - Two marks for one attempt that are rounded to the same step, half up or not, have to be the same
-    number, in the transcripts and in every sheet. Otherwise the later row is refused, so make a
-    correction where the earlier mark stands.
-  - A row is refused if its `school` doesn't match that of its attempt, even beside a blank or
-    `unavailable` mark. There's no check if either is blank, or has no such column.
-  - A file, a course or a school that was printed with a protective `'`, such as `'@Home Study`, may
-    come back with or without it. The row is refused if that could mean two files, or two of a file's
-    courses.
 
 ## What staff still have to check
 The command can't catch these slips. Each can change a verdict, and the report will look normal.
@@ -163,8 +255,9 @@ reading the input, matching names and printing are only tested, as the last list
 - A reported number or band stands for exactly the true marks on its table that could lie behind it.
 - An accepted table gives every mark from its lowest to its highest exactly one value, on the line
   that its row describes.
-- Combining a mark with a more precise one leaves exactly the true marks that fit both.
-- No sheet of marks widens any file's range, even as it's printed.
+- Combining a mark with a more precise one leaves exactly the true marks that fit both, unless the
+  later one is refused as a correction.
+- More precise marks never widen a file's range, even as it's printed. That holds for any sheet.
 
 **Each file**
 - Nobody is ruled ineligible while consistent marks would qualify, or eligible while any would fall
@@ -215,22 +308,42 @@ reading the input, matching names and printing are only tested, as the last list
 
 **Only tested**
 
-These are mostly tested against a plain model that tries every combination of marks that matters,
-for a few small files with random tables and rules:
+The rest is only tested, mostly against a plain model that tries every combination of marks that
+matters, for a few small files with random tables and rules. The tests check that:
 
-- Reading the policy, the sheets and the numbers in them. That includes the matching, deciding that
-  a row is blank or bad or that a label can't be ungraded, accepting every sound table, counting all
-  tables' points in the same unit, and reusing a mark's conversion for later rows with the same mark.
-- That each school's answer, whether a number or `unavailable`, is applied to the attempt that it
-  names, and that `unavailable` lasts through later sheets.
-- Refusing a mark that differs from an earlier one that's rounded to the same step.
-- That each step is given what the one before it made, from the sheets to standard output.
-- Refusing look-alike ids, which problems a refused sheet lists, and wording and printing each
-  warning and refusal.
-- That every scholarship gets its table, the headings and their counts, the order of the rows, and
-  writing each row out as a line of text.
-- The request list's order and cells, that no row or warning comes twice, and that the list is
+- The policy, the sheets and the numbers in them are read correctly. That includes matching names,
+  deciding that a row is blank or bad or that a label can't be ungraded, accepting every sound table,
+  counting all tables' points in the same unit, and reusing a mark's conversion for later rows with
+  the same mark.
+- Each school's answer, whether a number or `unavailable`, is applied to the attempt that it names,
+  and `unavailable` lasts through later sheets.
+- A mark is refused as a correction just when it differs from an earlier one that's rounded to the
+  same step.
+- Each step is given what the one before it made, from the sheets to standard output.
+- Look-alike ids are refused, a refused sheet lists the right problems, and each warning and refusal
+  is worded and printed correctly.
+- Every scholarship gets its table, with the right heading and counts, and its rows are written out
+  in order.
+- The request list has the right order and cells, no row or warning comes twice, and the list is
   accepted when it comes back.
 
 Two things are checked on every run, which stops with no report if one fails: that the common unit
 for points suits every row's slope, and that no number to be printed is negative.
+
+## Time and memory
+With the example's policy, 100,000 files of 30 marks each take 3 to 6 seconds, depending on the
+machine, and under 1 GB of memory. It can take twice as long to list them all as requests, or if no
+two marks are alike, which also needs 2.3 GB. Long tables add little, but many unrelated slopes do:
+2,000 tables whose rows end at marks with four decimal places took 24 seconds and 4 GB.
+
+## Working on the code
+Start at `judge` in src/main.stet. It reads the policy (policy.stet) and the transcripts
+(transcripts.stet), applies the schools' answers (answers.stet), finds each file's range
+(finding.stet), and writes the report (report.stet) or the request list (requests.stet).
+
+Claims stand at the top of their functions, and the longer proofs are in src/proofs/. A module's
+tests are beside it, and those of the whole command are in src/main.tests and src/command/.
+[NOTES.md](NOTES.md) has the rules that must always hold. Check a change with these commands:
+
+    stet prove --thorough
+    stet test --thorough --scripts
