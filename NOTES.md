@@ -13,8 +13,8 @@
 8. If every row of the request list is answered with an exact mark, no file is left unresolved,
    except those that `--requests` then warns of.
 9. A blank or `unavailable` answer never changes a range or a verdict.
-10. A pass or a withdrawal that the scale calls ungraded never changes a file's range or verdict, and
-    no school is asked for its digits.
+10. A pass or a withdrawal that the scale calls ungraded never changes a file's range or verdict,
+    and no school is asked for its digits.
 11. A course that has a graded attempt with credits never drops out of the average.
 12. Changing the style of a quote in a course's name never changes a verdict.
 13. An answer that names one school is never applied to another school's attempt.
@@ -22,16 +22,16 @@
 ## Other rules
 
 ### Names and ids
-- The names of courses and schools also match whatever their invisible characters, style of dash, and
-  form of a letter or digit, such as a full-width one. But a space between two decimal digits counts,
-  in any script or mix of scripts. `二` and `Ⅱ` aren't decimal digits.
+- The names of courses and schools also match whatever their invisible characters, style of dash,
+  and form of a letter or digit, such as a full-width one. But a space between two decimal digits
+  counts, in any script or mix of scripts. `二` and `Ⅱ` aren't decimal digits.
 - Every quote matches every other, single or double. The quotes are Unicode's quotation marks, `《》`
   and `〈〉` in any form, and ``ʼ ´ ` ′ ″``. A name without its quotes is another name, and two single
   quotes aren't a double one.
 - File ids, scale names and band labels have to match exactly, apart from spaces around a cell.
-- A file id is refused if it has an invisible character, or if it differs from an earlier one only in
-  the ways that names may, other than case. So is an id of only digits, in any script, that differs
-  from an earlier one only in leading zeros.
+- A file id is refused if it has an invisible character, or if it differs from an earlier one only
+  in the ways that names may, other than case. So is an id of only digits, in any script, that
+  differs from an earlier one only in leading zeros.
 - A file id or a course name needs a letter or a digit, so a ditto mark is refused.
 - In CSV output, a name that a spreadsheet would run as a formula gets a protective `'`. A sheet of
   marks may have it only where the command prints one, so `'007` isn't the file 007. A school or a
@@ -59,8 +59,8 @@
   having no credits.
 - An ungraded row is checked like any other, apart from `credits` and `reported`. A sheet of marks
   can't name it even with a blank or `unavailable` mark.
-- An ungraded label is refused if, without the spaces around it, it's blank or a number that could be
-  a mark, so a code such as `-1` may be one. If a scale calls `unavailable` ungraded, that exact
+- An ungraded label is refused if, without the spaces around it, it's blank or a number that could
+  be a mark, so a code such as `-1` may be one. If a scale calls `unavailable` ungraded, that exact
   spelling is refused as an answer for its rows.
 
 ### Sheets

@@ -95,12 +95,12 @@ It prints a table for each scholarship:
 A-101's 90 in Calculus was rounded, so it may really be 89.5, which is below the table's jump at 90.
 That leaves the file unresolved for Regents, though it's eligible for Merit either way.
 
-`>` and `<` mean that the average can't equal that end. The arithmetic is exact, and only the printed
-range is rounded, outward. "Ask about" is the course whose exact mark would narrow the range most,
-and "narrows by" says how much. Add `--csv` to get the same rows for a spreadsheet.
+`>` and `<` mean that the average can't equal that end. The arithmetic is exact, and only the
+printed range is rounded, outward. "Ask about" is the course whose exact mark would narrow the range
+most, and "narrows by" says how much. Add `--csv` to get the same rows for a spreadsheet.
 
-When you learn more precise marks, leave the transcripts alone, and put them in a sheet of their own,
-such as [examples/marks.csv](examples/marks.csv):
+When you learn more precise marks, leave the transcripts alone, and put them in a sheet of their
+own, such as [examples/marks.csv](examples/marks.csv):
 
     file,course,attempt,mark,reported
     A-101,Calculus,,90.2,rounded half up to 0.1
@@ -147,13 +147,13 @@ The transcripts are CSV in UTF-8, with a header. The last row needn't end with a
 - The optional column `note` is ignored.
 - The names of courses and schools match whatever their case, spacing and style of quote, and are
   printed as first spelled.
-- Under `first` and `latest`, a course is refused if the graded attempt that counts has 0 credits and
-  another graded attempt has more. Give the credits attempted, or an ungraded label.
+- Under `first` and `latest`, a course is refused if the graded attempt that counts has 0 credits
+  and another graded attempt has more. Give the credits attempted, or an ungraded label.
 
 ### Passes and withdrawals
 Leave these rows in the transcripts, and list their labels under `ungraded` in the policy's scale. A
-row whose mark is exactly one of its own scale's labels is left out of the average. So in the example,
-A-101's withdrawal from History and its pass in Gym make no difference.
+row whose mark is exactly one of its own scale's labels is left out of the average. So in the
+example, A-101's withdrawal from History and its pass in Gym make no difference.
 
 - The row adds no credits and no points, and is never asked about. Its `credits` and `reported` are
   ignored, and may be blank.
@@ -214,8 +214,8 @@ last. Within a file, the course that would narrow the range most comes first.
   though a number for it in any row or sheet still counts.
 - A blank means that there's no answer yet.
 
-**4. Add the sheets that came back.** Leave the transcripts as they are. Nothing is remembered between
-runs, so give all of the sheets each time. Here A-101 becomes eligible for Regents.
+**4. Add the sheets that came back.** Leave the transcripts as they are. Nothing is remembered
+between runs, so give all of the sheets each time. Here A-101 becomes eligible for Regents.
 
     tmp/cutoff-bounds examples/policy.json examples/transcripts.csv \
       --marks examples/east-answers.csv --marks examples/west-answers.csv
@@ -274,9 +274,9 @@ reading the input, matching names and printing are only tested, as the last list
 **Passes and withdrawals**
 - An accepted row is read as ungraded if its mark is in its own scale's `ungraded` list, and never
   otherwise.
-- Two files that only differ in their ungraded attempts, with their graded courses in the same order,
-  have the same range and verdicts. It's only tested that this holds if an ungraded row moves its
-  course up the order.
+- Two files that only differ in their ungraded attempts, with their graded courses in the same
+  order, have the same range and verdicts. It's only tested that this holds if an ungraded row moves
+  its course up the order.
 - No ungraded attempt goes on the request list.
 
 **The report**
@@ -312,9 +312,9 @@ The rest is only tested, mostly against a plain model that tries every combinati
 matters, for a few small files with random tables and rules. The tests check that:
 
 - The policy, the sheets and the numbers in them are read correctly. That includes matching names,
-  deciding that a row is blank or bad or that a label can't be ungraded, accepting every sound table,
-  counting all tables' points in the same unit, and reusing a mark's conversion for later rows with
-  the same mark.
+  deciding that a row is blank or bad or that a label can't be ungraded, accepting every sound
+  table, counting all tables' points in the same unit, and reusing a mark's conversion for later
+  rows with the same mark.
 - Each school's answer, whether a number or `unavailable`, is applied to the attempt that it names,
   and `unavailable` lasts through later sheets.
 - A mark is refused as a correction just when it differs from an earlier one that's rounded to the
