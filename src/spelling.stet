@@ -1,5 +1,4 @@
 // Which names are the same to a person who reads them, however they were typed or pasted.
-import arrays
 import unicode
 
 // Names with the same key are the same course, or the same school. So a slip in typing one can't
@@ -41,7 +40,7 @@ pub fn has_invisible(name: Str) -> Bool {
 fn is_plain(name: Str) -> Bool { name.bytes.all(byte => plain_bytes[byte]) }
 
 // Whether each byte is a plain character. With an AsciiSet, a whole run takes 4% longer.
-const plain_bytes: [Bool; 256] = arrays.filled_by(byte => is_plain_char(Char(u8(byte))))
+const plain_bytes: List<Bool> = List.filled_by(256, byte => is_plain_char(Char(u8(byte))))
 
 // Printable ASCII, apart from the quotes that `look` would change.
 fn is_plain_char(c: Char) -> Bool { c is ' '..='~' and plain_punctuation(c) == c }
